@@ -1,0 +1,55 @@
+// The conservator's working week, and where a piece of handwork fits into it.
+import json { Json }
+import ./slots { Slot, TimeOfDay }
+
+// A day off keeps its times, so that they're still there if she goes back to working on it.
+pub data Shift { is_worked: Bool, opens: TimeOfDay, closes: TimeOfDay } where opens < closes
+pub Shift is Json
+
+// There's a shift for each day of the week, beginning with Monday.
+pub data Hours { shifts: List<Shift> } where shifts.size == 7
+pub Hours is Json
+
+pub fn Hours.nine_to_five() -> Hours {
+  Hours { shifts: List.filled_by(7, day => Shift { is_worked: day < 5, opens: 18, closes: 34 }) }
+}
+
+pub fn Hours.shift_on(self, day: Int) -> Shift { @shifts[slots.weekday_of(day)] }
+
+pub fn Hours.is_working(self, slot: Int) -> Bool {
+  shift = @shift_on(slots.day_of(slot))
+  shift.is_worked and shift.opens <= slots.time_of(slot) < shift.closes
+}
+
+// Handwork is done in one sitting, since half a coat of varnish can't be left for the morning.
+pub fn Hours.fits(self, start: Slot, length: Int) -> Bool {
+  claim if result {
+    every slot in start..start + length { @is_working(slot) }
+  }
+
+  shift = @shift_on(slots.day_of(start))
+  begins = slots.time_of(start)
+  shift.is_worked and shift.opens <= begins and begins + length <= shift.closes
+}
+
+// The first start from `from` on at which the handwork fits. Every week is like the last, so the
+// search gives up after one.
+pub fn Hours.next_start(self, from: Int, length: Int) -> Slot? {
+  claim if result is some(start) {
+    start >= from and @fits(start, length) and every sooner: Slot {
+      if from <= sooner < start { not @fits(sooner, length) }
+    }
+  }
+
+  claim if result is none {
+    every start: Slot {
+      if from <= start < from + slots.per_week { not @fits(start, length) }
+    }
+  }
+
+  for slot in from..from + slots.per_week {
+    if Slot.of(slot) is some(start) and @fits(start, length) { return start }
+  }
+
+  none
+}

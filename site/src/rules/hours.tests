@@ -1,0 +1,29 @@
+import ./fixtures { at, friday, monday, next_monday, saturday, tuesday }
+
+const usual = Hours.nine_to_five()
+
+test "handwork may run from opening to closing, and no further" {
+  expect usual.fits(at(monday, 9), 16)
+  expect not usual.fits(at(monday, 8, minute: 30), 2)
+  expect not usual.fits(at(monday, 16, minute: 30), 2)
+  expect not usual.fits(at(saturday, 10), 2)
+}
+
+test "handwork that won't fit today waits for the next working morning" {
+  expect usual.next_start(at(monday, 15), 4) == at(monday, 15)
+  expect usual.next_start(at(monday, 15), 5) == at(tuesday, 9)
+  expect usual.next_start(at(friday, 16), 4) == at(next_monday, 9)
+}
+
+test "with one working day, a missed start waits almost a week" {
+  mondays = Hours {
+    shifts: List.filled_by(7, day => Shift { is_worked: day == 0, opens: 18, closes: 34 }),
+  }
+
+  expect mondays.next_start(at(monday, 9, minute: 30), 16) == at(next_monday, 9)
+}
+
+test "nothing fits if it's longer than every day, or past the end of the calendar" {
+  expect usual.next_start(at(monday, 9), 17) is none
+  expect usual.next_start(slots.last_slot, 1) is none
+}
