@@ -1,0 +1,46 @@
+import ./fixtures { at, harbor, monday, plan_of, portrait, thursday, tuesday, wednesday }
+
+const gluing = Step { name: "Gluing", start: at(monday, 9), work: 4, wait: 48 }
+const filling = Step { name: "Filling", start: at(tuesday, 11), work: 6 }
+const first = StepRef { painting: 0, step: 0 }
+
+fn two_paintings() -> Plan { plan_of([portrait([gluing, filling]), harbor([filling])]) }
+
+fn starts(plan: Plan) -> List<Slot> {
+  plan.paintings.flat_map(painting => painting.steps.map(step => step.start))
+}
+
+test "a step that lands on another painting's doesn't move it" {
+  var plan = two_paintings()
+  plan.move_step(first, at(tuesday, 11))
+  expect starts(plan) == [at(tuesday, 11), at(wednesday, 13), at(tuesday, 11)]
+}
+
+test "a longer wait pushes the next step, and a shorter one doesn't pull it back" {
+  var plan = two_paintings()
+  plan.set_step(first, Step { ..gluing, wait: 144 })
+  expect starts(plan) == [at(monday, 9), at(thursday, 11), at(tuesday, 11)]
+  plan.set_step(first, gluing)
+  expect starts(plan) == [at(monday, 9), at(thursday, 11), at(tuesday, 11)]
+}
+
+test "taking Tuesdays off moves their handwork to Wednesday" {
+  var plan = two_paintings(), hours = Hours.nine_to_five()
+  hours.shifts[1].is_worked = false
+  plan.set_hours(hours)
+  expect starts(plan) == [at(monday, 9), at(wednesday, 9), at(wednesday, 9)]
+}
+
+test "hours that are too short for a step are refused" {
+  var plan = two_paintings(), hours = Hours.nine_to_five()
+  for edit shift in hours.shifts { shift.closes = 22 }
+  expect plan.set_hours(hours) fails push.NoRoom { step: filling }
+  expect plan == two_paintings()
+}
+
+test "a saved plan reads back, unless it has been edited to break a rule" {
+  saved = json.encode(two_paintings())
+  expect json.try_decode<Plan>(saved) == two_paintings()
+  expect json.try_decode<Plan>(saved.replace(`"wait":48`, `"wait":49`)) is none
+  expect json.try_decode<Plan>(saved.replace(`"opens":18`, `"opens":19`)) is none
+}
