@@ -26,6 +26,25 @@ pub fn Plan.step(self, ref: StepRef) -> read Step {
   @paintings[ref.painting].steps[ref.step]
 }
 
+pub fn Plan.refs(self) -> List<StepRef> {
+  claim every ref: StepRef { result.has(ref) == @has(ref) }
+
+  var refs = List<StepRef>()
+  for painting in 0..@paintings.size {
+    invariant every ref: StepRef { refs.has(ref) == (@has(ref) and ref.painting < painting) }
+
+    for step in 0..@paintings[painting].steps.size {
+      invariant every ref: StepRef {
+        refs.has(ref) == (@has(ref) and (ref.painting, ref.step) < (painting, step))
+      }
+
+      refs.push(StepRef { painting, step })
+    }
+  }
+
+  refs
+}
+
 pub fn Plan.move_step(edit self, ref: StepRef, start: Slot) {
   require @has(ref)
   claim if fails { self == old self } else { changes_only(old self, self, ref.painting) }

@@ -1,0 +1,65 @@
+// The ways in which a step on one painting can get in the way of a step on another.
+import ./slots { Slot, Span }
+import ./steps { Air, Step }
+
+pub type Hazard = hands | flat_table | dust | damp
+
+// When `cause` puts `victim` in this kind of danger, or none if it never does.
+pub fn danger(hazard: Hazard, cause: Step, victim: Step) -> Span? {
+  match hazard {
+    :hands => cause.handwork().overlap(victim.handwork())
+    :flat_table => sharing_table(cause, victim)
+    :dust => exposure(:dusty, cause, victim)
+    :damp => exposure(:damp, cause, victim)
+  }
+}
+
+fn sharing_table(one: Step, other: Step) -> Span? {
+  if one.place != :flat_table or other.place != :flat_table { return none }
+  one.booking().overlap(other.booking())
+}
+
+fn exposure(air: Air, cause: Step, victim: Step) -> Span? {
+  if cause.air != air or not victim.is_tacky or cause.place.room != victim.place.room {
+    return none
+  }
+
+  cause.handwork().overlap(victim.booking())
+}
+
+pub fn get_along(one: Step, other: Step) -> Bool {
+  claim if result {
+    every slot: Int {
+      not is_harmed(slot, one, other) and not is_harmed(slot, other, one)
+    }
+  }
+
+  // There are no false alarms, since the harm is there as soon as both have begun.
+  spec both_begun = max(one.start, other.start)
+  claim result or is_harmed(both_begun, one, other) or is_harmed(both_begun, other, one)
+
+  Hazard.all.all(
+    hazard => danger(hazard, one, other) is none and danger(hazard, other, one) is none
+  )
+}
+
+// What she would find wrong on walking into the studio in this half hour. It's spelled out from the
+// steps' own fields, so that it shares no mistake with the code above.
+pub spec fn is_harmed(slot: Int, cause: Step, victim: Step) -> Bool {
+  (is_in_hand(slot, cause) and is_in_hand(slot, victim))
+    or (is_booked(slot, cause)
+      and is_booked(slot, victim)
+      and cause.place == :flat_table
+      and victim.place == :flat_table)
+    or (is_in_hand(slot, cause)
+      and cause.air != :clean
+      and is_booked(slot, victim)
+      and victim.is_tacky
+      and cause.place.room == victim.place.room)
+}
+
+spec fn is_in_hand(slot: Int, step: Step) -> Bool { step.start <= slot < step.start + step.work }
+
+spec fn is_booked(slot: Int, step: Step) -> Bool {
+  step.start <= slot < step.start + step.work + step.wait
+}
