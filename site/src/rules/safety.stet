@@ -1,0 +1,79 @@
+// Where a step could safely go.
+import ./hazards
+import ./plan { Plan, StepRef }
+import ./push
+import ./slots { Slot, Span }
+import ./steps { Step }
+
+// A start is safe if neither the step nor any step that it pushes would be in a clash.
+pub fn is_safe(plan: Plan, ref: StepRef, start: Slot) -> Bool {
+  require plan.has(ref)
+  spec before = plan.paintings[ref.painting].steps
+  claim result
+    == (push.move(before, ref.step, start, plan.hours) returns after
+      and after[ref.step].start == start
+      and every i in 0..before.size {
+        (i != ref.step and after[i] == before[i]) or is_clear(plan, ref.painting, after[i])
+      })
+
+  steps = plan.paintings[ref.painting].steps
+  if not push.can_start(steps, ref.step, start, plan.hours) { return false }
+  moved = push.move(steps, ref.step, start, plan.hours) catch _ { return false }
+  for i, step in moved {
+    if (i == ref.step or step != steps[i]) and not is_clear(plan, ref.painting, step) {
+      return false
+    }
+  }
+
+  true
+}
+
+// Whether this step of a painting is dry in time, and gets along with all work on the others.
+pub fn is_clear(plan: Plan, painting: Size, step: Step) -> Bool {
+  require painting < plan.paintings.size
+  claim result
+    == (step.dry_at() <= plan.paintings[painting].collection
+      and every index in 0..plan.paintings.size {
+        index == painting
+          or every other in plan.paintings[index].steps { hazards.get_along(step, other) }
+      })
+
+  for index, neighbor in plan.paintings {
+    if index != painting and not neighbor.steps.all(other => hazards.get_along(step, other)) {
+      return false
+    }
+  }
+
+  step.dry_at() <= plan.paintings[painting].collection
+}
+
+pub fn safe_starts(plan: Plan, ref: StepRef, within: Span) -> List<Slot> {
+  require plan.has(ref)
+  claim every start: Slot {
+    result.has(start) == (within.has(start) and is_safe(plan, ref, start))
+  }
+
+  var starts = List<Slot>()
+  for slot in within.from..within.to {
+    if Slot.of(slot) is some(start) and is_safe(plan, ref, start) { starts.push(start) }
+  }
+
+  starts
+}
+
+// The safe start that's closest to the step's own, from `now` on and within four weeks of it.
+pub fn nearest_safe_start(plan: Plan, ref: StepRef, now: Slot) -> Slot? {
+  require plan.has(ref)
+  claim if result is some(start) { start >= now and is_safe(plan, ref, start) }
+
+  middle = max(plan.step(ref).start, now)
+  for distance in 0..=4 * slots.per_week {
+    for slot in [middle + distance, middle - distance] {
+      if Slot.of(slot) is some(start) and start >= now and is_safe(plan, ref, start) {
+        return start
+      }
+    }
+  }
+
+  none
+}

@@ -1,0 +1,94 @@
+import ./clashes
+import ./fixtures { at, harbor, monday, plan_of, portrait, tuesday, wednesday }
+import ./steps { Air, Place }
+
+const on_portrait = StepRef { painting: 1, step: 0 }
+const two_days = Span { from: at(monday, 0), to: at(wednesday, 0) }
+
+// This is tacky from Monday at 12 until Tuesday at 2.
+const varnishing = Step {
+  name: "Varnishing",
+  start: at(monday, 12),
+  work: 4,
+  wait: 48,
+  is_tacky: true,
+}
+
+const sanding = Step { name: "Sanding", start: at(tuesday, 9), work: 4, air: :dusty }
+
+test "sanding can go before the varnish, or once it's dry" {
+  plan = plan_of([harbor([varnishing]), portrait([sanding])])
+  before = [at(monday, 9), at(monday, 9, minute: 30), at(monday, 10)]
+  after = [at(tuesday, 14), at(tuesday, 14, minute: 30), at(tuesday, 15)]
+  expect safe_starts(plan, on_portrait, two_days) == before[..] + after
+  expect nearest_safe_start(plan, on_portrait, at(monday, 9)) == at(tuesday, 14)
+}
+
+test "a start isn't safe if it pushes a later step into a clash" {
+  filling = Step { name: "Filling", start: at(monday, 9), work: 1 }
+  plan =
+    plan_of([harbor([varnishing]), portrait([filling, Step { ..sanding, start: at(monday, 10) }])])
+  expect safe_starts(plan, on_portrait, two_days) == [
+    at(monday, 9),
+    at(monday, 9, minute: 30),
+    at(tuesday, 13, minute: 30),
+    at(tuesday, 14),
+    at(tuesday, 14, minute: 30),
+    // From here on, the sanding is pushed to Wednesday.
+    at(tuesday, 15),
+    at(tuesday, 15, minute: 30),
+    at(tuesday, 16),
+    at(tuesday, 16, minute: 30),
+  ]
+}
+
+test "a start isn't safe if it misses the collection, and isn't offered once it has passed" {
+  plan = plan_of([harbor([varnishing]), portrait([sanding], collection: at(tuesday, 15))])
+  expect nearest_safe_start(plan, on_portrait, at(monday, 9)) == at(monday, 10)
+  expect nearest_safe_start(plan, on_portrait, at(monday, 11)) is none
+}
+
+type InWeek = Int where 0 <= it < 240
+type Sitting = Int where 1 <= it <= 16
+
+data Drawn {
+  is_harbor: Bool,
+  offset: InWeek,
+  work: Sitting,
+  wait: InWeek,
+  place: Place,
+  air: Air,
+  is_tacky: Bool,
+}
+
+fn Drawn.step(self) -> Step {
+  Step {
+    name: "",
+    start: at(monday, 0) + @offset,
+    work: @work,
+    wait: @wait,
+    place: @place,
+    air: @air,
+    is_tacky: @is_tacky,
+  }
+}
+
+test "a start is safe just when going there leaves nothing that moved in a clash" (
+  drawn: [Drawn; 5],
+  offset: InWeek,
+) {
+  plan = plan_of([
+    harbor(drawn.filter(it => it.is_harbor).map(it => it.step()), collection: slots.last_slot),
+    portrait(
+      drawn.filter(it => not it.is_harbor).map(it => it.step()),
+      collection: slots.last_slot,
+    ),
+  ])
+  for ref in plan.refs() {
+    var after = copy plan
+    after.move_step(ref, at(monday, 0) + offset)
+    in_clashes = clashes.find(after).flat_map(clash => clash.steps())
+    is_troubled = in_clashes.any(other => other == ref or after.step(other) != plan.step(other))
+    expect is_safe(plan, ref, after.step(ref).start) == not is_troubled
+  }
+}
