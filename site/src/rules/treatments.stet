@@ -1,0 +1,29 @@
+// The usual treatments. They're only starting points, since she can change any part of a step.
+import ./slots { Slot }
+import ./steps { Air, Place, Step }
+
+pub table Treatment | label: Str      | work_hours: Int | wait_hours: Int | place: Place | air: Air {
+  examining         | "Examining"     | 1               | 0               | :front_easel | :clean
+  cleaning          | "Cleaning"      | 2               | 12              | :front_easel | :clean
+  consolidating     | "Consolidating" | 2               | 20              | :flat_table  | :clean
+  flattening        | "Flattening"    | 2               | 24              | :flat_table  | :damp
+  gluing            | "Gluing"        | 2               | 48              | :flat_table  | :clean
+  lining            | "Lining"        | 4               | 48              | :flat_table  | :clean
+  filling           | "Filling"       | 2               | 16              | :front_easel | :clean
+  sanding           | "Sanding"       | 2               | 0               | :front_easel | :dusty
+  retouching        | "Retouching"    | 4               | 24              | :back_easel  | :clean
+  varnishing        | "Varnishing"    | 2               | 48              | :back_easel  | :clean
+  framing           | "Framing"       | 1               | 0               | :front_easel | :clean
+}
+
+pub fn Treatment.step(self, start: Slot) -> Step {
+  Step {
+    name: @label,
+    start,
+    work: @work_hours * slots.per_hour,
+    wait: @wait_hours * slots.per_hour,
+    place: @place,
+    air: @air,
+    is_tacky: self is :retouching | :varnishing,
+  }
+}

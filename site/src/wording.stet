@@ -1,0 +1,103 @@
+// How the page says times, lengths and clashes.
+import locale
+import unicode
+import ./rules/clashes { Clash }
+import ./rules/hazards { Hazard }
+import ./rules/plan { Plan, StepRef }
+import ./rules/slots { Span }
+
+// Such as "9 am", "noon" or "2:30 pm".
+pub fn time(slot: Int) -> Text {
+  time_of_day = slots.time_of(slot)
+  if time_of_day == 0 { return "midnight" }
+  if time_of_day == 24 { return "noon" }
+  minutes = if time_of_day % 2 == 1 { ":30" } else { "" }
+  half = if time_of_day < 24 { "am" } else { "pm" }
+  "{clock_hour(slot)}{minutes} {half}"
+}
+
+// The number that the hour hand has reached.
+pub fn clock_hour(slot: Int) -> Int { (slots.time_of(slot) / slots.per_hour + 11) % 12 + 1 }
+
+pub fn weekday(day: Int) -> Text { locale.date(slots.date_of(day), :short_weekday) }
+
+pub fn date(day: Int) -> Text { locale.date(slots.date_of(day), :month_and_day) }
+
+// Such as "Tue Mar 2, 9 am".
+pub fn moment(slot: Int) -> Text {
+  day = slots.day_of(slot)
+  "{weekday(day)} {date(day)}, {time(slot)}"
+}
+
+pub fn period(span: Span) -> Text {
+  is_one_day = slots.day_of(span.from) == slots.day_of(span.to - 1)
+  "{moment(span.from)} to {if is_one_day { time(span.to) } else { moment(span.to) }}"
+}
+
+// A count of slots, such as "1½ hours" or "2 days 3 hours".
+pub fn length(count: Int) -> Text {
+  days = (count / slots.per_day).with_noun("day", "days")
+  rest = count % slots.per_day
+  if count < slots.per_day {
+    hours(rest)
+  } else if rest == 0 {
+    days
+  } else {
+    "{days} {hours(rest)}"
+  }
+}
+
+fn hours(count: Int) -> Text {
+  if count == 1 { return "½ hour" }
+  whole = count / slots.per_hour
+  if count % slots.per_hour == 1 { "{whole}½ hours" } else { whole.with_noun("hour", "hours") }
+}
+
+// Such as "Sanding the portrait".
+pub fn job(plan: Plan, ref: StepRef) -> Text {
+  capitalized("{plan.step(ref).name} {plan.paintings[ref.painting].nickname}")
+}
+
+pub fn sentence(plan: Plan, clash: Clash) -> Text {
+  match clash.trouble {
+    :endangers(hazard, victim) =>
+      "{job(plan, clash.cause)} {threat(plan, hazard, victim, clash.span)}."
+    :late => {
+      painting = capitalized(plan.paintings[clash.cause.painting].nickname)
+      "{painting} won’t be ready until {length(clash.span.to - clash.span.from)} after its owner comes for it."
+    }
+  }
+}
+
+fn threat(plan: Plan, hazard: Hazard, victim: StepRef, span: Span) -> Text {
+  painting = plan.paintings[victim.painting].nickname
+  step = plan.step(victim)
+  doing = "{uncapitalized(step.name)} {painting}"
+  match hazard {
+    :dust => "raises dust while {painting} is tacky"
+    :damp => "dampens the air while {painting} is tacky"
+    :hands => "needs your hands while you’re still {doing}"
+    :flat_table if span.from < step.work_ends() => "needs the flat table while you’re {doing} on it"
+    :flat_table => "needs the flat table while {painting} is drying on it"
+  }
+}
+
+fn capitalized(text: Str) -> Text {
+  (first, rest) = split_first(text)
+  unicode.upper(first) + rest
+}
+
+// A name with other capitals, such as "UV scanning", is left as it is.
+pub fn uncapitalized(text: Str) -> Text {
+  (first, rest) = split_first(text)
+  if unicode.lower(rest) == rest { unicode.lower(first) + rest } else { text }
+}
+
+fn split_first(text: Str) -> (Str, Str) {
+  for letter in text.chars {
+    size = "{letter}".size
+    return (text[..size], text[size..])
+  }
+
+  ("", "")
+}

@@ -1,0 +1,42 @@
+import messages
+import ./rules/fixtures { at, harbor, monday, plan_of, portrait, tuesday }
+import ./rules/sample
+import ./rules/steps { Step }
+import ./rules/treatments { Treatment }
+
+with Intl = messages.English {}
+
+fn sentences(plan: Plan) -> List<Text> { clashes.find(plan).map(clash => sentence(plan, clash)) }
+
+test "times and lengths read as she would say them" {
+  expect [0, 1, 18, 24, 25, 29, 48].map(slot => time(slot))
+    == ["midnight", "12:30 am", "9 am", "noon", "12:30 pm", "2:30 pm", "midnight"]
+  expect [1, 2, 3, 48, 49, 102].map(count => length(count))
+    == ["½ hour", "1 hour", "1½ hours", "1 day", "1 day ½ hour", "2 days 3 hours"]
+  expect period(Span { from: at(monday, 9), to: at(monday, 12) }) == "Mon Mar 1, 9 am to noon"
+  expect period(Span { from: at(monday, 9), to: at(tuesday, 9) })
+    == "Mon Mar 1, 9 am to Tue Mar 2, 9 am"
+}
+
+test "her own names fit into a sentence" {
+  expect capitalized("étude") == "Étude" and capitalized("") == ""
+  expect uncapitalized("Gluing") == "gluing" and uncapitalized("UV scanning") == "UV scanning"
+}
+
+test "the sample has the same three clashes on every day of the week" {
+  expect sentences(sample.studio(monday + each(0..7))) == [
+    "Sanding the portrait raises dust while the harbor scene is tacky.",
+    "Flattening the orchard needs the flat table while the still life is drying on it.",
+    "The nocturne won’t be ready until 3 hours after its owner comes for it.",
+  ]
+}
+
+test "the other clashes have sentences too" {
+  varnishing = Step { ..Treatment.varnishing.step(at(monday, 9)), place: :flat_table }
+  flattening = Treatment.flattening.step(at(monday, 10))
+  expect sentences(plan_of([portrait([flattening]), harbor([varnishing])])) == [
+    "Flattening the portrait needs your hands while you’re still varnishing the harbor scene.",
+    "Flattening the portrait needs the flat table while you’re varnishing the harbor scene on it.",
+    "Flattening the portrait dampens the air while the harbor scene is tacky.",
+  ]
+}
