@@ -5,6 +5,7 @@ import ./rules/clashes { Clash }
 import ./rules/hazards { Hazard }
 import ./rules/plan { Plan, StepRef }
 import ./rules/slots { Span }
+import ./rules/steps { Step }
 
 // Such as "9 am", "noon" or "2:30 pm".
 pub fn time(slot: Int) -> Text {
@@ -56,6 +57,11 @@ fn hours(count: Int) -> Text {
 // Such as "Sanding the portrait".
 pub fn job(plan: Plan, ref: StepRef) -> Text {
   capitalized("{plan.step(ref).name} {plan.paintings[ref.painting].nickname}")
+}
+
+pub fn summary(step: Step) -> Text {
+  handwork = "{period(step.handwork())} · {step.place.label}"
+  if step.wait == 0 { handwork } else { "{handwork} · Dry by {moment(step.dry_at())}" }
 }
 
 pub fn sentence(plan: Plan, clash: Clash) -> Text {

@@ -1,0 +1,14 @@
+// What the page tests share. Their clock starts on Monday, March 1, 2027, at 9 in the morning.
+import test_tabs { BrowserTab, css }
+
+// The left edge and the width of a band of the calendar, in pixels. At first a working day is 224
+// wide, with 9 o'clock at 18 and then 24 to the hour, and a day off is 48 wide.
+pub fn drawn_at(tab: BrowserTab, selector: Str) -> (Int, Int) {
+  style = tab.attribute(css(selector), "style") else panic("this isn't a band")
+  (pixels(style, "left:"), pixels(style, "width:"))
+}
+
+fn pixels(style: Str, property: Str) -> Int {
+  rest = style.cut_text(property).1 else panic("the style lacks this property")
+  rest.cut_text("px").0.trim().to_int() else panic("that isn't a whole number of pixels")
+}

@@ -1,0 +1,5 @@
+// Her plan.
+import ../rules/sample
+import ./clock
+
+pub var plan = sample.studio(clock.today)

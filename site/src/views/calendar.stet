@@ -1,0 +1,62 @@
+// The calendar has names down its left side, and beside them a sheet of days that scrolls.
+import ../rules/paintings { Painting }
+import ../rules/scale
+import ../rules/slots { Span }
+import ../state/clock
+import ../state/studio
+import ../state/viewport
+import ../wording
+import ./parts { Band, Thumbnail }
+import ./track { Track }
+
+pub view Calendar() {
+  <section class="calendar zoom-{viewport.zoom.name}" aria-label="Calendar">
+    <div class="names">
+      <div class="corner"></div>
+      for index, painting in studio.plan.paintings key index { <Name painting={painting}/> }
+    </div>
+    <div id="scroller">
+      <div id="sheet" style.width="{viewport.axis.width()}px">
+        for day in viewport.first_day..viewport.first_day + scale.days_shown { <Day day={day}/> }
+        <Band class="past" span={Span { from: 0, to: clock.now }}/>
+        for index, painting in studio.plan.paintings key index {
+          <Track index={index} painting={painting}/>
+        }
+      </div>
+    </div>
+  </section>
+}
+
+view Name(painting: Painting) {
+  <div class="name paint-{painting.picture.name}">
+    <Thumbnail picture={painting.picture}/>
+    <span>
+      <cite>{painting.title}</cite>
+      <small>"Due {wording.moment(painting.collection)}"</small>
+    </span>
+  </div>
+}
+
+view Day(day: Int) {
+  midnight = day * slots.per_day
+  shift = studio.plan.hours.shift_on(day)
+
+  if shift.is_worked {
+    <Band class="shift" span={Span { from: midnight + shift.opens, to: midnight + shift.closes }}/>
+    for slot in midnight + shift.opens..midnight + shift.closes {
+      if slot % slots.per_hour != 0 { continue }
+      <Band class="hour" aria-hidden="true" span={Span { from: slot, to: slot + 1 }}>
+        "{wording.clock_hour(slot)}"
+      </Band>
+    }
+  }
+  <Band
+    class="day"
+    class.today={day == clock.today}
+    class.off={not shift.is_worked}
+    span={Span { from: midnight, to: midnight + slots.per_day }}
+  >
+    <b>{wording.weekday(day)}</b>
+    if shift.is_worked { " {wording.date(day)}" }
+  </Band>
+}

@@ -1,0 +1,36 @@
+import test_tabs { css, open_blank_tab, open_tab, wait }
+import ../helpers { drawn_at }
+
+with test_tabs
+
+test "a first visit lists six paintings and their collections" {
+  tab = open_tab("/")
+  expect tab.texts(css(".name cite"))[..2] == ["Harbor at Low Tide", "Mrs. Aldous in Red"]
+  expect tab.texts(css(".name small")) == [
+    "Due Fri Mar 5, noon",
+    "Due Mon Mar 15, noon",
+    "Due Wed Mar 17, noon",
+    "Due Fri Mar 19, noon",
+    "Due Fri Mar 5, 2 pm",
+    "Due Mon Mar 22, noon",
+  ]
+  expect drawn_at(tab, "#track-0 .collected").0 == 4 * 224 + 18 + 3 * 24
+}
+
+test "a step is a block of handwork, and then a tail that runs through the nights" {
+  tab = open_tab("/")
+  expect drawn_at(tab, ".block:has(#step-0-1)") == (224 + 18, 48)
+  expect drawn_at(tab, "#track-0 .tacky") == (224 + 18 + 48, 2 * 224)
+  expect tab.texts(css("#track-0 .tail")) == ["drying", "tacky in the back room"]
+  expect tab.attribute("Varnishing the harbor scene", "data-tip")
+    == "Tue Mar 2, 9 am to 11 am · Easel, back room · Dry by Thu Mar 4, 11 am"
+}
+
+test "the calendar goes by her own clock, and keeps up with it" {
+  tab = open_blank_tab()
+  tab.set_time_zone("Pacific/Honolulu")
+  tab.visit("/")
+  expect tab.texts(css(".today")) == ["Sun"] and drawn_at(tab, ".past") == (0, 46)
+  wait(61m)
+  expect tab.texts(css(".today")) == ["Mon Mar 1"] and drawn_at(tab, ".past") == (0, 48)
+}

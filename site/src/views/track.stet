@@ -1,0 +1,76 @@
+// One painting's row of the calendar.
+import icons { Icon }
+import ../rules/paintings { Painting }
+import ../rules/plan { StepRef }
+import ../rules/slots { Span }
+import ../rules/steps { Step }
+import ../wording
+import ./parts { Band }
+
+pub view Track(index: Size, painting: Painting) {
+  <div
+    id="track-{index}"
+    class="track paint-{painting.picture.name}"
+    role="group"
+    aria-label={painting.title}
+  >
+    <Band class="collected" span={Span { from: painting.collection, to: slots.last_slot }}>
+      <Icon name={icons.flag}/>
+      // The word would run into the caption of a step that's late.
+      if painting.steps.all(step => step.dry_at() < painting.collection) { "Collection" }
+    </Band>
+    for position, step in painting.steps key position {
+      // A caption may run on until the next step begins.
+      caption_ends = painting.steps.get(position + 1)?.start else slots.last_slot
+      <Band class="caption" aria-hidden="true" span={Span { from: step.start, to: caption_ends }}>
+        {step.name}
+      </Band>
+      <Tail step={step}/>
+      <Block
+        ref={StepRef { painting: index, step: position }}
+        step={step}
+        nickname={painting.nickname}
+      />
+    }
+  </div>
+}
+
+view Tail(step: Step) {
+  is_flat = step.place == :flat_table
+
+  <Band class="tail" class.tacky={step.is_tacky} class.flat={is_flat} span={step.drying()}>
+    <span>
+      if step.is_tacky {
+        "tacky in the {step.place.room.label}"
+      } else if is_flat {
+        "drying on the table"
+      } else {
+        "drying"
+      }
+    </span>
+  </Band>
+}
+
+view Block(ref: StepRef, step: Step, nickname: Str) {
+  <Band class="block" span={step.handwork()}>
+    <button
+      id="step-{ref.painting}-{ref.step}"
+      class="plain"
+      aria-label="{step.name} {nickname}"
+      data-tip={wording.summary(step)}
+    >
+      <StepIcon step={step}/>
+    </button>
+  </Band>
+}
+
+// The icon shows the step's strongest demand on the studio.
+view StepIcon(step: Step) {
+  match step.air {
+    :dusty => <Icon name={icons.wind}/>
+    :damp => <Icon name={icons.droplets}/>
+    :clean if step.is_tacky => <Icon name={icons.paintbrush}/>
+    :clean if step.place == :flat_table => <Icon name={icons.weight}/>
+    :clean => <Icon name={icons.hand}/>
+  }
+}

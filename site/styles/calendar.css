@@ -1,0 +1,69 @@
+.calendar {
+  --ruler: 46px;
+  --track: 58px;
+  display: grid;
+  grid-template-columns: auto minmax(0, 1fr);
+  -webkit-user-select: none;
+  user-select: none;
+}
+
+.names { width: 250px; border-right: 1px solid var(--rule) }
+.corner { height: var(--ruler) }
+
+.name {
+  display: flex;
+  align-items: center;
+  gap: 10px;
+  height: var(--track);
+  padding: 0 4px 0 14px;
+  border-top: 1px solid var(--rule);
+  box-shadow: inset 4px 0 var(--paint);
+
+  span { min-width: 0 }
+  cite, small { display: block; overflow: hidden; text-overflow: ellipsis; white-space: nowrap }
+  cite { font: italic 600 16px / 1.25 var(--font-heading) }
+  small { color: var(--faint-ink); font-size: 11.5px }
+}
+
+#scroller { overflow: auto hidden; overscroll-behavior-x: contain; scrollbar-width: thin }
+
+#sheet {
+  position: relative;
+  isolation: isolate;
+  overflow: clip;
+  padding-top: var(--ruler);
+  background: var(--night);
+}
+
+/* This has no specificity, so that any kind of band can override it. */
+:where(.band) { position: absolute; top: 0; bottom: 0; white-space: nowrap; pointer-events: none }
+
+.shift { background: var(--paper) }
+
+.day {
+  overflow: hidden;
+  color: var(--faint-ink);
+  font-size: 13px;
+  line-height: 28px;
+  text-align: center;
+
+  b { color: var(--foreground) }
+  &.off b { color: inherit; font-size: 11px; font-weight: 400 }
+  &.today, &.today b { color: var(--primary-text) }
+}
+
+.hour {
+  top: 29px;
+  border-left: 1px solid color-mix(in srgb, var(--rule) 40%, transparent);
+  color: var(--faint-ink);
+  font-size: 10px;
+  text-indent: 2px;
+}
+
+.zoom-fortnight .hour { display: none }
+
+.past {
+  top: 29px;
+  border-right: 2px solid var(--primary-text);
+  background: color-mix(in srgb, var(--faint-ink) 10%, transparent);
+}
