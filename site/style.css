@@ -1,6 +1,7 @@
 @import "stet/look";
 @import "./styles/calendar.css";
 @import "./styles/track.css";
+@import "./styles/clashes.css";
 
 @palette { color: #9a5a1c; gray: warm }
 
@@ -52,6 +53,14 @@ main {
   border-radius: 12px;
   background: var(--paper);
   box-shadow: 0 8px 24px -16px #3c280a66;
+}
+
+.below {
+  display: grid;
+  align-items: start;
+  gap: 14px 24px;
+
+  h2 { margin: 0 0 8px; font-size: 1.2rem; font-weight: 600 }
 }
 
 .thumbnail {

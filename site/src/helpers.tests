@@ -1,6 +1,15 @@
 // What the page tests share. Their clock starts on Monday, March 1, 2027, at 9 in the morning.
 import test_tabs { BrowserTab, css }
 
+pub const dust_clash = "Sanding the portrait raises dust while the harbor scene is tacky."
+
+pub const table_clash =
+  "Flattening the orchard needs the flat table while the still life is drying on it."
+
+pub const late_clash = "The nocturne won’t be ready until 3 hours after its owner comes for it."
+
+pub fn clash_sentences(tab: BrowserTab) -> List<Text> { tab.texts(css(".clashes li p")) }
+
 // The left edge and the width of a band of the calendar, in pixels. At first a working day is 224
 // wide, with 9 o'clock at 18 and then 24 to the hour, and a day off is 48 wide.
 pub fn drawn_at(tab: BrowserTab, selector: Str) -> (Int, Int) {

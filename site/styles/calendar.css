@@ -67,3 +67,11 @@
   border-right: 2px solid var(--primary-text);
   background: color-mix(in srgb, var(--faint-ink) 10%, transparent);
 }
+
+.lane, .lane-name { position: relative; height: 21px; background: color-mix(in srgb, var(--gilt) 7%, transparent); border-top: 1px solid var(--rule) }
+.lane-name { padding-right: 12px; color: var(--faint-ink); font-size: 11.5px; line-height: 20px; text-align: right; white-space: nowrap }
+
+.lane {
+  .working { inset-block: 4px; border-radius: 3px; background: var(--paint) }
+  .waiting { inset-block: 6px; background: color-mix(in srgb, var(--paint) 32%, transparent) }
+}

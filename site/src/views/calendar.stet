@@ -1,11 +1,14 @@
 // The calendar has names down its left side, and beside them a sheet of days that scrolls.
+import ../rules/lanes { Lane }
 import ../rules/paintings { Painting }
 import ../rules/scale
 import ../rules/slots { Span }
 import ../state/clock
+import ../state/shown
 import ../state/studio
 import ../state/viewport
 import ../wording
+import ./lane { LaneRow }
 import ./parts { Band, Thumbnail }
 import ./track { Track }
 
@@ -14,14 +17,18 @@ pub view Calendar() {
     <div class="names">
       <div class="corner"></div>
       for index, painting in studio.plan.paintings key index { <Name painting={painting}/> }
+      for lane in Lane.all {
+        <div class="lane-name" aria-hidden="true">{lane.label}</div>
+      }
     </div>
     <div id="scroller">
       <div id="sheet" style.width="{viewport.axis.width()}px">
         for day in viewport.first_day..viewport.first_day + scale.days_shown { <Day day={day}/> }
         <Band class="past" span={Span { from: 0, to: clock.now }}/>
-        for index, painting in studio.plan.paintings key index {
+        for index, painting in shown.plan.paintings key index {
           <Track index={index} painting={painting}/>
         }
+        for lane in Lane.all { <LaneRow lane={lane}/> }
       </div>
     </div>
   </section>

@@ -4,6 +4,7 @@ import ../rules/paintings { Painting }
 import ../rules/plan { StepRef }
 import ../rules/slots { Span }
 import ../rules/steps { Step }
+import ../state/shown
 import ../wording
 import ./parts { Band }
 
@@ -31,6 +32,13 @@ pub view Track(index: Size, painting: Painting) {
         step={step}
         nickname={painting.nickname}
       />
+    }
+    for i, clash in shown.open_clashes key i {
+      if clash.steps().any(ref => ref.painting == index) {
+        <Band class="clash-mark" aria-hidden="true" span={clash.span}>
+          <span class="pin">"{i + 1}"</span>
+        </Band>
+      }
     }
   </div>
 }

@@ -1,0 +1,41 @@
+import test_tabs { css, open_tab, wait }
+import ../helpers { clash_sentences, drawn_at, dust_clash, late_clash, table_clash }
+
+with test_tabs
+
+test "each clash has a sentence and a time" {
+  tab = open_tab("/")
+  expect tab.is_visible("3 things to sort out")
+  expect clash_sentences(tab) == [dust_clash, table_clash, late_clash]
+  expect tab.texts(css(".clashes small"))
+    == ["Tue Mar 2, 1 pm to 3 pm", "Wed Mar 3, 11 am to Thu Mar 4, 1 pm", "Fri Mar 5, 2 pm to 5 pm"]
+}
+
+test "a clash is marked on both paintings, and on what they're sharing" {
+  tab = open_tab("/")
+  expect List.filled_by(6, i => tab.texts(css("#track-{i} .pin")).join(","))
+    == ["1", "1", "2", "2", "3", ""]
+  for row in ["#track-0", "#track-1", "#lane-back_air"] {
+    expect drawn_at(tab, "{row} .clash-mark") == (224 + 18 + 4 * 24, 48)
+  }
+
+  expect drawn_at(tab, "#lane-flat_table .clash-mark") == (2 * 224 + 18 + 48, 224 + 48)
+  expect tab.count(css(".lane .clash-mark")) == 2
+}
+
+test "the lanes show who has booked her hands, the table and the air" {
+  tab = open_tab("/")
+  lanes = ["hands", "flat_table", "front_air", "back_air"]
+  expect lanes.map(lane => tab.count(css("#lane-{lane} .working"))) == [24, 4, 2, 9]
+  expect lanes.map(lane => tab.count(css("#lane-{lane} .waiting"))) == [0, 4, 0, 8]
+  expect drawn_at(tab, "#lane-flat_table .waiting.paint-lemons") == (2 * 224 + 18 + 48, 2 * 224)
+}
+
+test "a clash stays until it's over" {
+  set_time_limit(120s)
+  tab = open_tab("/")
+  wait(29h + 45m)
+  expect clash_sentences(tab) == [dust_clash, table_clash, late_clash]
+  wait(20m)
+  expect clash_sentences(tab) == [table_clash, late_clash]
+}
