@@ -47,6 +47,8 @@ main {
   em { color: var(--primary-text); font-weight: 400 }
 }
 
+.tools { display: flex; flex-wrap: wrap; gap: 4px; margin-left: auto }
+
 .board {
   overflow: clip;
   border: 1px solid var(--rule);

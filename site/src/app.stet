@@ -2,10 +2,11 @@
 import widgets/tooltips
 import ./views/calendar { Calendar }
 import ./views/clash_list { ClashList }
+import ./views/masthead { Masthead }
 
 view Page() {
   <main>
-    <header class="masthead"><h1>"While the Varnish " <em>"Dries"</em></h1></header>
+    <Masthead/>
     <div class="board"><Calendar/></div>
     <div class="below"><ClashList/></div>
     <tooltips.Tooltips/>

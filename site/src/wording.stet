@@ -4,6 +4,7 @@ import unicode
 import ./rules/clashes { Clash }
 import ./rules/hazards { Hazard }
 import ./rules/plan { Plan, StepRef }
+import ./rules/remedies { Remedy }
 import ./rules/slots { Span }
 import ./rules/steps { Step }
 
@@ -85,6 +86,27 @@ fn threat(plan: Plan, hazard: Hazard, victim: StepRef, span: Span) -> Text {
     :hands => "needs your hands while you’re still {doing}"
     :flat_table if span.from < step.work_ends() => "needs the flat table while you’re {doing} on it"
     :flat_table => "needs the flat table while {painting} is drying on it"
+  }
+}
+
+pub fn offer(plan: Plan, remedy: Remedy) -> Text {
+  match remedy {
+    :move(ref, start) => "Move {uncapitalized(plan.step(ref).name)} to {moment(start)}"
+    :relocate(ref, place) => "Do the {uncapitalized(plan.step(ref).name)} in the {place.room.label}"
+  }
+}
+
+pub fn move_made(before: Plan, after: Plan, ref: StepRef) -> Text {
+  "{job(after, ref)} now starts {moment(after.step(ref).start)}.{push_note(before, after, ref)}"
+}
+
+// A sentence to add to another, or nothing if no step was pushed.
+pub fn push_note(before: Plan, after: Plan, ref: StepRef) -> Text {
+  pushed = before.refs().count(other => other != ref and after.step(other) != before.step(other))
+  if pushed == 0 {
+    ""
+  } else {
+    " That pushes {pushed.with_noun("later step", "later steps")} along."
   }
 }
 

@@ -44,6 +44,8 @@
   .calm svg { flex: none; width: 36px; height: 36px; color: var(--primary-text) }
 }
 
+.remedies { display: flex; flex-direction: column; gap: 3px; margin-left: auto }
+
 .pair {
   display: flex;
   justify-content: center;

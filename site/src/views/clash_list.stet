@@ -1,6 +1,9 @@
 import icons { Icon }
 import ../rules/clashes { Clash }
+import ../rules/remedies { Remedy }
+import ../state/clock
 import ../state/shown
+import ../state/studio
 import ../wording
 import ./parts { Thumbnail }
 
@@ -35,5 +38,27 @@ view ClashNote(number: Int, clash: Clash) {
       <p>{wording.sentence(shown.plan, clash)}</p>
       <small>{wording.period(clash.span)}</small>
     </div>
+    <Remedies clash={clash}/>
   </li>
+}
+
+view Remedies(clash: Clash) {
+  live offered = remedies.suggest(shown.plan, clash, clock.now)
+
+  <div class="remedies">
+    for i, remedy in @offered key i {
+      // The second half of a double click would land on the next clash's remedy.
+      <button class="small" on.click={if event.click_count < 2 { accept(remedy) }}>
+        {wording.offer(shown.plan, remedy)}
+      </button>
+    }
+  </div>
+}
+
+fn accept(remedy: Remedy) {
+  changed = remedy.applied_to(studio.plan)
+  studio.apply(changed, match remedy {
+    :move(ref, _) => wording.move_made(studio.plan, changed, ref)
+    :relocate(ref, place) => "{wording.job(changed, ref)} is now in the {place.room.label}."
+  })
 }

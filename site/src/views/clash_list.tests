@@ -39,3 +39,12 @@ test "a clash stays until it's over" {
   wait(20m)
   expect clash_sentences(tab) == [table_clash, late_clash]
 }
+
+test "taking the remedies leaves the studio calm, and a double click takes only one" {
+  tab = open_tab("/")
+  tab.double_click("Do the sanding in the front room")
+  expect clash_sentences(tab) == [table_clash, late_clash]
+  tab.click("Move framing to Fri Mar 5, 1 pm")
+  tab.click("Move flattening to Fri Mar 5, 2 pm")
+  expect tab.is_visible("All is calm") and tab.count(css(".clash-mark")) == 0
+}

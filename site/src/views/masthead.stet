@@ -1,0 +1,21 @@
+import icons { Icon }
+import ../state/studio
+
+pub view Masthead() {
+  <header class="masthead">
+    <h1>"While the Varnish " <em>"Dries"</em></h1>
+    <div class="tools">
+      <button class="ghost" disabled={not studio.can_undo} on.click={studio.undo()}>
+        <Icon name={icons.undo_2}/>"Undo"
+      </button>
+      <button class="ghost" disabled={not studio.can_redo} on.click={studio.redo()}>
+        <Icon name={icons.redo_2}/>"Redo"
+      </button>
+    </div>
+  </header>
+  if studio.is_unreadable {
+    <p class="alert warning" role="alert">
+      "The plan that was saved in this browser can’t be read, so this is the sample studio."
+    </p>
+  }
+}
