@@ -2,6 +2,7 @@
 @import "./styles/calendar.css";
 @import "./styles/track.css";
 @import "./styles/clashes.css";
+@import "./styles/holding.css";
 
 @palette { color: #9a5a1c; gray: warm }
 
@@ -13,6 +14,7 @@
   --rule: light-dark(#e0d6c3, #403830);
   --faint-ink: light-dark(#6d6253, #b3a795);
   --alarm: light-dark(#bf2a1d, #ff8a78);
+  --lamp: light-dark(#fff3b0, #5e4d1c);
   --gilt: #c39a45;
 }
 

@@ -1,13 +1,15 @@
 // A studio calendar for a paintings conservator, in which drying time is a booking.
 import widgets/tooltips
+import ./state/commands
 import ./views/calendar { Calendar }
 import ./views/clash_list { ClashList }
+import ./views/ledge { Ledge }
 import ./views/masthead { Masthead }
 
 view Page() {
-  <main>
+  <main on.keydown={commands.press(event)}>
     <Masthead/>
-    <div class="board"><Calendar/></div>
+    <div class="board"><Ledge/><Calendar/></div>
     <div class="below"><ClashList/></div>
     <tooltips.Tooltips/>
   </main>

@@ -10,6 +10,16 @@ pub const late_clash = "The nocturne won’t be ready until 3 hours after its ow
 
 pub fn clash_sentences(tab: BrowserTab) -> List<Text> { tab.texts(css(".clashes li p")) }
 
+pub fn ledge_says(tab: BrowserTab) -> Text { tab.texts(css(".ledge p")).join(" ") }
+
+// When each step of a painting is worked on, according to its block's tooltip.
+pub fn handwork_of(tab: BrowserTab, track: Int) -> List<Text> {
+  List.filled_by(tab.count(css("#track-{track} .block")), step => {
+    tip = tab.attribute(css("#step-{track}-{step}"), "data-tip") else panic("a block has a tooltip")
+    "{tip.cut_text(" · ").0}"
+  })
+}
+
 // The left edge and the width of a band of the calendar, in pixels. At first a working day is 224
 // wide, with 9 o'clock at 18 and then 24 to the hour, and a day off is 48 wide.
 pub fn drawn_at(tab: BrowserTab, selector: Str) -> (Int, Int) {

@@ -28,6 +28,7 @@
     background: linear-gradient(#fff2, transparent) var(--paint);
     box-shadow: 0 1px 2px #0005;
     color: white;
+    scroll-margin-inline: 80px;
     cursor: grab;
     pointer-events: auto;
   }

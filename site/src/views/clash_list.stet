@@ -2,6 +2,7 @@ import icons { Icon }
 import ../rules/clashes { Clash }
 import ../rules/remedies { Remedy }
 import ../state/clock
+import ../state/hand
 import ../state/shown
 import ../state/studio
 import ../wording
@@ -38,7 +39,7 @@ view ClashNote(number: Int, clash: Clash) {
       <p>{wording.sentence(shown.plan, clash)}</p>
       <small>{wording.period(clash.span)}</small>
     </div>
-    <Remedies clash={clash}/>
+    if hand.held is none { <Remedies clash={clash}/> }
   </li>
 }
 

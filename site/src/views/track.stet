@@ -4,14 +4,17 @@ import ../rules/paintings { Painting }
 import ../rules/plan { StepRef }
 import ../rules/slots { Span }
 import ../rules/steps { Step }
+import ../state/hand
 import ../state/shown
 import ../wording
+import ./lights { Lights }
 import ./parts { Band }
 
 pub view Track(index: Size, painting: Painting) {
   <div
     id="track-{index}"
     class="track paint-{painting.picture.name}"
+    class.lit={hand.held?.painting == index}
     role="group"
     aria-label={painting.title}
   >
@@ -20,6 +23,7 @@ pub view Track(index: Size, painting: Painting) {
       // The word would run into the caption of a step that's late.
       if painting.steps.all(step => step.dry_at() < painting.collection) { "Collection" }
     </Band>
+    if hand.held is some(held) and held.painting == index { <Lights held={held}/> }
     for position, step in painting.steps key position {
       // A caption may run on until the next step begins.
       caption_ends = painting.steps.get(position + 1)?.start else slots.last_slot
@@ -60,12 +64,16 @@ view Tail(step: Step) {
 }
 
 view Block(ref: StepRef, step: Step, nickname: Str) {
-  <Band class="block" span={step.handwork()}>
+  live is_held = hand.held == ref
+
+  <Band class="block" class.held={@is_held} span={step.handwork()}>
     <button
-      id="step-{ref.painting}-{ref.step}"
+      id={hand.block_id(ref)}
       class="plain"
       aria-label="{step.name} {nickname}"
       data-tip={wording.summary(step)}
+      aria-pressed={@is_held}
+      on.click={if @is_held { hand.put_down() } else { hand.pick_up(ref) }}
     >
       <StepIcon step={step}/>
     </button>

@@ -1,0 +1,43 @@
+// The starts that a step in her hand can stop at, and how she gets from one to another.
+import ./plan { Plan, StepRef }
+import ./push
+import ./slots { Slot, Span }
+
+pub type Direction = earlier | later
+
+// Every start that's in working hours and after the wait before it, whether it's safe or not.
+pub fn all(plan: Plan, ref: StepRef, within: Span) -> List<Slot> {
+  steps = plan.paintings[ref.painting].steps
+  var starts = List<Slot>()
+  for slot in within.from..within.to {
+    if Slot.of(slot) is some(start) and push.can_start(steps, ref.step, start, plan.hours) {
+      starts.push(start)
+    }
+  }
+
+  starts
+}
+
+pub fn next(starts: [Slot], from: Slot, direction: Direction) -> Slot? {
+  match direction {
+    :earlier => starts.last_where(start => start < from)
+    :later => starts.first_where(start => start > from)
+  }
+}
+
+// Joins starts that follow one another, so that each run of them can be lit as one place.
+pub fn runs(starts: [Slot]) -> List<Span> {
+  var joined = List<Span>()
+  for start in starts {
+    if edit joined.last() is some(run) and run.to == start {
+      run.to += 1
+    } else {
+      joined.push(Span { from: start, to: start + 1 })
+    }
+  }
+
+  joined
+}
+
+expect runs([3, 4, 5, 9]) == [Span { from: 3, to: 6 }, Span { from: 9, to: 10 }]
+expect next([3, 4, 9], 4, :later) == 9 and next([3, 4, 9], 3, :earlier) is none

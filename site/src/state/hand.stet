@@ -1,0 +1,81 @@
+// The step that she has picked up. Nothing is saved until she puts it down.
+import ../rules/plan { Plan, StepRef }
+import ../rules/safety
+import ../rules/slots { Slot, Span }
+import ../rules/stops { Direction }
+import ../wording
+import ./clock
+import ./studio
+import ./viewport
+
+data Grip { ref: StepRef, taken_from: Plan }
+
+var grip: Grip? = none
+
+// A step's position means nothing in another plan, so any change takes it out of her hand.
+pub live held: StepRef? = if @grip is some(grip) and grip.taken_from == studio.plan {
+  grip.ref
+} else {
+  none
+}
+
+// The plan as it would be if she put the step down now.
+pub var preview = studio.plan
+
+pub live reachable: List<Slot> = if @held is some(ref) {
+  stops.all(studio.plan, ref, viewport.axis.span)
+} else {
+  []
+}
+
+live still_to_come = Span { ..viewport.axis.span, from: max(viewport.axis.span.from, clock.now) }
+
+pub live lit: List<Slot> = if @held is some(ref) {
+  safety.safe_starts(studio.plan, ref, @still_to_come)
+} else {
+  []
+}
+
+// Without this, an undo that brought back the old plan would bring back the grip too.
+task let_go_after_change {
+  restart on studio.plan
+
+  if @held is none { let_go() }
+}
+
+pub fn pick_up(ref: StepRef) {
+  @grip = Grip { ref, taken_from: studio.plan }
+  @preview = studio.plan
+}
+
+// Each aim starts again from the saved plan, so pushed steps spring back when she retreats.
+pub fn aim(start: Slot) {
+  ref = @held else return
+  if @preview.step(ref).start == start { return }
+  var moved = studio.plan
+
+  // This fails only at the very end of the calendar, where the step stays at its last stop.
+  moved.move_step(ref, start) catch _ { return }
+  @preview = moved
+}
+
+// The next of these starts from where she's holding the step.
+pub fn next_among(starts: [Slot], direction: Direction) -> Slot? {
+  stops.next(starts, @preview.step(try @held).start, direction)
+}
+
+pub fn step_among(starts: [Slot], direction: Direction) {
+  ref = @held else return
+  aim(next_among(starts, direction) else return)
+  Window.scroll_into_view(block_id(ref))
+}
+
+pub fn put_down() {
+  ref = @held else return
+  let_go()
+  studio.apply(@preview, wording.move_made(studio.plan, @preview, ref))
+}
+
+pub fn let_go() { @grip = none }
+
+pub fn block_id(ref: StepRef) -> HtmlName { "step-{ref.painting}-{ref.step}" }

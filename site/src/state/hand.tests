@@ -1,0 +1,82 @@
+import test_tabs { css, open_tab }
+import ../helpers { clash_sentences, drawn_at, dust_clash, handwork_of, ledge_says }
+
+with test_tabs
+
+const varnishing = "Varnishing the harbor scene"
+
+test "picking up a step lights its safe places, and a click puts it in one" {
+  tab = open_tab("/")
+  tab.click("Framing the nocturne")
+
+  // The retouching is dry on Friday at 1, and the owner comes at 2.
+  expect drawn_at(tab, "#track-4 .glow") == (4 * 224 + 18 + 4 * 24, 24)
+  expect tab.count(css(".dot")) == 1
+  tab.click(css(".glow"))
+  expect ledge_says(tab) == "Framing the nocturne now starts Fri Mar 5, 1 pm."
+  expect tab.count(css(".glow")) == 0 and clash_sentences(tab).size == 2
+}
+
+test "a step that has no safe place says so" {
+  tab = open_tab("/")
+  tab.click(varnishing)
+  expect tab.count(css(".glow")) == 0 and tab.is_disabled("Later safe place")
+  expect ledge_says(tab)
+    == "{dust_clash} Nowhere in these weeks is safe, so something else has to change."
+}
+
+test "a move pushes only that painting's later steps, and one undo puts them all back" {
+  tab = open_tab("/")
+  before = List.filled_by(6, track => handwork_of(tab, track))
+  tab.press_in("Cleaning the harbor scene", "enter")
+  for _ in 0..20 { tab.press("right") }
+  tab.press("enter")
+  expect ledge_says(tab)
+    == "Cleaning the harbor scene now starts Tue Mar 2, 1:30 pm. That pushes 2 later steps along."
+  expect handwork_of(tab, 0)
+    == ["Tue Mar 2, 1:30 pm to 3:30 pm", "Wed Mar 3, 9 am to 11 am", "Fri Mar 5, 11 am to noon"]
+  for track in 1..6 { expect handwork_of(tab, track) == before[track] }
+
+  tab.press("ctrl+z")
+  expect handwork_of(tab, 0) == before[0] and tab.is_disabled("Undo")
+  expect not tab.is_visible("Put down")
+}
+
+test "pushed steps spring back if she returns to where she began" {
+  tab = open_tab("/")
+  tab.click(varnishing)
+  for _ in 0..13 { tab.press("right") }
+  expect handwork_of(tab, 0)[2] == "Fri Mar 5, 11 am to noon"
+  for _ in 0..13 { tab.press("left") }
+  tab.click("Put down")
+  expect handwork_of(tab, 0)[2] == "Fri Mar 5, 9 am to 10 am" and tab.is_disabled("Undo")
+}
+
+test "a step can't be moved into the wait before it" {
+  tab = open_tab("/")
+  tab.click(varnishing)
+  tab.press("left")
+  expect handwork_of(tab, 0)[1] == "Tue Mar 2, 9 am to 11 am"
+}
+
+test "she can hop to a safe place, and Escape puts the step back" {
+  tab = open_tab("/")
+  tab.click("Examining the orchard")
+  tab.press("shift+left")
+  expect handwork_of(tab, 3)[0] == "Mon Mar 1, noon to 1 pm"
+    and ledge_says(tab) == "It’s safe here."
+  tab.press("left")
+  expect ledge_says(tab)
+    == "Examining the orchard needs your hands while you’re still cleaning the harbor scene."
+  tab.press("escape")
+  expect handwork_of(tab, 3)[0] == "Tue Mar 2, 11 am to noon" and tab.is_disabled("Undo")
+}
+
+test "a change in another tab takes the step out of her hand for good" {
+  (tab, other) = (open_tab("/"), open_tab("/"))
+  tab.click(varnishing)
+  tab.press("right")
+  other.click("Do the sanding in the front room")
+  other.click("Undo")
+  expect not tab.is_visible("Put down") and handwork_of(tab, 0)[1] == "Tue Mar 2, 9 am to 11 am"
+}

@@ -1,0 +1,74 @@
+// The strip above the calendar, which says what just happened, or what a drop would do.
+import icons { Icon }
+import ../rules/clashes { Clash }
+import ../rules/plan { StepRef }
+import ../rules/safety
+import ../rules/stops { Direction }
+import ../state/clock
+import ../state/hand
+import ../state/shown
+import ../state/studio
+import ../wording
+
+pub view Ledge() {
+  <div class="ledge" class.holding={hand.held is not none}>
+    <div class="message" role="status">
+      if hand.held is some(ref) {
+        <b>"{wording.job(shown.plan, ref)} · {wording.period(shown.plan.step(ref).handwork())}"</b>
+        <Verdict held={ref}/>
+      } else {
+        <p>
+          {
+            studio.news
+              else "Drag a bright block, or click to pick it up. Every place it could safely go lights up."
+          }
+        </p>
+      }
+    </div>
+    if hand.held is some(ref) { <HeldTools held={ref}/> }
+  </div>
+}
+
+view Verdict(held: StepRef) {
+  start = shown.plan.step(held).start
+  pushes = wording.push_note(studio.plan, shown.plan, held)
+
+  if start < clock.now {
+    <p>"This time has already passed.{pushes}"</p>
+  } else if safety.is_safe(studio.plan, held, start) {
+    <p class="success">"It’s safe here.{pushes}"</p>
+  } else if shown.open_clashes.first_where(clash => follows_from(clash, held)) is some(clash) {
+    <p class="danger">
+      {wording.sentence(shown.plan, clash)}
+      if hand.lit.is_empty() {
+        " Nowhere in these weeks is safe, so something else has to change."
+      }
+    </p>
+  }
+}
+
+fn follows_from(clash: Clash, held: StepRef) -> Bool {
+  if clash.trouble is :late { return clash.cause.painting == held.painting }
+  clash.steps().any(ref => ref == held or shown.plan.step(ref) != studio.plan.step(ref))
+}
+
+view HeldTools(held: StepRef) {
+  <div class="tools">
+    <Hop label="Earlier safe place" direction={:earlier}><Icon name={icons.chevrons_left}/></Hop>
+    <Hop label="Later safe place" direction={:later}><Icon name={icons.chevrons_right}/></Hop>
+    <button class="small" on.click={hand.let_go()}>"Put back"</button>
+    <button class="small primary" on.click={hand.put_down()}>"Put down"</button>
+  </div>
+}
+
+view Hop(label: Str, direction: Direction, children: view()) {
+  <button
+    class="small icon"
+    aria-label={label}
+    data-tip={label}
+    disabled={hand.next_among(hand.lit, direction) is none}
+    on.click={hand.step_among(hand.lit, direction)}
+  >
+    children()
+  </button>
+}
