@@ -40,3 +40,5 @@
 
   button { translate: 0 -2px; box-shadow: 0 0 0 2px var(--paper), 0 5px 10px #0007 }
 }
+
+#sheet.dragging { cursor: grabbing }

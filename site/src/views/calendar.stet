@@ -4,6 +4,7 @@ import ../rules/paintings { Painting }
 import ../rules/scale
 import ../rules/slots { Span }
 import ../state/clock
+import ../state/pointer
 import ../state/shown
 import ../state/studio
 import ../state/viewport
@@ -22,7 +23,12 @@ pub view Calendar() {
       }
     </div>
     <div id="scroller">
-      <div id="sheet" style.width="{viewport.axis.width()}px">
+      <div
+        id="sheet"
+        class.dragging={pointer.is_dragging}
+        on.touchmove={if pointer.is_dragging { event.prevent_default() }}
+        style.width="{viewport.axis.width()}px"
+      >
         for day in viewport.first_day..viewport.first_day + scale.days_shown { <Day day={day}/> }
         <Band class="past" span={Span { from: 0, to: clock.now }}/>
         for index, painting in shown.plan.paintings key index {

@@ -5,6 +5,7 @@ import ../rules/plan { StepRef }
 import ../rules/slots { Span }
 import ../rules/steps { Step }
 import ../state/hand
+import ../state/pointer
 import ../state/shown
 import ../wording
 import ./lights { Lights }
@@ -73,6 +74,7 @@ view Block(ref: StepRef, step: Step, nickname: Str) {
       aria-label="{step.name} {nickname}"
       data-tip={wording.summary(step)}
       aria-pressed={@is_held}
+      on.pointerdown={pointer.press(ref, event)}
       on.click={if @is_held { hand.put_down() } else { hand.pick_up(ref) }}
     >
       <StepIcon step={step}/>
