@@ -23,7 +23,7 @@ const sketches: List<Sketch> = [
     title: "Harbor at Low Tide",
     nickname: "the harbor scene",
     picture: :harbor,
-    collection: (4, 12),
+    collection: (4, 15),
     steps: [(:cleaning, (0, 10)), (:varnishing, (1, 9)), (:framing, (4, 9))],
   },
   Sketch {
@@ -32,7 +32,7 @@ const sketches: List<Sketch> = [
     picture: :portrait,
     collection: (10, 12),
     steps: [
-      (:filling, (0, 13)), (:sanding, (1, 13)), (:retouching, (2, 13)), (:varnishing, (4, 10)),
+      (:filling, (0, 13)), (:sanding, (1, 13)), (:retouching, (5, 9)), (:varnishing, (6, 14)),
     ],
   },
   Sketch {
@@ -59,7 +59,7 @@ const sketches: List<Sketch> = [
     nickname: "the nocturne",
     picture: :nocturne,
     collection: (4, 14),
-    steps: [(:cleaning, (1, 15)), (:retouching, (3, 9)), (:framing, (4, 16))],
+    steps: [(:cleaning, (2, 15)), (:retouching, (3, 9)), (:framing, (4, 16))],
   },
   Sketch {
     title: "Fox in Winter",
@@ -67,7 +67,8 @@ const sketches: List<Sketch> = [
     picture: :fox,
     collection: (15, 12),
     steps: [
-      (:cleaning, (3, 15)), (:filling, (6, 9)), (:consolidating, (10, 14)), (:retouching, (12, 9)),
+      (:examining, (3, 16)), (:cleaning, (4, 10)), (:filling, (6, 9)), (:consolidating, (10, 14)),
+      (:retouching, (12, 9)),
     ],
   },
 ]

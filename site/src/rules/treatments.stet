@@ -11,7 +11,7 @@ pub table Treatment | label: Str      | work_hours: Int | wait_hours: Int | plac
   lining            | "Lining"        | 4               | 48              | :flat_table  | :clean
   filling           | "Filling"       | 2               | 16              | :front_easel | :clean
   sanding           | "Sanding"       | 2               | 0               | :front_easel | :dusty
-  retouching        | "Retouching"    | 4               | 24              | :back_easel  | :clean
+  retouching        | "Retouching"    | 4               | 24              | :front_easel | :clean
   varnishing        | "Varnishing"    | 2               | 48              | :back_easel  | :clean
   framing           | "Framing"       | 1               | 0               | :front_easel | :clean
 }

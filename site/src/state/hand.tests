@@ -1,5 +1,5 @@
 import test_tabs { css, open_tab }
-import ../helpers { clash_sentences, drawn_at, dust_clash, handwork_of, ledge_says }
+import ../helpers { clash_sentences, drawn_at, handwork_of, late_clash, ledge_says }
 
 with test_tabs
 
@@ -19,10 +19,13 @@ test "picking up a step lights its safe places, and a click puts it in one" {
 
 test "a step that has no safe place says so" {
   tab = open_tab("/")
-  tab.click(varnishing)
+  tab.click("Retouching the nocturne")
+  tab.press("right")
+  tab.press("enter")
+  tab.click("Framing the nocturne")
   expect tab.count(css(".glow")) == 0 and tab.is_disabled("Later safe place")
   expect ledge_says(tab)
-    == "{dust_clash} Nowhere in these weeks is safe, so something else has to change."
+    == "{late_clash} Nowhere in these weeks is safe, so something else has to change."
 }
 
 test "a move pushes only that painting's later steps, and one undo puts them all back" {

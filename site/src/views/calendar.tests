@@ -7,14 +7,14 @@ test "a first visit lists six paintings and their collections" {
   tab = open_tab("/")
   expect tab.texts(css(".name cite"))[..2] == ["Harbor at Low Tide", "Mrs. Aldous in Red"]
   expect tab.texts(css(".name small")) == [
-    "Due Fri Mar 5, noon",
+    "Due Fri Mar 5, 3 pm",
     "Due Mon Mar 15, noon",
     "Due Wed Mar 17, noon",
     "Due Fri Mar 19, noon",
     "Due Fri Mar 5, 2 pm",
     "Due Mon Mar 22, noon",
   ]
-  expect drawn_at(tab, "#track-0 .collected").0 == 4 * 224 + 18 + 3 * 24
+  expect drawn_at(tab, "#track-0 .collected").0 == 4 * 224 + 18 + 6 * 24
 }
 
 test "a step is a block of handwork, and then a tail that runs through the nights" {

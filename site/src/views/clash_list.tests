@@ -26,8 +26,8 @@ test "a clash is marked on both paintings, and on what they're sharing" {
 test "the lanes show who has booked her hands, the table and the air" {
   tab = open_tab("/")
   lanes = ["hands", "flat_table", "front_air", "back_air"]
-  expect lanes.map(lane => tab.count(css("#lane-{lane} .working"))) == [24, 4, 2, 9]
-  expect lanes.map(lane => tab.count(css("#lane-{lane} .waiting"))) == [0, 4, 0, 8]
+  expect lanes.map(lane => tab.count(css("#lane-{lane} .working"))) == [25, 4, 6, 5]
+  expect lanes.map(lane => tab.count(css("#lane-{lane} .waiting"))) == [0, 4, 4, 4]
   expect drawn_at(tab, "#lane-flat_table .waiting.paint-lemons") == (2 * 224 + 18 + 48, 2 * 224)
 }
 
