@@ -49,7 +49,7 @@ main {
   em { color: var(--primary-text); font-weight: 400 }
 }
 
-.tools { display: flex; flex-wrap: wrap; gap: 4px; margin-left: auto }
+.tools { display: flex; align-items: center; flex-wrap: wrap; gap: 4px; margin-left: auto }
 
 .board {
   overflow: clip;
@@ -64,7 +64,7 @@ main {
   align-items: start;
   gap: 14px 24px;
 
-  h2 { margin: 0 0 8px; font-size: 1.2rem; font-weight: 600 }
+  h2 { margin: 0 0 8px; font: 600 1.25rem var(--font-heading) }
 }
 
 .thumbnail {

@@ -8,7 +8,7 @@
 }
 
 .names { width: 250px; border-right: 1px solid var(--rule) }
-.corner { height: var(--ruler) }
+.corner { display: flex; align-items: center; justify-content: center; height: var(--ruler) }
 
 .name {
   display: flex;

@@ -1,8 +1,44 @@
 // Which weeks the calendar shows, and how large.
+import page
 import ../rules/scale { Scale, Zoom }
+import ../rules/slots { Span }
 import ./clock
 import ./studio
 
 pub var first_day = clock.today
 pub var zoom = Zoom.week
 pub live axis = Scale(@first_day, studio.plan.hours, @zoom)
+
+// Every week is as wide as the next, so the sheet needn't be scrolled.
+pub fn turn(weeks: Int) { start_at(@first_day + 7 * weeks) }
+
+pub fn go_to_today() {
+  start_at(clock.today)
+  scroll_to(@axis.span.from)
+}
+
+pub fn set_zoom(chosen: Zoom) {
+  leftmost = in_sight().from
+  @zoom = chosen
+  scroll_to(leftmost)
+}
+
+pub fn bring_into_sight(slot: Int) {
+  if in_sight().has(slot) { return }
+  day = slots.day_of(slot)
+  if not @axis.span.has(slot) { start_at(day - 7) }
+  scroll_to(day * slots.per_day)
+}
+
+fn start_at(day: Int) { @first_day = max(day, 0) }
+
+fn scroll_to(slot: Int) {
+  Window.scroll("scroller", @axis.x_of(slot).to_int_clamped(0, 1_000_000), 0)
+}
+
+fn in_sight() -> Span {
+  (some(frame), some(sheet)) =
+    (page.rect("#scroller"), page.rect("#sheet")) else panic("the calendar is always drawn")
+  left = frame.x - sheet.x
+  Span { from: @axis.slot_at(left), to: @axis.slot_at(left + frame.width) }
+}

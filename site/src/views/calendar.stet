@@ -1,4 +1,5 @@
 // The calendar has names down its left side, and beside them a sheet of days that scrolls.
+import icons { Icon }
 import ../rules/lanes { Lane }
 import ../rules/paintings { Painting }
 import ../rules/scale
@@ -16,7 +17,7 @@ import ./track { Track }
 pub view Calendar() {
   <section class="calendar zoom-{viewport.zoom.name}" aria-label="Calendar">
     <div class="names">
-      <div class="corner"></div>
+      <WeekButtons/>
       for index, painting in studio.plan.paintings key index { <Name painting={painting}/> }
       for lane in Lane.all {
         <div class="lane-name" aria-hidden="true">{lane.label}</div>
@@ -38,6 +39,18 @@ pub view Calendar() {
       </div>
     </div>
   </section>
+}
+
+view WeekButtons() {
+  <div class="corner">
+    <button class="small ghost icon" aria-label="A week earlier" on.click={viewport.turn(-1)}>
+      <Icon name={icons.chevron_left}/>
+    </button>
+    <button class="small ghost" on.click={viewport.go_to_today()}>"Today"</button>
+    <button class="small ghost icon" aria-label="A week later" on.click={viewport.turn(1)}>
+      <Icon name={icons.chevron_right}/>
+    </button>
+  </div>
 }
 
 view Name(painting: Painting) {

@@ -5,6 +5,7 @@ import ../state/clock
 import ../state/hand
 import ../state/shown
 import ../state/studio
+import ../state/viewport
 import ../wording
 import ./parts { Thumbnail }
 
@@ -37,10 +38,19 @@ view ClashNote(number: Int, clash: Clash) {
     </span>
     <div class="words">
       <p>{wording.sentence(shown.plan, clash)}</p>
-      <small>{wording.period(clash.span)}</small>
+      <small>
+        <button class="link" data-tip="Show on the calendar" on.click={show_on_calendar(clash)}>
+          {wording.period(clash.span)}
+        </button>
+      </small>
     </div>
     if hand.held is none { <Remedies clash={clash}/> }
   </li>
+}
+
+fn show_on_calendar(clash: Clash) {
+  viewport.bring_into_sight(clash.span.from)
+  Window.scroll_into_view("scroller")
 }
 
 view Remedies(clash: Clash) {

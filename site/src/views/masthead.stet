@@ -1,10 +1,19 @@
 import icons { Icon }
+import ../rules/scale { Zoom }
 import ../state/studio
+import ../state/viewport
 
 pub view Masthead() {
   <header class="masthead">
     <h1>"While the Varnish " <em>"Dries"</em></h1>
     <div class="tools">
+      <div class="segmented" role="group" aria-label="Zoom">
+        for zoom in Zoom.all {
+          <button aria-pressed={viewport.zoom == zoom} on.click={viewport.set_zoom(zoom)}>
+            {zoom.label}
+          </button>
+        }
+      </div>
       <button class="ghost" disabled={not studio.can_undo} on.click={studio.undo()}>
         <Icon name={icons.undo_2}/>"Undo"
       </button>

@@ -1,0 +1,38 @@
+import test_tabs { BrowserTab, css, open_tab }
+import ../helpers { drawn_at, ledge_says }
+
+with test_tabs
+
+fn scrolled_by(tab: BrowserTab) -> F64 {
+  tab.bounding_box(css("#scroller")).x - tab.bounding_box(css("#sheet")).x
+}
+
+test "she can turn the weeks, and come back to today" {
+  tab = open_tab("/")
+  tab.click("A week later")
+  expect tab.texts(css(".day"))[0] == "Mon Mar 8" and tab.count(css("#track-0 .block")) == 0
+  tab.click("Today")
+  expect tab.texts(css(".day"))[0] == "Mon Mar 1" and tab.count(css("#track-0 .block")) == 3
+}
+
+test "a clash's time scrolls to it, and zooming keeps that day in sight" {
+  tab = open_tab("/")
+  tab.click("Days")
+  tab.click("Fri Mar 5, 2 pm to 5 pm")
+  expect scrolled_by(tab) == 4.0 * 448.0
+  tab.click("Fortnight")
+  expect scrolled_by(tab) == 4.0 * 112.0
+  expect drawn_at(tab, ".block:has(#step-0-1)") == (112 + 9, 24)
+}
+
+test "the past is never lit, though she can record work there" {
+  tab = open_tab("/")
+  tab.click("Cleaning the harbor scene")
+  tab.click("A week earlier")
+  for _ in 0..2 { tab.press("left") }
+  expect ledge_says(tab) == "It’s safe here." and tab.is_disabled("Earlier safe place")
+  tab.press("left")
+  expect ledge_says(tab) == "This time has already passed."
+  tab.click("Put down")
+  expect ledge_says(tab) == "Cleaning the harbor scene now starts Fri Feb 26, 3 pm."
+}
