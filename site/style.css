@@ -3,6 +3,7 @@
 @import "./styles/track.css";
 @import "./styles/clashes.css";
 @import "./styles/holding.css";
+@import "./styles/forms.css";
 
 @palette { color: #9a5a1c; gray: warm }
 

@@ -1,5 +1,6 @@
 // A studio calendar for a paintings conservator, in which drying time is a booking.
 import widgets/tooltips
+import ./forms/open_form { OpenForm }
 import ./state/commands
 import ./views/calendar { Calendar }
 import ./views/clash_list { ClashList }
@@ -11,6 +12,7 @@ view Page() {
     <Masthead/>
     <div class="board"><Ledge/><Calendar/></div>
     <div class="below"><ClashList/></div>
+    <OpenForm/>
     <tooltips.Tooltips/>
   </main>
 }

@@ -3,7 +3,9 @@ import locale
 import unicode
 import ./rules/clashes { Clash }
 import ./rules/hazards { Hazard }
+import ./rules/hours { Hours }
 import ./rules/plan { Plan, StepRef }
+import ./rules/push { NoRoom }
 import ./rules/remedies { Remedy }
 import ./rules/slots { Span }
 import ./rules/steps { Step }
@@ -41,15 +43,15 @@ pub fn length(count: Int) -> Text {
   days = (count / slots.per_day).with_noun("day", "days")
   rest = count % slots.per_day
   if count < slots.per_day {
-    hours(rest)
+    in_hours(rest)
   } else if rest == 0 {
     days
   } else {
-    "{days} {hours(rest)}"
+    "{days} {in_hours(rest)}"
   }
 }
 
-fn hours(count: Int) -> Text {
+fn in_hours(count: Int) -> Text {
   if count == 1 { return "½ hour" }
   whole = count / slots.per_hour
   if count % slots.per_hour == 1 { "{whole}½ hours" } else { whole.with_noun("hour", "hours") }
@@ -110,7 +112,20 @@ pub fn push_note(before: Plan, after: Plan, ref: StepRef) -> Text {
   }
 }
 
-fn capitalized(text: Str) -> Text {
+pub fn booked(plan: Plan, ref: StepRef) -> Text {
+  "{job(plan, ref)} is booked for {period(plan.step(ref).handwork())}."
+}
+
+pub fn no_room(refusal: NoRoom, week: Hours) -> Text {
+  name = capitalized(refusal.step.name)
+  if refusal.step.work > week.longest_shift() {
+    "{name} takes {length(refusal.step.work)} in one sitting, and no working day is that long."
+  } else {
+    "{name} would run off the end of the calendar."
+  }
+}
+
+pub fn capitalized(text: Str) -> Text {
   (first, rest) = split_first(text)
   unicode.upper(first) + rest
 }

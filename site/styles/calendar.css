@@ -19,7 +19,7 @@
   border-top: 1px solid var(--rule);
   box-shadow: inset 4px 0 var(--paint);
 
-  span { min-width: 0 }
+  span { flex: 1; min-width: 0 }
   cite, small { display: block; overflow: hidden; text-overflow: ellipsis; white-space: nowrap }
   cite { font: italic 600 16px / 1.25 var(--font-heading) }
   small { color: var(--faint-ink); font-size: 11.5px }

@@ -16,6 +16,10 @@ pub fn Hours.nine_to_five() -> Hours {
 
 pub fn Hours.shift_on(self, day: Int) -> Shift { @shifts[slots.weekday_of(day)] }
 
+pub fn Hours.longest_shift(self) -> Int {
+  @shifts.filter(shift => shift.is_worked).map(shift => shift.closes - shift.opens).max() else 0
+}
+
 pub fn Hours.is_working(self, slot: Int) -> Bool {
   shift = @shift_on(slots.day_of(slot))
   shift.is_worked and shift.opens <= slots.time_of(slot) < shift.closes

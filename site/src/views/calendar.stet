@@ -5,6 +5,7 @@ import ../rules/paintings { Painting }
 import ../rules/scale
 import ../rules/slots { Span }
 import ../state/clock
+import ../state/editing
 import ../state/pointer
 import ../state/shown
 import ../state/studio
@@ -18,7 +19,9 @@ pub view Calendar() {
   <section class="calendar zoom-{viewport.zoom.name}" aria-label="Calendar">
     <div class="names">
       <WeekButtons/>
-      for index, painting in studio.plan.paintings key index { <Name painting={painting}/> }
+      for index, painting in studio.plan.paintings key index {
+        <Name index={index} painting={painting}/>
+      }
       for lane in Lane.all {
         <div class="lane-name" aria-hidden="true">{lane.label}</div>
       }
@@ -53,13 +56,21 @@ view WeekButtons() {
   </div>
 }
 
-view Name(painting: Painting) {
+view Name(index: Size, painting: Painting) {
   <div class="name paint-{painting.picture.name}">
     <Thumbnail picture={painting.picture}/>
     <span>
       <cite>{painting.title}</cite>
       <small>"Due {wording.moment(painting.collection)}"</small>
     </span>
+    <button
+      class="small ghost icon"
+      aria-label="Add a step to {painting.title}"
+      data-tip="Add a step"
+      on.click={editing.open(:new_step(index))}
+    >
+      <Icon name={icons.plus}/>
+    </button>
   </div>
 }
 

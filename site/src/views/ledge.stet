@@ -5,6 +5,7 @@ import ../rules/plan { StepRef }
 import ../rules/safety
 import ../rules/stops { Direction }
 import ../state/clock
+import ../state/editing
 import ../state/hand
 import ../state/shown
 import ../state/studio
@@ -53,9 +54,15 @@ fn follows_from(clash: Clash, held: StepRef) -> Bool {
 }
 
 view HeldTools(held: StepRef) {
+  fn edit_step() {
+    hand.put_down()
+    editing.open(:step(held))
+  }
+
   <div class="tools">
     <Hop label="Earlier safe place" direction={:earlier}><Icon name={icons.chevrons_left}/></Hop>
     <Hop label="Later safe place" direction={:later}><Icon name={icons.chevrons_right}/></Hop>
+    <button class="small" on.click={edit_step()}><Icon name={icons.pencil}/>"Edit"</button>
     <button class="small" on.click={hand.let_go()}>"Put back"</button>
     <button class="small primary" on.click={hand.put_down()}>"Put down"</button>
   </div>

@@ -4,6 +4,7 @@ import ../rules/paintings { Painting }
 import ../rules/plan { StepRef }
 import ../rules/slots { Span }
 import ../rules/steps { Step }
+import ../state/editing
 import ../state/hand
 import ../state/pointer
 import ../state/shown
@@ -74,6 +75,7 @@ view Block(ref: StepRef, step: Step, nickname: Str) {
       aria-label="{step.name} {nickname}"
       data-tip={wording.summary(step)}
       aria-pressed={@is_held}
+      on.dblclick={editing.open(:step(ref))}
       on.pointerdown={pointer.press(ref, event)}
       on.click={if @is_held { hand.put_down() } else { hand.pick_up(ref) }}
     >

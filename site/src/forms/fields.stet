@@ -1,0 +1,30 @@
+import time { Date }
+import ../rules/slots { Slot, TimeOfDay }
+import ../wording
+
+pub view TimeSelect(
+  label: Str,
+  edit time: TimeOfDay,
+  first: Int = 0,
+  last: Int = slots.per_day - 1,
+  disabled: Bool = false,
+) {
+  <select aria-label={label} value={edit @time} disabled={disabled}>
+    for slot in first..=last { <option value="{slot}">{wording.time(slot)}</option> }
+  </select>
+}
+
+pub view MomentFields(label: Str, edit date: Date?, edit time: TimeOfDay) {
+  <div class="two">
+    <label>
+      {label} <input type="date" required min="2000-01-01" max="2199-12-31" value={edit @date}/>
+    </label>
+    <label>"At" <TimeSelect label="At" time={edit @time}/></label>
+  </div>
+}
+
+// What `MomentFields` holds once its form has been sent.
+pub fn entered_slot(date: Date?, time: TimeOfDay) -> Slot {
+  day = date else panic("the date is required")
+  slots.at(day, time) else panic("the field only takes dates that are on the calendar")
+}

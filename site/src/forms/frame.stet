@@ -1,0 +1,27 @@
+import widgets/dialog
+import ../state/editing
+
+// The dialog round every form. A stray click outside doesn't throw away what she has typed.
+pub view Frame(
+  title: Str,
+  problem: Text?,
+  on.save,
+  on.remove,
+  remove_label: Str? = none,
+  children: view(),
+) {
+  <dialog.AlertDialog class="editor" role="dialog" aria-label={title} on.close={editing.close()}>
+    <form on.submit={on.save()}>
+      <h2>{title}</h2>
+      children()
+      if problem is some(message) { <p class="alert danger" role="alert">{message}</p> }
+      <footer>
+        if remove_label is some(label) {
+          <button type="button" class="ghost danger" on.click={on.remove()}>{label}</button>
+        }
+        <button type="button" on.click={editing.close()}>"Cancel"</button>
+        <button class="primary">"Save"</button>
+      </footer>
+    </form>
+  </dialog.AlertDialog>
+}

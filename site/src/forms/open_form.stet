@@ -1,0 +1,11 @@
+import ../state/editing
+import ./step_form { EditStep, NewStep }
+
+pub view OpenForm() {
+  form = editing.form else return
+
+  match form {
+    :step(ref) => <EditStep ref={ref}/>
+    :new_step(painting) => <NewStep painting={painting}/>
+  }
+}

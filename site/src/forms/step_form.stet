@@ -1,0 +1,165 @@
+import time { Date }
+import unicode
+import ../rules/booking
+import ../rules/plan { StepRef }
+import ../rules/slots
+import ../rules/steps { Air, Place, Step }
+import ../rules/treatments { Treatment }
+import ../state/clock
+import ../state/editing
+import ../state/studio
+import ../state/viewport
+import ../wording
+import ./fields { MomentFields }
+import ./frame { Frame }
+
+pub view EditStep(ref: StepRef) {
+  var step = studio.plan.step(ref)
+  var date: Date? = slots.date_of(slots.day_of(@step.start))
+  var time = slots.time_of(@step.start)
+  var problem: Text? = none
+
+  fn save() {
+    start = fields.entered_slot(@date, @time)
+    var changed = copy studio.plan
+    changed.set_step(ref, Step { ..tidied(@step), start }) catch refusal {
+      @problem = wording.no_room(refusal, changed.hours)
+      return
+    }
+
+    editing.save(
+      changed,
+      wording.booked(changed, ref) + wording.push_note(studio.plan, changed, ref),
+    )
+    viewport.bring_into_sight(changed.step(ref).start)
+  }
+
+  fn remove() {
+    var changed = copy studio.plan
+    changed.remove_step(ref)
+    editing.save(
+      changed,
+      "{wording.job(studio.plan, ref)} is off the calendar. Undo brings it back.",
+    )
+  }
+
+  <Frame
+    title={wording.job(studio.plan, ref)}
+    problem={@problem}
+    remove_label="Remove step"
+    on.save={save()}
+    on.remove={remove()}
+  >
+    <StepFields step={edit @step}/>
+    <MomentFields label="Starts" date={edit @date} time={edit @time}/>
+    <small>"If you can’t start then, it goes to the first time that you can."</small>
+  </Frame>
+}
+
+pub view NewStep(painting: Size) {
+  var treatment = Treatment.cleaning
+  var step = @treatment.step(clock.now)
+  var problem: Text? = none
+
+  fn save() {
+    var changed = copy studio.plan
+    ref = booking.book(edit changed, painting, tidied(@step), clock.now) catch refusal {
+      @problem = wording.no_room(refusal, changed.hours)
+      return
+    }
+
+    editing.save(changed, wording.booked(changed, ref))
+    viewport.bring_into_sight(changed.step(ref).start)
+  }
+
+  <Frame
+    title="A new step for {studio.plan.paintings[painting].nickname}"
+    problem={@problem}
+    on.save={save()}
+  >
+    <label>
+      "Start from"
+      <select value={edit @treatment} on.change={@step = @treatment.step(clock.now)}>
+        for choice in Treatment.all { <option value={choice.name}>{choice.label}</option> }
+      </select>
+    </label>
+    <StepFields step={edit @step} key={@treatment}/>
+    <small>"It goes after the last step, in the first safe place if there is one."</small>
+  </Frame>
+}
+
+fn tidied(step: Step) -> Step { Step { ..step, name: unicode.trim(step.name) } }
+
+view StepFields(edit step: Step) {
+  <label>
+    "What you’re doing"
+    <input
+      required
+      pattern={`.*\S.*`}
+      maxlength="40"
+      placeholder="A word such as Sanding"
+      value={edit @step.name}
+    />
+  </label>
+  <div class="two">
+    <label>
+      "Handwork"
+      <select value={edit @step.work}>
+        for count in 1..=max(studio.plan.hours.longest_shift(), @step.work) {
+          <option value="{count}">{wording.length(count)}</option>
+        }
+      </select>
+    </label>
+    <DryingField wait={edit @step.wait}/>
+  </div>
+  <div class="two">
+    <label>
+      "Where it’s done and dries"
+      <select value={edit @step.place}>
+        for place in Place.all { <option value={place.name}>{place.label}</option> }
+      </select>
+    </label>
+    <label>
+      "The air while you work"
+      <select value={edit @step.air}>
+        for air in Air.all {
+          <option value={air.name}>{wording.capitalized(air.name)}</option>
+        }
+      </select>
+    </label>
+  </div>
+  <label>
+    <input type="checkbox" checked={edit @step.is_tacky}/>
+    "It’s tacky until dry, so keep dust and damp away"
+  </label>
+}
+
+// The browser won't send the form while this is blank, out of range or not a count of half hours.
+view DryingField(edit wait: steps.Wait) {
+  var hours: F64? = F64(@wait) / 2.0
+
+  fn store() {
+    if @hours is some(hours) { @wait = (hours * 2.0).to_int_clamped(0, steps.longest_wait) }
+  }
+
+  <label>
+    "Hours of drying"
+    <input
+      type="number"
+      aria-label="Hours of drying"
+      required
+      min="0"
+      max={steps.longest_wait / 2}
+      step="0.5"
+      value={edit @hours}
+      on.input={store()}
+    />
+    <small>
+      if @wait >= slots.per_day {
+        "That’s {wording.length(@wait)}."
+      } else {
+        "Nights and weekends count."
+      }
+    </small>
+  </label>
+}

@@ -1,0 +1,35 @@
+// Which form is open.
+import ../rules/plan { Plan, StepRef }
+import ./hand
+import ./studio
+
+pub type Form = step(StepRef) | new_step(painting: Size)
+
+data Opened { form: Form, plan: Plan }
+
+var opened: Opened? = none
+
+// A form names things by their positions, so it only applies to the plan that it was opened on.
+pub live form: Form? = if @opened is some(opened) and opened.plan == studio.plan {
+  opened.form
+} else {
+  none
+}
+
+task close_after_change {
+  restart on studio.plan
+
+  if @form is none { close() }
+}
+
+pub fn open(form: Form) {
+  hand.let_go()
+  @opened = Opened { form, plan: studio.plan }
+}
+
+pub fn close() { @opened = none }
+
+pub fn save(changed: Plan, description: Str) {
+  close()
+  studio.apply(changed, description)
+}
