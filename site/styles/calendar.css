@@ -13,12 +13,14 @@
 .name {
   display: flex;
   align-items: center;
-  gap: 10px;
   height: var(--track);
   padding: 0 4px 0 14px;
   border-top: 1px solid var(--rule);
   box-shadow: inset 4px 0 var(--paint);
 
+  .plain { display: flex; flex: 1; align-items: center; gap: 10px; min-width: 0; padding: 0; text-align: left }
+  .plain:hover cite { text-decoration: underline var(--paint) }
+  .danger { color: var(--alarm); font-weight: 600 }
   span { flex: 1; min-width: 0 }
   cite, small { display: block; overflow: hidden; text-overflow: ellipsis; white-space: nowrap }
   cite { font: italic 600 16px / 1.25 var(--font-heading) }

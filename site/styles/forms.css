@@ -7,3 +7,13 @@ dialog.editor {
   footer .danger { margin-right: auto }
   .two { display: grid; grid-template-columns: repeat(2, minmax(0, 1fr)); align-items: start; gap: 14px }
 }
+
+.pictures {
+  display: grid;
+  grid-template-columns: repeat(8, 1fr);
+  gap: 6px;
+
+  button { min-width: 0; padding: 3px 3px 9px; border-radius: 5px; background: var(--paint) }
+  [aria-pressed="true"] { box-shadow: 0 0 0 2px var(--paper), 0 0 0 4px var(--foreground) }
+  .thumbnail { display: block; width: 100%; border: 0 }
+}

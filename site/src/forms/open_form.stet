@@ -1,4 +1,5 @@
 import ../state/editing
+import ./painting_form { EditPainting, NewPainting }
 import ./step_form { EditStep, NewStep }
 
 pub view OpenForm() {
@@ -7,5 +8,7 @@ pub view OpenForm() {
   match form {
     :step(ref) => <EditStep ref={ref}/>
     :new_step(painting) => <NewStep painting={painting}/>
+    :painting(index) => <EditPainting index={index}/>
+    :new_painting => <NewPainting/>
   }
 }

@@ -27,5 +27,18 @@ pub data Painting {
 
 pub Painting is Json
 
-// When its last step is dry, or none if it has no steps.
-pub fn Painting.ready_at(self) -> Int? { @steps.last().map(step => step.dry_at()) }
+pub fn Painting.is_late(self) -> Bool { @steps.any(step => step.dry_at() > @collection) }
+
+// The steps in a new order, which lists their old positions. Each takes over the start of the step
+// whose position it now has, so they still need to be settled.
+pub fn Painting.steps_in(self, order: [Size]) -> List<Step> {
+  List.filled_by(order.size, position => Step {
+    ..@steps[order[position]],
+    start: @steps[position].start,
+  })
+}
+
+pub fn least_used_picture(paintings: [Painting]) -> Picture {
+  Picture.all.min_by(picture => paintings.count(painting => painting.picture == picture))
+    else panic("there are pictures")
+}

@@ -27,3 +27,20 @@ pub fn Treatment.step(self, start: Slot) -> Step {
     is_tacky: self is :retouching | :varnishing,
   }
 }
+
+// A run of treatments to give a painting that has just come in.
+pub table Course | label: Str {
+  freshen        | "Clean and varnish"
+  mend           | "Mend a tear"
+  reline         | "Line a weak canvas"
+  undecided      | "No steps yet"
+}
+
+pub fn Course.treatments(self) -> List<Treatment> {
+  match self {
+    :freshen => [:examining, :cleaning, :varnishing]
+    :mend => [:gluing, :filling, :sanding, :retouching, :varnishing]
+    :reline => [:consolidating, :flattening, :lining, :framing]
+    :undecided => []
+  }
+}

@@ -19,7 +19,7 @@ pub view Calendar() {
   <section class="calendar zoom-{viewport.zoom.name}" aria-label="Calendar">
     <div class="names">
       <WeekButtons/>
-      for index, painting in studio.plan.paintings key index {
+      for index, painting in shown.plan.paintings key index {
         <Name index={index} painting={painting}/>
       }
       for lane in Lane.all {
@@ -58,11 +58,18 @@ view WeekButtons() {
 
 view Name(index: Size, painting: Painting) {
   <div class="name paint-{painting.picture.name}">
-    <Thumbnail picture={painting.picture}/>
-    <span>
-      <cite>{painting.title}</cite>
-      <small>"Due {wording.moment(painting.collection)}"</small>
-    </span>
+    <button
+      class="plain"
+      aria-label="Edit {painting.title}"
+      data-tip="Edit “{painting.title}”"
+      on.click={editing.open(:painting(index))}
+    >
+      <Thumbnail picture={painting.picture}/>
+      <span>
+        <cite>{painting.title}</cite>
+        <small class.danger={painting.is_late()}>"Due {wording.moment(painting.collection)}"</small>
+      </span>
+    </button>
     <button
       class="small ghost icon"
       aria-label="Add a step to {painting.title}"

@@ -1,5 +1,6 @@
 import icons { Icon }
 import ../rules/scale { Zoom }
+import ../state/editing
 import ../state/studio
 import ../state/viewport
 
@@ -19,6 +20,9 @@ pub view Masthead() {
       </button>
       <button class="ghost" disabled={not studio.can_redo} on.click={studio.redo()}>
         <Icon name={icons.redo_2}/>"Redo"
+      </button>
+      <button class="primary" on.click={editing.open(:new_painting)}>
+        <Icon name={icons.plus}/>"Add painting"
       </button>
     </div>
   </header>
