@@ -116,6 +116,12 @@ pub fn booked(plan: Plan, ref: StepRef) -> Text {
   "{job(plan, ref)} is booked for {period(plan.step(ref).handwork())}."
 }
 
+pub fn hours_changed(before: Plan, after: Plan) -> Text {
+  moved = before.refs().count(ref => after.step(ref) != before.step(ref))
+  if moved == 0 { return "Your hours are changed, and nothing had to move." }
+  "Your hours are changed, and {moved.with_noun("step", "steps")} moved to fit them."
+}
+
 pub fn no_room(refusal: NoRoom, week: Hours) -> Text {
   name = capitalized(refusal.step.name)
   if refusal.step.work > week.longest_shift() {

@@ -17,3 +17,12 @@ dialog.editor {
   [aria-pressed="true"] { box-shadow: 0 0 0 2px var(--paper), 0 0 0 4px var(--foreground) }
   .thumbnail { display: block; width: 100%; border: 0 }
 }
+
+.shifts {
+  display: grid;
+  gap: 6px;
+
+  > div { display: grid; grid-template-columns: 7rem 1fr auto 1fr; align-items: center; gap: 8px }
+  select { min-width: 0 }
+  .day-off select { opacity: .45 }
+}

@@ -7,9 +7,8 @@ pub view TimeSelect(
   edit time: TimeOfDay,
   first: Int = 0,
   last: Int = slots.per_day - 1,
-  disabled: Bool = false,
 ) {
-  <select aria-label={label} value={edit @time} disabled={disabled}>
+  <select aria-label={label} value={edit @time}>
     for slot in first..=last { <option value="{slot}">{wording.time(slot)}</option> }
   </select>
 }

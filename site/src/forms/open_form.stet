@@ -1,4 +1,5 @@
 import ../state/editing
+import ./hours_form { EditHours }
 import ./painting_form { EditPainting, NewPainting }
 import ./step_form { EditStep, NewStep }
 
@@ -10,5 +11,6 @@ pub view OpenForm() {
     :new_step(painting) => <NewStep painting={painting}/>
     :painting(index) => <EditPainting index={index}/>
     :new_painting => <NewPainting/>
+    :hours => <EditHours/>
   }
 }

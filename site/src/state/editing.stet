@@ -3,7 +3,7 @@ import ../rules/plan { Plan, StepRef }
 import ./hand
 import ./studio
 
-pub type Form = step(StepRef) | new_step(painting: Size) | painting(Size) | new_painting
+pub type Form = step(StepRef) | new_step(painting: Size) | painting(Size) | new_painting | hours
 
 data Opened { form: Form, plan: Plan }
 

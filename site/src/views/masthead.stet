@@ -21,6 +21,9 @@ pub view Masthead() {
       <button class="ghost" disabled={not studio.can_redo} on.click={studio.redo()}>
         <Icon name={icons.redo_2}/>"Redo"
       </button>
+      <button class="ghost" on.click={editing.open(:hours)}>
+        <Icon name={icons.clock}/>"Hours"
+      </button>
       <button class="primary" on.click={editing.open(:new_painting)}>
         <Icon name={icons.plus}/>"Add painting"
       </button>
