@@ -4,6 +4,7 @@
 @import "./styles/clashes.css";
 @import "./styles/holding.css";
 @import "./styles/forms.css";
+@import "./styles/rooms.css";
 
 @palette { color: #9a5a1c; gray: warm }
 
@@ -62,6 +63,7 @@ main {
 
 .below {
   display: grid;
+  grid-template-columns: minmax(0, 1fr) clamp(440px, 36%, 600px);
   align-items: start;
   gap: 14px 24px;
 

@@ -77,3 +77,6 @@
   .working { inset-block: 4px; border-radius: 3px; background: var(--paint) }
   .waiting { inset-block: 6px; background: color-mix(in srgb, var(--paint) 32%, transparent) }
 }
+
+/* This marks the half hour that the picture of the rooms is showing. */
+.peek { top: 29px; background: color-mix(in srgb, var(--gilt) 22%, transparent) }

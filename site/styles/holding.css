@@ -27,6 +27,7 @@
   pointer-events: auto;
   animation: light-up .25s;
 
+  button { display: block; width: 100%; min-width: 0; height: 100%; padding: 0; background: none }
   &:hover { filter: brightness(1.05) }
 }
 

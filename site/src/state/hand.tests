@@ -1,5 +1,5 @@
 import test_tabs { css, open_tab }
-import ../helpers { clash_sentences, drawn_at, handwork_of, late_clash, ledge_says }
+import ../helpers { clash_sentences, drawn_at, dust_clash, handwork_of, late_clash, ledge_says }
 
 with test_tabs
 
@@ -12,9 +12,24 @@ test "picking up a step lights its safe places, and a click puts it in one" {
   // The retouching is dry on Friday at 1, and the owner comes at 2.
   expect drawn_at(tab, "#track-4 .glow") == (4 * 224 + 18 + 4 * 24, 24)
   expect tab.count(css(".dot")) == 1
-  tab.click(css(".glow"))
+  tab.click("Safe: Fri Mar 5, 1 pm to 2 pm")
   expect ledge_says(tab) == "Framing the nocturne now starts Fri Mar 5, 1 pm."
   expect tab.count(css(".glow")) == 0 and clash_sentences(tab).size == 2
+}
+
+test "a click in a wide glow takes the start under it, or the last that fits" {
+  (x, expected) = each(
+    (26.0, "Thu Mar 4, 2 pm to 4 pm"),
+    (14.0, "Thu Mar 4, 1:30 pm to 3:30 pm"),
+    (68.0, "Thu Mar 4, 2 pm to 4 pm"),
+  )
+  glow = "Safe: Thu Mar 4, 1 pm to 4 pm"
+  tab = open_tab("/")
+  tab.click("Sanding the portrait")
+  tab.point_at(glow, x, 10.0)
+  tab.pointer_down()
+  tab.pointer_up()
+  expect handwork_of(tab, 1)[1] == expected and not clash_sentences(tab).has(dust_clash)
 }
 
 test "a step that has no safe place says so" {

@@ -6,6 +6,7 @@ import ../rules/scale
 import ../rules/slots { Span }
 import ../state/clock
 import ../state/editing
+import ../state/peek
 import ../state/pointer
 import ../state/shown
 import ../state/studio
@@ -30,11 +31,13 @@ pub view Calendar() {
       <div
         id="sheet"
         class.dragging={pointer.is_dragging}
+        on.pointermove={peek.look_at(viewport.axis.slot_at(event.x))}
         on.touchmove={if pointer.is_dragging { event.prevent_default() }}
         style.width="{viewport.axis.width()}px"
       >
         for day in viewport.first_day..viewport.first_day + scale.days_shown { <Day day={day}/> }
         <Band class="past" span={Span { from: 0, to: clock.now }}/>
+        <Band class="peek" span={Span { from: peek.slot, to: peek.slot + 1 }}/>
         for index, painting in shown.plan.paintings key index {
           <Track index={index} painting={painting}/>
         }

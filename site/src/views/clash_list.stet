@@ -3,6 +3,7 @@ import ../rules/clashes { Clash }
 import ../rules/remedies { Remedy }
 import ../state/clock
 import ../state/hand
+import ../state/peek
 import ../state/shown
 import ../state/studio
 import ../state/viewport
@@ -29,7 +30,7 @@ pub view ClashList() {
 }
 
 view ClashNote(number: Int, clash: Clash) {
-  <li>
+  <li on.pointerenter={peek.look_at(clash.span.from)}>
     <span class="pin">"{number}"</span>
     <span class="pair">
       for ref in clash.steps() key ref.painting {
@@ -49,6 +50,7 @@ view ClashNote(number: Int, clash: Clash) {
 }
 
 fn show_on_calendar(clash: Clash) {
+  peek.look_at(clash.span.from)
   viewport.bring_into_sight(clash.span.from)
   Window.scroll_into_view("scroller")
 }

@@ -6,17 +6,23 @@ import ../rules/stops
 import ../state/hand
 import ../state/studio
 import ../state/viewport
+import ../wording
 import ./parts { Band }
 
 pub view Lights(held: StepRef) {
   step = studio.plan.step(held)
 
   for run in stops.runs(hand.lit) key run.from {
-    <Band
-      class="glow"
-      span={Span { ..run, to: run.to - 1 + step.work }}
-      on.click={put_down_in(run, event.x)}
-    />
+    covered = Span { ..run, to: run.to - 1 + step.work }
+    <Band class="glow" span={covered}>
+      // The arrow keys reach these places, so Tab needn't stop at each.
+      <button
+        class="plain"
+        tabindex="-1"
+        aria-label="Safe: {wording.period(covered)}"
+        on.click={put_down_in(run, event.x)}
+      ></button>
+    </Band>
   }
   for start in hand.lit {
     <Band class="dot" span={Span { from: start, to: start + 1 }}/>
