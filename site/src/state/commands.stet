@@ -10,18 +10,18 @@ const anytime: List<Command<Action>> = [
   Command { id: :redo, label: "Redo", keys: "mod+shift+z" },
 ]
 
-const while_holding: List<Command<Action>> = [
+pub const while_holding: List<Command<Action>> = [
   Command { id: :earlier, label: "Half an hour earlier", keys: "left" },
   Command { id: :later, label: "Half an hour later", keys: "right" },
   Command { id: :safe_earlier, label: "Earlier safe place", keys: "shift+left" },
   Command { id: :safe_later, label: "Later safe place", keys: "shift+right" },
   Command { id: :let_go, label: "Put the step back", keys: "escape" },
-]
+] + anytime
 
 var listener = shortcuts.Listener()
 
 pub fn press(key: KeyEvent) {
-  available = if hand.held is none { anytime } else { anytime + while_holding }
+  available = if hand.held is none { anytime } else { while_holding }
   chosen = @listener.press(key, available) else return
   match chosen {
     :undo => studio.undo()

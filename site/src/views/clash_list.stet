@@ -14,7 +14,10 @@ pub view ClashList() {
   count = shown.open_clashes.size
 
   <section class="clashes" tabindex="-1">
-    if count == 0 {
+    if shown.plan.paintings.is_empty() {
+      <h2>"A quiet studio"</h2>
+      <p class="calm"><Icon name={icons.frame}/>"The easels are empty. Add a painting to begin."</p>
+    } else if count == 0 {
       <h2>"All is calm"</h2>
       <p class="calm">
         <Icon name={icons.coffee}/>

@@ -3,6 +3,7 @@ import ../rules/scale { Zoom }
 import ../state/editing
 import ../state/studio
 import ../state/viewport
+import ./more_menu { MoreMenu }
 
 pub view Masthead() {
   <header class="masthead">
@@ -27,6 +28,7 @@ pub view Masthead() {
       <button class="primary" on.click={editing.open(:new_painting)}>
         <Icon name={icons.plus}/>"Add painting"
       </button>
+      <MoreMenu/>
     </div>
   </header>
   if studio.is_unreadable {

@@ -1,0 +1,88 @@
+import browser
+import icons { Icon }
+import json
+import widgets/dialog
+import widgets/menus { Menu, MenuItem }
+import widgets/shortcuts
+import ../rules/plan { Plan }
+import ../rules/sample
+import ../rules/slots
+import ../state/clock
+import ../state/commands
+import ../state/studio
+import ../state/viewport
+
+pub view MoreMenu() {
+  var is_opening = false
+  var shows_keys = false
+
+  <Menu class="ghost icon" aria-label="More">
+    view label() { <Icon name={icons.ellipsis}/> }
+    <MenuItem on.click={download()}>"Download a copy"</MenuItem>
+    <MenuItem on.click={@is_opening = true}>"Open a copy…"</MenuItem>
+    <MenuItem on.click={start_over(Plan(studio.plan.hours), "The studio is empty.")}>
+      "Empty the studio"
+    </MenuItem>
+    <MenuItem on.click={start_over(sample.studio(clock.today), "This is the sample studio.")}>
+      "Bring back the sample"
+    </MenuItem>
+    <MenuItem on.click={@shows_keys = true}>"Keyboard shortcuts"</MenuItem>
+  </Menu>
+  if @is_opening { <OpenCopy on.close={@is_opening = false}/> }
+  if @shows_keys { <Keys on.close={@shows_keys = false}/> }
+}
+
+fn download() {
+  Files.download(File([json.encode(studio.plan)], "studio-{slots.date_of(clock.today)}.json"))
+}
+
+fn start_over(fresh: Plan, description: Str) {
+  studio.apply(fresh, "{description} Undo brings back what you had.")
+  viewport.go_to_today()
+}
+
+view OpenCopy(on.close) {
+  var failures = 0
+
+  action open(file: File) {
+    restart if running
+
+    text = await Files.read_text(file)
+    if text is some(saved) and json.try_decode<Plan>(saved) is some(opened) {
+      start_over(opened, "Your copy is open.")
+      await on.close()
+    } else {
+      @failures += 1
+    }
+  }
+
+  <dialog.Dialog class="editor" aria-label="Open a copy" on.close={on.close()}>
+    <form on.submit={on.close()}>
+      <h2>"Open a copy"</h2>
+      <label>
+        "A copy that you downloaded"
+        <input
+          type="file"
+          accept=".json"
+          key={@failures}
+          on.change={for file in event.files { open(file) }}
+        />
+      </label>
+      if @failures > 0 {
+        <p class="alert danger" role="alert">"That file isn’t a plan from this calendar."</p>
+      }
+      <footer><button>"Cancel"</button></footer>
+    </form>
+  </dialog.Dialog>
+}
+
+view Keys(on.close) {
+  <dialog.Dialog class="editor" aria-label="Keyboard shortcuts" on.close={on.close()}>
+    <form on.submit={on.close()}>
+      <h2>"Keyboard shortcuts"</h2>
+      <p>"Tab to a step. Enter picks it up, and Enter again puts it down."</p>
+      <shortcuts.Sheet commands={commands.while_holding}/>
+      <footer><button>"Close"</button></footer>
+    </form>
+  </dialog.Dialog>
+}

@@ -1,0 +1,43 @@
+import test_tabs { BrowserTab, css, open_tab }
+import ../helpers { clash_sentences, late_clash, table_clash }
+
+with test_tabs
+
+fn choose(tab: BrowserTab, item: Str) {
+  tab.click("More")
+  tab.click(item)
+}
+
+test "a downloaded copy opens on another device, and any other file is refused" {
+  tab = open_tab("/")
+  tab.click("Do the sanding in the front room")
+  choose(tab, "Download a copy")
+  saved = tab.downloads()[0]
+  expect saved.name == "studio-2027-03-01.json"
+
+  laptop = open_tab("/", browser: "laptop")
+  laptop.add_file("recipes.json", "application/json", "[]".bytes)
+  laptop.add_file(saved.name, "application/json", saved.body)
+  choose(laptop, "Open a copy…")
+  laptop.type("A copy that you downloaded", "recipes.json")
+  expect laptop.is_visible("That file isn’t a plan from this calendar.")
+  laptop.type("A copy that you downloaded", saved.name)
+  expect clash_sentences(laptop) == [table_clash, late_clash]
+}
+
+test "an emptied studio stays empty until the sample is brought back" {
+  tab = open_tab("/")
+  tab.click("Cleaning the fox")
+  choose(tab, "Empty the studio")
+  tab.reload()
+  expect tab.count(css(".name")) == 0
+    and tab.is_visible("The easels are empty. Add a painting to begin.")
+  choose(tab, "Bring back the sample")
+  expect tab.count(css(".name")) == 6
+}
+
+test "the keys are listed" {
+  tab = open_tab("/")
+  choose(tab, "Keyboard shortcuts")
+  expect tab.is_visible("Half an hour later")
+}
