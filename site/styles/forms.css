@@ -1,6 +1,7 @@
 dialog.editor {
   width: min(34rem, 100vw - 16px);
   max-width: none;
+  background: var(--paper);
 
   h2 { margin: 0; font: 600 1.45rem var(--font-heading); overflow-wrap: anywhere }
   form > small { color: var(--faint-ink) }

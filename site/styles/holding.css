@@ -1,5 +1,9 @@
 /* The ledge keeps its height, so that the calendar doesn't jump when a step is picked up. */
 .ledge {
+  position: sticky;
+  top: 0;
+  z-index: 1;
+  background: var(--paper);
   display: flex;
   align-items: center;
   gap: 4px 16px;
@@ -7,11 +11,25 @@
   padding: 0 12px 0 16px;
   border-bottom: 1px solid var(--rule);
 
-  &.holding { background: color-mix(in srgb, var(--lamp) 25%, transparent) }
+  &.holding { background: color-mix(in srgb, var(--lamp) 25%, var(--paper)) }
   .message { flex: 1; min-width: 0; max-height: 100%; overflow-y: auto; line-height: 1.25 }
   .tools { flex-wrap: nowrap }
   b { font-size: 12.5px }
   p { margin: 0; font: 16px / 1.2 var(--font-heading) }
+}
+
+.legend {
+  display: flex;
+  gap: 16px;
+  color: var(--faint-ink);
+  font-size: 12px;
+
+  span { display: flex; align-items: center; gap: 6px }
+  span::before { content: ""; width: 20px; height: 12px; border-radius: 3px }
+  .for-handwork::before { background: #1f7ac4 }
+  .for-drying::before { border-radius: 0 6px 6px 0; background: #1f7ac448 }
+  .for-clash::before { border: 2px solid var(--alarm) }
+  .for-night::before { border: 1px solid var(--rule); background: var(--night) }
 }
 
 /* The held step's track goes dim, so that its safe places can shine. */

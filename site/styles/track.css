@@ -34,7 +34,7 @@
   }
 
   button:hover { filter: brightness(1.1) }
-  svg { flex: 0 1 auto; width: 16px; min-width: 0; height: 16px }
+  svg { width: 16px; max-width: 80%; height: 16px }
 }
 
 .tail {

@@ -114,7 +114,7 @@ view StepFields(edit step: Step) {
   </div>
   <div class="two">
     <label>
-      "Where it’s done and dries"
+      "Where it stays"
       <select value={edit @step.place}>
         for place in Place.all { <option value={place.name}>{place.label}</option> }
       </select>

@@ -26,7 +26,16 @@ pub view Ledge() {
         </p>
       }
     </div>
-    if hand.held is some(ref) { <HeldTools held={ref}/> }
+    if hand.held is some(ref) { <HeldTools held={ref}/> } else { <Legend/> }
+  </div>
+}
+
+view Legend() {
+  <div class="legend" aria-hidden="true">
+    <span class="for-handwork">"Handwork"</span>
+    <span class="for-drying">"Drying"</span>
+    <span class="for-clash">"Clash"</span>
+    <span class="for-night">"Nights and days off"</span>
   </div>
 }
 

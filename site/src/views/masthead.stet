@@ -16,17 +16,27 @@ pub view Masthead() {
           </button>
         }
       </div>
-      <button class="ghost" disabled={not studio.can_undo} on.click={studio.undo()}>
-        <Icon name={icons.undo_2}/>"Undo"
+      <button
+        class="ghost"
+        disabled={not studio.can_undo}
+        aria-label="Undo"
+        on.click={studio.undo()}
+      >
+        <Icon name={icons.undo_2}/><span class="wide-only">"Undo"</span>
       </button>
-      <button class="ghost" disabled={not studio.can_redo} on.click={studio.redo()}>
-        <Icon name={icons.redo_2}/>"Redo"
+      <button
+        class="ghost"
+        disabled={not studio.can_redo}
+        aria-label="Redo"
+        on.click={studio.redo()}
+      >
+        <Icon name={icons.redo_2}/><span class="wide-only">"Redo"</span>
       </button>
-      <button class="ghost" on.click={editing.open(:hours)}>
-        <Icon name={icons.clock}/>"Hours"
+      <button class="ghost" aria-label="Hours" on.click={editing.open(:hours)}>
+        <Icon name={icons.clock}/><span class="wide-only">"Hours"</span>
       </button>
-      <button class="primary" on.click={editing.open(:new_painting)}>
-        <Icon name={icons.plus}/>"Add painting"
+      <button class="primary" aria-label="Add painting" on.click={editing.open(:new_painting)}>
+        <Icon name={icons.plus}/><span class="wide-only">"Add painting"</span>
       </button>
       <MoreMenu/>
     </div>
