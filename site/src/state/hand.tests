@@ -98,3 +98,11 @@ test "a change in another tab takes the step out of her hand for good" {
   other.click("Undo")
   expect not tab.is_visible("Put down") and handwork_of(tab, 0)[1] == "Tue Mar 2, 9 am to 11 am"
 }
+
+test "the focus returns to a step that's put back" {
+  tab = open_tab("/")
+  tab.click(varnishing)
+  tab.click("Later safe place")
+  tab.click("Put back")
+  expect tab.is_focused(varnishing) and tab.is_disabled("Undo")
+}

@@ -63,6 +63,12 @@ fn follows_from(clash: Clash, held: StepRef) -> Bool {
 }
 
 view HeldTools(held: StepRef) {
+  // These buttons go when the step leaves her hand, so the focus returns to its block.
+  fn release(keeps_move: Bool) {
+    if keeps_move { hand.put_down() } else { hand.let_go() }
+    Window.focus(hand.block_id(held))
+  }
+
   fn edit_step() {
     hand.put_down()
     editing.open(:step(held))
@@ -72,8 +78,8 @@ view HeldTools(held: StepRef) {
     <Hop label="Earlier safe place" direction={:earlier}><Icon name={icons.chevrons_left}/></Hop>
     <Hop label="Later safe place" direction={:later}><Icon name={icons.chevrons_right}/></Hop>
     <button class="small" on.click={edit_step()}><Icon name={icons.pencil}/>"Edit"</button>
-    <button class="small" on.click={hand.let_go()}>"Put back"</button>
-    <button class="small primary" on.click={hand.put_down()}>"Put down"</button>
+    <button class="small" on.click={release(keeps_move: false)}>"Put back"</button>
+    <button class="small primary" on.click={release(keeps_move: true)}>"Put down"</button>
   </div>
 }
 
