@@ -72,7 +72,7 @@ fn lateness(plan: Plan, ref: StepRef) -> Clash? {
   Clash { cause: ref, trouble: :late, span: Span { from: painting.collection, to: dry_at } }
 }
 
-// If the page says that all is well, then no painting is ever harmed by work on another.
+// If no clash is found, then no painting is ever harmed by work on another.
 pub proof fn no_clashes_means_no_harm(plan: Plan, one: StepRef, other: StepRef, slot: Int) {
   require find(plan).is_empty()
     and plan.has(one)

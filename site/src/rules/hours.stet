@@ -31,6 +31,11 @@ pub fn Hours.fits(self, start: Slot, length: Int) -> Bool {
     every slot in start..start + length { @is_working(slot) }
   }
 
+  // Nothing is turned away that begins and ends within one day's working hours.
+  claim if 0 < length <= slots.per_day - slots.time_of(start) {
+    result == (@is_working(start) and @is_working(start + length - 1))
+  }
+
   shift = @shift_on(slots.day_of(start))
   begins = slots.time_of(start)
   shift.is_worked and shift.opens <= begins and begins + length <= shift.closes
