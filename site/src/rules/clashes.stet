@@ -82,12 +82,7 @@ pub proof fn no_clashes_means_no_harm(plan: Plan, one: StepRef, other: StepRef, 
 
   prove every hazard: Hazard {
     between(plan, hazard, one, other) is none and between(plan, hazard, other, one) is none
-  } by {
-    prove if between(plan, hazard, one, other) is some(clash) { is_real(plan, clash) }
-    prove if between(plan, hazard, other, one) is some(clash) { is_real(plan, clash) }
   }
-
-  prove hazards.get_along(plan.step(one), plan.step(other))
 }
 
 // Nor does a painting leave while any of its steps is still drying.
@@ -98,5 +93,7 @@ pub proof fn no_clashes_means_on_time(plan: Plan, ref: StepRef) {
   steps = plan.paintings[ref.painting].steps
   last = StepRef { ..ref, step: steps.size - 1 }
   prove if lateness(plan, last) is some(clash) { is_real(plan, clash) }
+
+  // The last step is on time, and all the others are dry before it begins.
   push.workable_steps_do_no_harm(steps, plan.hours, last.step)
 }

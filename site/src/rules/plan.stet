@@ -31,8 +31,6 @@ pub fn Plan.refs(self) -> List<StepRef> {
 
   var refs = List<StepRef>()
   for painting in 0..@paintings.size {
-    invariant every ref: StepRef { refs.has(ref) == (@has(ref) and ref.painting < painting) }
-
     for step in 0..@paintings[painting].steps.size {
       invariant every ref: StepRef {
         refs.has(ref) == (@has(ref) and (ref.painting, ref.step) < (painting, step))
