@@ -97,3 +97,12 @@ pub proof fn no_clashes_means_on_time(plan: Plan, ref: StepRef) {
   // The last step is on time, and all the others are dry before it begins.
   push.workable_steps_do_no_harm(steps, plan.hours, last.step)
 }
+
+// A clash between two steps is never a false alarm.
+pub proof fn a_clash_means_harm(plan: Plan, clash: Clash) {
+  require find(plan).has(clash)
+  claim if clash.trouble is :endangers(_, victim) {
+    victim.painting != clash.cause.painting
+      and hazards.is_harmed(clash.span.from, plan.step(clash.cause), plan.step(victim))
+  }
+}
