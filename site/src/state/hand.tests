@@ -1,5 +1,7 @@
 import test_tabs { css, open_tab }
-import ../helpers { clash_sentences, drawn_at, dust_clash, handwork_of, late_clash, ledge_says }
+import ../helpers {
+  clash_sentences, drawn_at, dust_clash, handwork_of, late_clash, ledge_says, table_clash,
+}
 
 with test_tabs
 
@@ -11,7 +13,7 @@ test "picking up a step lights its safe places, and a click puts it in one" {
 
   // The retouching is dry on Friday at 1, and the owner comes at 2.
   expect drawn_at(tab, "#track-4 .glow") == (4 * 224 + 18 + 4 * 24, 24)
-  expect tab.count(css(".dot")) == 1
+  expect tab.count(css(".dot")) == 1 and drawn_at(tab, ".dot").0 == drawn_at(tab, ".glow").0
   tab.click("Safe: Fri Mar 5, 1 pm to 2 pm")
   expect ledge_says(tab) == "Framing the nocturne now starts Fri Mar 5, 1 pm."
   expect tab.count(css(".glow")) == 0 and clash_sentences(tab).size == 2
@@ -105,4 +107,12 @@ test "the focus returns to a step that's put back" {
   tab.click("Later safe place")
   tab.click("Put back")
   expect tab.is_focused(varnishing) and tab.is_disabled("Undo")
+}
+
+test "a place that's unsafe only for a pushed step says what that step runs into" {
+  tab = open_tab("/")
+  tab.click("Examining the orchard")
+  for _ in 0..19 { tab.press("right") }
+  expect handwork_of(tab, 3)[..2] == ["Wed Mar 3, 1 pm to 2 pm", "Wed Mar 3, 2 pm to 4 pm"]
+  expect ledge_says(tab) == table_clash
 }

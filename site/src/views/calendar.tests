@@ -34,3 +34,9 @@ test "the calendar goes by her own clock, and keeps up with it" {
   wait(61m)
   expect tab.texts(css(".today")) == ["Mon Mar 1"] and drawn_at(tab, ".past") == (0, 48)
 }
+
+test "her working hours are drawn wide and numbered, on weekdays only" {
+  tab = open_tab("/")
+  expect drawn_at(tab, ".shift:first-child") == (18, 8 * 24) and tab.count(css(".shift")) == 20
+  expect tab.texts(css(".hour"))[..9].join(" ") == "9 10 11 12 1 2 3 4 9"
+}
