@@ -15,7 +15,7 @@ A first visit has six invented paintings, and three clashes to sort out.
 
 - **Drag a block,** and every place where it could safely go lights up. Or click it, and then click a lit place. On a touch screen, tap it or rest a finger on it.
 - **By keyboard,** Enter picks a step up and puts it down, the arrows move it, Shift and an arrow go to the next safe start, and Escape puts it back. Ctrl+Z or ⌘Z undoes any change.
-- **Each clash** has a sentence, and a button that settles it if a change of room or time would.
+- **Each clash** has a sentence, and usually a button that settles it by a change of room or time.
 - **Point at the calendar** to see what's in the two rooms at that moment.
 - **Double-click a step,** or click a painting's name, to change it. The + beside a name adds a step, Hours sets the working week, and the ⋯ menu downloads a copy or empties the studio.
 

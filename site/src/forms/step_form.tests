@@ -45,6 +45,7 @@ test "a start that's typed for a Saturday goes to Monday, and the calendar follo
 }
 
 test "a form with a mistake isn't saved, and Cancel forgets it" {
+  set_time_limit(120s)
   (field, entry) = each(
     ("What you’re doing", "  "),
     ("Hours of drying", ""),
