@@ -1,6 +1,7 @@
 // The conservator's working week, and where a piece of handwork fits into it.
 import json { Json }
 import ./slots { Slot, TimeOfDay }
+import ./steps { Work }
 
 // A day off keeps its times, so that they're still there if she goes back to working on it.
 pub data Shift { is_worked: Bool, opens: TimeOfDay, closes: TimeOfDay } where opens < closes
@@ -17,6 +18,10 @@ pub fn Hours.nine_to_five() -> Hours {
 pub fn Hours.shift_on(self, day: Int) -> Shift { @shifts[slots.weekday_of(day)] }
 
 pub fn Hours.longest_shift(self) -> Int {
+  claim every shift in @shifts { not shift.is_worked or shift.closes - shift.opens <= result }
+  claim result == 0
+    or any shift in @shifts { shift.is_worked and shift.closes - shift.opens == result }
+
   @shifts.filter(shift => shift.is_worked).map(shift => shift.closes - shift.opens).max() else 0
 }
 
@@ -26,10 +31,12 @@ pub fn Hours.is_working(self, slot: Int) -> Bool {
 }
 
 // Handwork is done in one sitting, since half a coat of varnish can't be left for the morning.
-pub fn Hours.fits(self, start: Slot, length: Int) -> Bool {
+pub fn Hours.fits(self, start: Slot, length: Work) -> Bool {
   claim if result {
     every slot in start..start + length { @is_working(slot) }
   }
+
+  claim if result { slots.time_of(start) + length <= slots.per_day }
 
   // Nothing is turned away that begins and ends within one day's working hours.
   claim if 0 < length <= slots.per_day - slots.time_of(start) {
@@ -43,7 +50,7 @@ pub fn Hours.fits(self, start: Slot, length: Int) -> Bool {
 
 // The first start from `from` on at which the handwork fits. Every week is like the last, so the
 // search gives up after one.
-pub fn Hours.next_start(self, from: Int, length: Int) -> Slot? {
+pub fn Hours.next_start(self, from: Int, length: Work) -> Slot? {
   claim if result is some(start) {
     start >= from and @fits(start, length) and every sooner: Slot {
       if from <= sooner < start { not @fits(sooner, length) }
@@ -56,9 +63,43 @@ pub fn Hours.next_start(self, from: Int, length: Int) -> Slot? {
     }
   }
 
+  // Giving up after a week misses nothing.
+  claim if result is none and from >= 0 {
+    every start: Slot {
+      if start >= from { not @fits(start, length) }
+    }
+  }
+
   for slot in from..from + slots.per_week {
     if Slot.of(slot) is some(start) and @fits(start, length) { return start }
   }
 
+  prove every start: Slot {
+    if 0 <= from <= start { not @fits(start, length) }
+  } by {
+    weeks_are_alike(self, start, from + (start - from) % slots.per_week, length)
+  }
+
   none
+}
+
+proof fn weeks_are_alike(hours: Hours, one: Slot, other: Slot, length: Work) {
+  require (one - other) % slots.per_week == 0
+  claim hours.fits(one, length) == hours.fits(other, length)
+}
+
+// Handwork that's no longer than her longest day fits somewhere in every week.
+pub proof fn fits_every_week(hours: Hours, from: Slot, length: Work) {
+  require length <= hours.longest_shift() and from + 8 * slots.per_day <= slots.last_slot
+  claim any start: Slot {
+    from <= start < from + 8 * slots.per_day and hours.fits(start, length)
+  }
+
+  if hours.shifts.find_where(shift => shift.is_worked and shift.closes - shift.opens >= length)
+      is some(weekday) {
+    tomorrow = slots.day_of(from) + 1
+    day = tomorrow + (weekday - slots.weekday_of(tomorrow)).floor_mod(7)
+    prove slots.weekday_of(day) == weekday
+    prove hours.fits(day * slots.per_day + hours.shifts[weekday].opens, length)
+  }
 }

@@ -52,6 +52,9 @@ pub fn Plan.move_step(edit self, ref: StepRef, start: Slot) {
     push.is_move(was.steps, ref.step, start, @paintings[ref.painting].steps, @hours)
   }
 
+  spec asked = was.steps.with_item_at(ref.step, Step { ..was.steps[ref.step], start })
+  claim succeeds == push.has_room(asked, old @hours)
+
   steps = push.move(@paintings[ref.painting].steps, ref.step, start, @hours)
   @paintings[ref.painting].steps = steps
 }

@@ -1,7 +1,7 @@
 // How the steps of one painting make way for each other.
-import ./hours { Hours }
+import ./hours { Hours, fits_every_week }
 import ./slots { Slot }
-import ./steps { Step }
+import ./steps { Step, longest_wait }
 
 // No working day is long enough for this step's handwork, or it was pushed off the calendar's end.
 pub data NoRoom { step: Step }
@@ -26,6 +26,10 @@ pub fn is_workable(steps: [Step], hours: Hours) -> Bool {
 
 pub fn can_start(steps: [Step], index: Size, start: Slot, hours: Hours) -> Bool {
   require index < steps.size
+  claim result
+    == (hours.fits(start, steps[index].work)
+      and (index == 0
+        or start >= steps[index - 1].start + steps[index - 1].work + steps[index - 1].wait))
 
   start >= earliest_start(steps, index) and hours.fits(start, steps[index].work)
 }
@@ -37,14 +41,58 @@ pub fn settle(steps: [Step], hours: Hours) -> List<Step> {
     every i in 0..steps.size { is_least_push(steps[i], result, i, hours) }
   }
 
+  claim succeeds == has_room(steps, hours)
+
+  // She's only turned away for a sitting that's longer than any day, or near the calendar's end.
+  spec is_ordinary = every step in steps {
+    step.work <= hours.longest_shift() and is_far_from_the_end(step.start, steps.size)
+  }
+
+  claim if is_ordinary { succeeds }
+
+  // Steps that already work are never refused, and stay where they are.
+  claim if is_workable(steps, hours) { succeeds and result == steps }
+
   var settled = List<Step>()
   for step in steps {
+    invariant every other: List<Step> {
+      if is_delay(steps, other) and is_workable(other, hours) {
+        every i in 0..settled.size { settled[i].start <= other[i].start }
+      }
+    }
+
+    invariant if is_ordinary and settled.size > 0 {
+      is_far_from_the_end(earliest_start(settled, settled.size), steps.size - settled.size)
+    }
+
     from = max(step.start, earliest_start(settled, settled.size))
+    proof {
+      if is_ordinary { fits_every_week(hours, from, step.work) }
+    }
+
     start = hours.next_start(from, step.work) else fail NoRoom { step }
     settled.push(Step { ..step, start })
   }
 
   settled
+}
+
+// There's some way to make these steps work by putting them off, before the calendar ends.
+pub spec fn has_room(steps: [Step], hours: Hours) -> Bool {
+  any delayed: List<Step> { is_delay(steps, delayed) and is_workable(delayed, hours) }
+}
+
+// From here, there's time for this many of the slowest steps, even if each waits eight days to
+// begin.
+pub spec fn is_far_from_the_end(start: Int, step_count: Int) -> Bool {
+  start + step_count * (9 * slots.per_day + longest_wait) <= slots.last_slot
+}
+
+// These are the same steps in the same order, with the same waits, and none starts any sooner.
+pub spec fn is_delay(before: [Step], after: [Step]) -> Bool {
+  after.size == before.size and every i in 0..before.size {
+    after[i] == Step { ..before[i], start: after[i].start } and after[i].start >= before[i].start
+  }
 }
 
 // The step at `index` is `was` with at most a later start, and no smaller push would have done.
@@ -65,9 +113,29 @@ pub fn move(steps: [Step], index: Size, start: Slot, hours: Hours) -> List<Step>
     is_workable(result, hours) and is_move(steps, index, start, result, hours)
   }
 
+  claim succeeds == has_room(steps.with_item_at(index, Step { ..steps[index], start }), hours)
+
+  claim if is_far_from_the_end(start, steps.size)
+      and every step in steps { is_far_from_the_end(step.start, steps.size) } {
+    succeeds
+  }
+
   var moved: List<Step> = steps
   moved[index].start = start
-  settle(moved, hours)
+  settled = settle(moved, hours)
+  proof earlier_steps_stay(steps, settled, index, hours)
+  settled
+}
+
+proof fn earlier_steps_stay(before: [Step], after: [Step], count: Size, hours: Hours) {
+  require is_workable(before, hours) and count <= before.size
+  require every i in 0..count { is_least_push(before[i], after, i, hours) }
+  claim every i in 0..count { after[i] == before[i] }
+
+  if count > 0 {
+    earlier_steps_stay(before, after, count - 1, hours)
+    prove can_start(after, count - 1, before[count - 1].start, hours)
+  }
 }
 
 pub spec fn is_move(before: [Step], index: Size, start: Slot, after: [Step], hours: Hours) -> Bool {

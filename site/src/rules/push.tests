@@ -39,6 +39,14 @@ test "handwork that's longer than any working day is refused" {
   expect settle([long], usual) fails NoRoom { step: long }
 }
 
+test "a move is refused only once its push would leave the calendar" {
+  // The calendar's last day is a Tuesday.
+  last_day = slots.day_of(slots.last_slot)
+  expect starts_after_moving(1, at(last_day, 10))[1..] == [at(last_day, 10), at(last_day, 16)]
+  sanding = mending[2]
+  expect starts_after_moving(1, at(last_day, 10, minute: 30)) fails NoRoom { step: sanding }
+}
+
 type InMonth = Int where 0 <= it < 30 * 48
 type Sitting = Int where 1 <= it <= 16
 
