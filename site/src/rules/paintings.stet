@@ -32,10 +32,31 @@ pub fn Painting.is_late(self) -> Bool { @steps.any(step => step.dry_at() > @coll
 // The steps in a new order, which lists their old positions. Each takes over the start of the step
 // whose position it now has, so they still need to be settled.
 pub fn Painting.steps_in(self, order: [Size]) -> List<Step> {
-  List.filled_by(order.size, position => Step {
+  require order.sorted() == List.filled_by(@steps.size, position => position)
+  claim result.size == @steps.size and every i in 0..result.size {
+    result[i] == Step { ..@steps[order[i]], start: @steps[i].start }
+  }
+
+  // No step is lost or repeated, and each keeps its wait.
+  claim is_permutation(result.map(unscheduled), @steps.map(unscheduled))
+
+  reordered = List.filled_by(order.size, position => Step {
     ..@steps[order[position]],
     start: @steps[position].start,
   })
+
+  proof permutation_map(order, order.sorted(), position => unscheduled_at(@steps, position))
+  prove reordered.map(unscheduled) == order.map(position => unscheduled_at(@steps, position))
+  prove @steps.map(unscheduled) == order.sorted().map(position => unscheduled_at(@steps, position))
+  reordered
+}
+
+// All of a step but its start.
+pub spec fn unscheduled(step: Step) -> Step { Step { ..step, start: 0 } }
+
+// A lemma needs an answer for every position, so one that's out of range gets a blank step.
+spec fn unscheduled_at(steps: [Step], position: Size) -> Step {
+  unscheduled(steps.get(position) else Step { name: "", start: 0, work: 1 })
 }
 
 pub fn least_used_picture(paintings: [Painting]) -> Picture {

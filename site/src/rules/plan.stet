@@ -63,19 +63,43 @@ pub fn Plan.move_step(edit self, ref: StepRef, start: Slot) {
 pub fn Plan.set_painting(edit self, index: Size, painting: Painting) {
   require index < @paintings.size
   claim if fails { self == old self } else { changes_only(old self, self, index) }
+  claim succeeds == push.has_room(painting.steps, @hours)
+  claim if succeeds { is_settled(painting, @paintings[index], @hours) }
+  claim if push.is_workable(painting.steps, @hours) { succeeds and @paintings[index] == painting }
 
   @paintings[index] = settled(painting, @hours)
 }
 
 pub fn Plan.add_painting(edit self, painting: Painting) {
+  spec count = old @paintings.size
+  claim succeeds == push.has_room(painting.steps, @hours)
+  claim if fails { self == old self }
+  claim if succeeds {
+    @hours == old @hours
+      and @paintings.size == count + 1
+      and @paintings[..count] == old @paintings
+      and is_settled(painting, @paintings[count], @hours)
+  }
+
   @paintings.push(settled(painting, @hours))
 }
 
-pub fn Plan.remove_painting(edit self, index: Size) { _ = @paintings.remove(index) }
+pub fn Plan.remove_painting(edit self, index: Size) {
+  require index < @paintings.size
+  claim @hours == old @hours and @paintings == (old @paintings).without(index)
+
+  _ = @paintings.remove(index)
+}
 
 // Handwork that the new hours leave out is pushed to the next time that it fits.
 pub fn Plan.set_hours(edit self, hours: Hours) {
+  spec were = old @paintings
+  claim succeeds == every painting in were { push.has_room(painting.steps, hours) }
   claim if fails { self == old self } else { @hours == hours }
+  claim if succeeds {
+    @paintings.size == were.size
+      and every i in 0..were.size { is_settled(were[i], @paintings[i], hours) }
+  }
 
   var changed = Plan(hours)
   for painting in @paintings { changed.add_painting(painting) }
@@ -83,14 +107,38 @@ pub fn Plan.set_hours(edit self, hours: Hours) {
 }
 
 pub fn Plan.set_step(edit self, ref: StepRef, step: Step) {
+  require @has(ref)
+  spec asked = (old @paintings)[ref.painting].steps.with_item_at(ref.step, step)
+  claim succeeds == push.has_room(asked, @hours)
+  claim if fails { self == old self } else { changes_steps(old self, self, ref.painting, asked) }
+  claim if push.is_workable(asked, @hours) { succeeds and @paintings[ref.painting].steps == asked }
+
   @change_steps(ref.painting, steps => steps[ref.step] = step)
 }
 
 pub fn Plan.add_step(edit self, painting: Size, step: Step) {
+  require painting < @paintings.size
+  spec earlier = (old @paintings)[painting].steps
+  claim succeeds == push.has_room(earlier + [step], @hours)
+  claim if fails {
+    self == old self
+  } else {
+    changes_steps(old self, self, painting, earlier + [step])
+  }
+
+  claim earlier.is_prefix_of(@paintings[painting].steps)
+
   @change_steps(painting, steps => steps.push(step))
+  proof push.earlier_steps_stay(earlier, @paintings[painting].steps, earlier.size, @hours)
 }
 
+// This is never refused, and no other step moves.
 pub fn Plan.remove_step(edit self, ref: StepRef) {
+  require @has(ref)
+  spec others = (old @paintings)[ref.painting].steps.without(ref.step)
+  claim succeeds and changes_steps(old self, self, ref.painting, others)
+  claim @paintings[ref.painting].steps == others
+
   @change_steps(ref.painting, steps => { _ = steps.remove(ref.step) })
 }
 
@@ -102,6 +150,25 @@ fn Plan.change_steps(edit self, index: Size, change: fn(edit List<Step>)) {
 
 fn settled(painting: Painting, hours: Hours) -> Painting {
   Painting { ..painting, steps: push.settle(painting.steps, hours) }
+}
+
+// This is the painting that she asked for, with no change but the pushes that its steps needed.
+pub spec fn is_settled(asked: Painting, painting: Painting, hours: Hours) -> Bool {
+  painting == Painting { ..asked, steps: painting.steps }
+    and push.is_settling(asked.steps, painting.steps, hours)
+}
+
+// One painting has the steps that she asked for, pushed as needed, and all else is as it was.
+pub spec fn changes_steps(before: Plan, after: Plan, painting: Size, asked: [Step]) -> Bool {
+  changes_only_steps(before, after, painting)
+    and push.is_settling(asked, after.paintings[painting].steps, after.hours)
+}
+
+pub spec fn changes_only_steps(before: Plan, after: Plan, painting: Size) -> Bool {
+  painting < before.paintings.size
+    and changes_only(before, after, painting)
+    and after.paintings[painting]
+      == Painting { ..before.paintings[painting], steps: after.paintings[painting].steps }
 }
 
 // The hours and all the other paintings are as they were.

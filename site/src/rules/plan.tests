@@ -38,6 +38,17 @@ test "hours that are too short for a step are refused" {
   expect plan == two_paintings()
 }
 
+test "reordered steps take over each other's starts, and keep their own waits" {
+  framing = Step { name: "Framing", start: at(wednesday, 9), work: 2 }
+  var plan = plan_of([portrait([gluing, filling, framing])])
+  plan.set_painting(0, portrait(plan.paintings[0].steps_in([2, 0, 1])))
+  expect plan.paintings[0].steps == [
+    Step { ..framing, start: at(monday, 9) },
+    Step { ..gluing, start: at(tuesday, 11) },
+    Step { ..filling, start: at(wednesday, 13) },
+  ]
+}
+
 test "a saved plan reads back, unless it has been edited to break a rule" {
   saved = json.encode(two_paintings())
   expect json.try_decode<Plan>(saved) == two_paintings()

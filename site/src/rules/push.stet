@@ -77,6 +77,12 @@ pub fn settle(steps: [Step], hours: Hours) -> List<Step> {
   settled
 }
 
+// These are the steps that she asked for, in order, each pushed just as far as it had to be.
+pub spec fn is_settling(asked: [Step], settled: [Step], hours: Hours) -> Bool {
+  settled.size == asked.size
+    and every i in 0..asked.size { is_least_push(asked[i], settled, i, hours) }
+}
+
 // There's some way to make these steps work by putting them off, before the calendar ends.
 pub spec fn has_room(steps: [Step], hours: Hours) -> Bool {
   any delayed: List<Step> { is_delay(steps, delayed) and is_workable(delayed, hours) }
@@ -127,7 +133,7 @@ pub fn move(steps: [Step], index: Size, start: Slot, hours: Hours) -> List<Step>
   settled
 }
 
-proof fn earlier_steps_stay(before: [Step], after: [Step], count: Size, hours: Hours) {
+pub proof fn earlier_steps_stay(before: [Step], after: [Step], count: Size, hours: Hours) {
   require is_workable(before, hours) and count <= before.size
   require every i in 0..count { is_least_push(before[i], after, i, hours) }
   claim every i in 0..count { after[i] == before[i] }
