@@ -106,3 +106,24 @@ pub proof fn a_clash_means_harm(plan: Plan, clash: Clash) {
       and hazards.is_harmed(clash.span.from, plan.step(clash.cause), plan.step(victim))
   }
 }
+
+// It names the right hazard, and its time is exactly the half hours in which that harm is done.
+pub proof fn a_clash_says_what_and_when(plan: Plan, clash: Clash, slot: Int) {
+  require is_real(plan, clash)
+  claim clash.span.from < clash.span.to
+  claim if clash.trouble is :endangers(hazard, victim) {
+    (clash.span.from <= slot < clash.span.to)
+      == hazards.is_harmed_by(hazard, slot, plan.step(clash.cause), plan.step(victim))
+  }
+}
+
+// A painting that's called late is late from its collection until the last of its work is dry.
+pub proof fn a_late_painting_really_is(plan: Plan, clash: Clash) {
+  require is_real(plan, clash) and clash.trouble is :late
+
+  spec painting = plan.paintings[clash.cause.painting]
+  spec last = painting.steps[painting.steps.size - 1]
+  claim clash.cause.step == painting.steps.size - 1
+  claim painting.collection == clash.span.from and clash.span.from < clash.span.to
+  claim clash.span.to == last.start + last.work + last.wait
+}

@@ -6,6 +6,12 @@ pub type Hazard = hands | flat_table | dust | damp
 
 // When `cause` puts `victim` in this kind of danger, or none if it never does.
 pub fn danger(hazard: Hazard, cause: Step, victim: Step) -> Span? {
+  claim if result is some(span) { span.from < span.to }
+  claim every slot: Int {
+    is_harmed_by(hazard, slot, cause, victim)
+      == (result is some(span) and span.from <= slot < span.to)
+  }
+
   match hazard {
     :hands => cause.handwork().overlap(victim.handwork())
     :flat_table => sharing_table(cause, victim)
@@ -56,6 +62,26 @@ pub spec fn is_harmed(slot: Int, cause: Step, victim: Step) -> Bool {
       and is_booked(slot, victim)
       and victim.is_tacky
       and cause.place.room == victim.place.room)
+}
+
+// Which of those harms it is.
+pub spec fn is_harmed_by(hazard: Hazard, slot: Int, cause: Step, victim: Step) -> Bool {
+  claim if result { is_harmed(slot, cause, victim) }
+
+  is_exposed = is_in_hand(slot, cause)
+    and is_booked(slot, victim)
+    and victim.is_tacky
+    and cause.place.room == victim.place.room
+  match hazard {
+    :hands => is_in_hand(slot, cause) and is_in_hand(slot, victim)
+    :flat_table => is_on_table(slot, cause) and is_on_table(slot, victim)
+    :dust => is_exposed and cause.air == :dusty
+    :damp => is_exposed and cause.air == :damp
+  }
+}
+
+spec fn is_on_table(slot: Int, step: Step) -> Bool {
+  is_booked(slot, step) and step.place == :flat_table
 }
 
 spec fn is_in_hand(slot: Int, step: Step) -> Bool { step.start <= slot < step.start + step.work }

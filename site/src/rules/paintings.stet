@@ -27,7 +27,11 @@ pub data Painting {
 
 pub Painting is Json
 
-pub fn Painting.is_late(self) -> Bool { @steps.any(step => step.dry_at() > @collection) }
+pub fn Painting.is_late(self) -> Bool {
+  claim result == any step in @steps { step.start + step.work + step.wait > @collection }
+
+  @steps.any(step => step.dry_at() > @collection)
+}
 
 // The steps in a new order, which lists their old positions. Each takes over the start of the step
 // whose position it now has, so they still need to be settled.
