@@ -1,5 +1,7 @@
 // What the page tests share. Their clock starts on Monday, March 1, 2027, at 9 in the morning.
-import test_tabs { BrowserTab, css }
+import json
+import test_tabs { BrowserTab, css, open_blank_tab }
+import ./rules/plan { Plan }
 
 pub const dust_clash = "Sanding the portrait raises dust while the harbor scene is tacky."
 
@@ -7,6 +9,13 @@ pub const table_clash =
   "Flattening the orchard needs the flat table while the still life is drying on it."
 
 pub const late_clash = "The nocturne won’t be ready until 3 hours after its owner comes for it."
+
+pub fn open_with(plan: Plan) -> BrowserTab {
+  tab = open_blank_tab()
+  tab.store(:local, "plan", json.encode(plan))
+  tab.visit("/")
+  tab
+}
 
 pub fn clash_sentences(tab: BrowserTab) -> List<Text> { tab.texts(css(".clashes li p")) }
 

@@ -2,7 +2,8 @@
 import ./hazards { Hazard }
 import ./plan { Plan, StepRef }
 import ./push
-import ./slots { Span }
+import ./slots { Slot, Span }
+import ./steps { Step }
 
 pub type Trouble = endangers(hazard: Hazard, victim: StepRef) | late
 
@@ -19,8 +20,26 @@ pub fn Clash.steps(self) -> List<StepRef> {
 // Every clash, with the soonest first.
 pub fn find(plan: Plan) -> List<Clash> {
   claim every clash: Clash { result.has(clash) == is_real(plan, clash) }
+  claim is_soonest_first(result)
 
   plan.refs().flat_map(cause => caused_by(plan, cause)).sorted_by(clash => clash.span.from)
+}
+
+// The list that she sees. Nothing can be done about a clash that's over, so it's left out.
+pub fn still_open(plan: Plan, now: Slot) -> List<Clash> {
+  claim every clash: Clash {
+    result.has(clash) == (is_real(plan, clash) and clash.span.to > now)
+  }
+
+  claim is_soonest_first(result)
+
+  find(plan).filter(clash => clash.span.to > now)
+}
+
+pub spec fn is_soonest_first(clashes: [Clash]) -> Bool {
+  every later in 0..clashes.size {
+    every earlier in 0..later { clashes[earlier].span.from <= clashes[later].span.from }
+  }
 }
 
 pub spec fn is_real(plan: Plan, clash: Clash) -> Bool {
@@ -53,6 +72,8 @@ fn all_between(plan: Plan, cause: StepRef, victim: StepRef) -> List<Clash> {
 }
 
 fn between(plan: Plan, hazard: Hazard, cause: StepRef, victim: StepRef) -> Clash? {
+  require plan.has(cause) and plan.has(victim)
+
   if cause.painting == victim.painting { return none }
   span = try hazards.danger(hazard, plan.step(cause), plan.step(victim))
 
@@ -127,3 +148,76 @@ pub proof fn a_late_painting_really_is(plan: Plan, clash: Clash) {
   claim painting.collection == clash.span.from and clash.span.from < clash.span.to
   claim clash.span.to == last.start + last.work + last.wait
 }
+
+// Each harm that's still to come is on her list, whatever else is or was wrong. If two steps want
+// the same thing, either may be named as the cause.
+pub proof fn a_coming_harm_is_listed(
+  plan: Plan,
+  now: Slot,
+  hazard: Hazard,
+  one: StepRef,
+  other: StepRef,
+  slot: Int,
+) {
+  require plan.has(one) and plan.has(other) and one.painting != other.painting
+  require slot >= now and hazards.is_harmed_by(hazard, slot, plan.step(one), plan.step(other))
+  claim any clash in still_open(plan, now) {
+    clash.span.from <= slot < clash.span.to
+      and ((clash.cause == one and clash.trouble == :endangers(hazard, other))
+        or (hazard is :hands | :flat_table
+          and clash.cause == other
+          and clash.trouble == :endangers(hazard, one)))
+  }
+
+  prove if between(plan, hazard, one, other) is some(clash) { still_open(plan, now).has(clash) }
+  prove if hazard is :hands | :flat_table and between(plan, hazard, other, one) is some(clash) {
+    still_open(plan, now).has(clash)
+  }
+}
+
+// So is each painting with a step that isn't dry yet, and won't be by the collection.
+pub proof fn a_coming_lateness_is_listed(plan: Plan, now: Slot, ref: StepRef) {
+  require plan.has(ref)
+  require not is_ready_by(plan.step(ref), max(now, plan.paintings[ref.painting].collection))
+  claim any clash in still_open(plan, now) {
+    clash.trouble is :late and clash.cause.painting == ref.painting
+  }
+
+  steps = plan.paintings[ref.painting].steps
+  last = StepRef { ..ref, step: steps.size - 1 }
+  push.workable_steps_do_no_harm(steps, plan.hours, last.step)
+  prove lateness(plan, last) is some(clash) and still_open(plan, now).has(clash)
+}
+
+// What the page promises when it says "All is calm", even if earlier clashes have come and gone.
+pub proof fn calm_means_no_harm_to_come(
+  plan: Plan,
+  now: Slot,
+  one: StepRef,
+  other: StepRef,
+  slot: Int,
+) {
+  require still_open(plan, now).is_empty() and plan.has(one) and plan.has(other)
+  claim is_ready_by(plan.step(one), max(now, plan.paintings[one.painting].collection))
+  claim if slot >= now and one.painting != other.painting {
+    not hazards.is_harmed(slot, plan.step(one), plan.step(other))
+  }
+
+  if not is_ready_by(plan.step(one), max(now, plan.paintings[one.painting].collection)) {
+    a_coming_lateness_is_listed(plan, now, one)
+  }
+
+  if slot >= now and one.painting != other.painting {
+    prove every hazard: Hazard {
+      not hazards.is_harmed_by(hazard, slot, plan.step(one), plan.step(other))
+    } by {
+      if hazards.is_harmed_by(hazard, slot, plan.step(one), plan.step(other)) {
+        a_coming_harm_is_listed(plan, now, hazard, one, other, slot)
+      }
+    }
+
+    hazards.every_harm_has_a_name(slot, plan.step(one), plan.step(other))
+  }
+}
+
+spec fn is_ready_by(step: Step, slot: Int) -> Bool { step.start + step.work + step.wait <= slot }

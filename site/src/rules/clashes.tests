@@ -1,5 +1,6 @@
-import ./fixtures { at, friday, harbor, monday, next_monday, plan_of, portrait, tuesday }
-import ./steps { Step }
+import ./fixtures {
+  DrawnStudio, at, friday, harbor, monday, next_monday, plan_of, portrait, tuesday,
+}
 
 const on_harbor = StepRef { painting: 0, step: 0 }
 const on_portrait = StepRef { painting: 1, step: 0 }
@@ -56,4 +57,24 @@ test "a painting is late only if it's still drying when it's collected" {
     == [Clash { cause: on_harbor, trouble: :late, span: last_hour }]
   expect find(plan_of([harbor([varnishing, sanding], collection: at(tuesday, 9))])).size == 1
   expect find(plan_of([harbor([], collection: 0)])) == []
+}
+
+test "a clash is open until its last half hour has passed" {
+  plan = plan_of([harbor([varnishing]), portrait([sanding])])
+  expect still_open(plan, at(next_monday, 10, minute: 30)) == [threat(:dust, last_hour)]
+  expect still_open(plan, at(next_monday, 11)) == []
+}
+
+test "no clash is counted twice, even from its other side" (studio: DrawnStudio) {
+  listed = still_open(studio.plan(), studio.now())
+  for clash in listed {
+    expect listed.count(other => other == clash) == 1
+    if clash.trouble is :endangers(hazard, victim) and hazard is :hands | :flat_table {
+      expect not listed.has(Clash {
+        ..clash,
+        cause: victim,
+        trouble: :endangers(hazard, clash.cause),
+      })
+    }
+  }
 }

@@ -1,9 +1,9 @@
 // What the tests of the rules share.
-import ./hours { Hours }
+import ./hours { Hours, Shift }
 import ./paintings { Painting }
 import ./plan { Plan }
 import ./slots { Slot }
-import ./steps { Step }
+import ./steps { Air, Place, Step }
 
 // Days are counted from Monday, March 1, 2027, which is also when a page test's clock starts.
 pub const monday = 20_878
@@ -28,4 +28,57 @@ pub fn plan_of(paintings: [Painting]) -> Plan {
   var plan = Plan(Hours.nine_to_five())
   for painting in paintings { plan.add_painting(painting) }
   plan
+}
+
+// Generated numbers lean small, so times are drawn in notches, which are scaled up to days.
+type Notches = Int where 0 <= it <= 20
+type Sitting = Int where 1 <= it <= 8
+type Owner = Int where 0 <= it < 3
+
+pub data DrawnStep {
+  owner: Owner,
+  offset: Notches,
+  work: Sitting,
+  wait: Notches,
+  place: Place,
+  air: Air,
+  is_tacky: Bool,
+}
+
+// A crowded studio of three paintings, for a test to generate.
+pub data DrawnStudio {
+  steps: [DrawnStep; 6],
+  collections: [Notches; 3],
+  has_odd_hours: Bool,
+  elapsed: Notches,
+}
+
+pub fn DrawnStudio.now(self) -> Slot { at(monday, 9) + @elapsed * 5 }
+
+pub fn DrawnStudio.plan(self) -> Plan {
+  var hours = Hours.nine_to_five()
+  if @has_odd_hours {
+    hours.shifts[1] = Shift { is_worked: true, opens: 40, closes: 48 }
+    hours.shifts[2] = Shift { is_worked: true, opens: 0, closes: 5 }
+  }
+
+  var plan = Plan(hours)
+  for owner, days_early in @collections {
+    steps = @steps.filter(step => step.owner == owner).map(step => step.step())
+    plan.add_painting(harbor(steps, collection: at(monday + 20 - days_early, 12)))
+  }
+
+  plan
+}
+
+fn DrawnStep.step(self) -> Step {
+  Step {
+    name: "",
+    start: at(monday, 9) + @offset * 7,
+    work: @work,
+    wait: @wait * 7,
+    place: @place,
+    air: @air,
+    is_tacky: @is_tacky,
+  }
 }

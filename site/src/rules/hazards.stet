@@ -80,6 +80,14 @@ pub spec fn is_harmed_by(hazard: Hazard, slot: Int, cause: Step, victim: Step) -
   }
 }
 
+pub proof fn every_harm_has_a_name(slot: Int, cause: Step, victim: Step) {
+  claim is_harmed(slot, cause, victim)
+    == (is_harmed_by(:hands, slot, cause, victim)
+      or is_harmed_by(:flat_table, slot, cause, victim)
+      or is_harmed_by(:dust, slot, cause, victim)
+      or is_harmed_by(:damp, slot, cause, victim))
+}
+
 spec fn is_on_table(slot: Int, step: Step) -> Bool {
   is_booked(slot, step) and step.place == :flat_table
 }

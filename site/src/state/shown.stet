@@ -5,6 +5,4 @@ import ./hand
 import ./studio
 
 pub live plan = if hand.held is none { studio.plan } else { hand.preview }
-
-// Nothing can be done about a clash that's over, so it isn't shown.
-pub live open_clashes = clashes.find(@plan).filter(clash => clash.span.to > clock.now)
+pub live open_clashes = clashes.still_open(@plan, clock.now)

@@ -1,5 +1,8 @@
 import test_tabs { css, open_tab, wait }
-import ../helpers { clash_sentences, drawn_at, dust_clash, late_clash, table_clash }
+import ../helpers { clash_sentences, drawn_at, dust_clash, late_clash, open_with, table_clash }
+import ../rules/fixtures { at, harbor, monday, plan_of, portrait, tuesday }
+import ../rules/steps { Step }
+import ../rules/treatments { Treatment }
 
 with test_tabs
 
@@ -47,4 +50,18 @@ test "taking the remedies leaves the studio calm, and a double click takes only 
   tab.click("Move framing to Fri Mar 5, 1 pm")
   tab.click("Move flattening to Fri Mar 5, 2 pm")
   expect tab.is_visible("All is calm") and tab.count(css(".clash-mark")) == 0
+}
+
+test "last week's clash doesn't disturb the calm, or hide one that's still to come" {
+  varnished_twice = harbor([monday - 7, monday].map(day => Treatment.varnishing.step(at(day, 10))))
+  sanded_twice = portrait([tuesday - 7, tuesday].map(day => Step {
+    ..Treatment.sanding.step(at(day, 10)),
+    place: :back_easel,
+  }))
+
+  tab = open_with(plan_of([varnished_twice, sanded_twice]))
+  expect tab.texts(css(".clashes :is(h2, p, small)"))
+    == ["1 thing to sort out", dust_clash, "Tue Mar 2, 10 am to noon"]
+  tab.click("Do the sanding in the front room")
+  expect tab.texts(css(".clashes h2")) == ["All is calm"]
 }
