@@ -1,6 +1,8 @@
 // Small changes that would settle a clash without causing another.
 import ./clashes { Clash }
-import ./plan { Plan, StepRef }
+import ./hours { Hours }
+import ./plan { Plan, StepRef, changes_only_steps }
+import ./push
 import ./safety
 import ./slots { Slot }
 import ./steps { Place, Step }
@@ -9,6 +11,27 @@ pub type Remedy = move(ref: StepRef, start: Slot) | relocate(ref: StepRef, place
 
 // At most one change of room and one change of time. Work that has begun is left alone.
 pub fn suggest(plan: Plan, clash: Clash, now: Slot) -> List<Remedy> {
+  require clash.steps().all(ref => plan.has(ref))
+  claim every remedy in result {
+    is_safe(plan, remedy)
+      and clash.steps().has(remedy.step())
+      and plan.step(remedy.step()).start >= now
+  }
+
+  claim every remedy in result {
+    if remedy is :move(_, start) { start >= now }
+  }
+
+  claim result.count(remedy => remedy is :move(_, _)) <= 1
+  claim result.count(remedy => remedy is :relocate(_, _)) <= 1
+
+  // A new time is offered whenever a step that hasn't begun has a safe start within reach.
+  claim every ref in clash.steps() {
+    if plan.step(ref).start >= now and safety.nearest_safe_start(plan, ref, now) is not none {
+      any remedy in result { remedy is :move(_, _) }
+    }
+  }
+
   waiting = clash.steps().filter(ref => plan.step(ref).start >= now)
   var found = List<Remedy>()
   if other_room(plan, waiting) is some(remedy) { found.push(remedy) }
@@ -41,10 +64,54 @@ fn other_time(plan: Plan, refs: [StepRef], now: Slot) -> Remedy? {
 }
 
 pub fn Remedy.applied_to(self, take plan: Plan) -> Plan {
+  // A safe remedy is never refused. It takes its step out of every clash, and makes no new one.
+  claim if is_safe(old plan, self) {
+    succeeds
+      and changes_only_steps(old plan, result, @step().painting)
+      and safety.frees(old plan, result, @step())
+  }
+
+  // It does what its button says, and a change of room moves nothing.
+  claim if is_safe(old plan, self) and succeeds {
+    is_carried_out(
+      self,
+      (old plan).paintings[@step().painting].steps,
+      result.paintings[@step().painting].steps,
+      result.hours,
+    )
+  }
+
+  spec before = plan
   match self {
     :move(ref, start) => plan.move_step(ref, start)
     :relocate(ref, place) => plan.set_step(ref, Step { ..plan.step(ref), place })
   }
 
+  proof {
+    if is_safe(before, self) { safety.clear_steps_make_no_clash(before, plan, @step()) }
+  }
+
   plan
+}
+
+pub spec fn Remedy.step(self) -> StepRef {
+  match self {
+    :move(ref, _) | :relocate(ref, _) => ref
+  }
+}
+
+pub spec fn is_safe(plan: Plan, remedy: Remedy) -> Bool {
+  plan.has(remedy.step()) and match remedy {
+    :move(ref, start) => safety.is_safe(plan, ref, start)
+    :relocate(ref, place) => safety.is_clear(plan, ref.painting, Step { ..plan.step(ref), place })
+  }
+}
+
+pub spec fn is_carried_out(remedy: Remedy, before: [Step], after: [Step], hours: Hours) -> Bool {
+  index = remedy.step().step
+  index < before.size and match remedy {
+    :move(_, start) =>
+      push.is_move(before, index, start, after, hours) and after[index].start == start
+    :relocate(_, place) => after == before.with_item_at(index, Step { ..before[index], place })
+  }
 }

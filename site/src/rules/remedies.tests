@@ -1,4 +1,4 @@
-import ./fixtures { at, harbor, monday, plan_of, portrait, wednesday }
+import ./fixtures { DrawnStudio, at, harbor, monday, plan_of, portrait, wednesday }
 import ./sample
 import ./treatments { Treatment }
 
@@ -23,4 +23,29 @@ test "work that has begun isn't offered a move" {
   expect suggest(plan, clash, at(monday, 11))
     == [:move(StepRef { painting: 1, step: 0 }, at(wednesday, 11))]
   expect suggest(plan, clash, at(monday, 12)) == []
+}
+
+test "in any studio, a remedy leaves fewer clashes on her list, and no begun work changed" (
+  studio: DrawnStudio,
+) {
+  (plan, now) = (studio.plan(), studio.now())
+  before = clashes.still_open(plan, now)
+  for clash in before {
+    for remedy in suggest(plan, clash, now) {
+      changed = remedy.applied_to(plan)
+      after = clashes.still_open(changed, now)
+      expect not after.has(clash) and after.all(other => before.has(other))
+      expect plan.refs()
+        .all(ref => plan.step(ref).start >= now or changed.step(ref) == plan.step(ref))
+    }
+  }
+}
+
+test "if the other room is no better for one step, it's offered to the other" {
+  sanding = Treatment.sanding.step(at(wednesday, 9))
+  retouching = Step { ..Treatment.retouching.step(at(monday, 13)), wait: 96 }
+  varnishing = Treatment.varnishing.step(at(monday, 11))
+  plan = plan_of([portrait([sanding]), harbor([retouching]), harbor([varnishing])])
+  expect suggest(plan, clashes.find(plan)[0], at(monday, 9))[0]
+    == :relocate(StepRef { painting: 1, step: 0 }, :back_easel)
 }

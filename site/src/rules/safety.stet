@@ -1,6 +1,7 @@
 // Where a step could safely go.
+import ./clashes { Clash }
 import ./hazards
-import ./plan { Plan, StepRef }
+import ./plan { Plan, StepRef, changes_only_steps }
 import ./push
 import ./slots { Slot, Span }
 import ./steps { Step }
@@ -66,8 +67,22 @@ pub fn nearest_safe_start(plan: Plan, ref: StepRef, now: Slot) -> Slot? {
   require plan.has(ref)
   claim if result is some(start) { start >= now and is_safe(plan, ref, start) }
 
+  // It finds one if there's one to find, and none is closer. A tie goes to the later.
+  spec own = max(plan.step(ref).start, now)
+  claim every other: Slot {
+    if other >= now and (other - own).abs() <= 28 * slots.per_day and is_safe(plan, ref, other) {
+      result is some(start) and ((start - own).abs(), other) <= ((other - own).abs(), start)
+    }
+  }
+
   middle = max(plan.step(ref).start, now)
-  for distance in 0..=4 * slots.per_week {
+  for distance in 0..4 * slots.per_week + 1 {
+    invariant every other: Slot {
+      if other >= now and middle - distance < other < middle + distance {
+        not is_safe(plan, ref, other)
+      }
+    }
+
     for slot in [middle + distance, middle - distance] {
       if Slot.of(slot) is some(start) and start >= now and is_safe(plan, ref, start) {
         return start
@@ -76,4 +91,49 @@ pub fn nearest_safe_start(plan: Plan, ref: StepRef, now: Slot) -> Slot? {
   }
 
   none
+}
+
+// Every clash that's left was there before, and neither this step nor any that changed is in it.
+pub spec fn frees(before: Plan, after: Plan, ref: StepRef) -> Bool {
+  every clash: Clash {
+    if clashes.is_real(after, clash) { is_unconnected(before, after, ref, clash) }
+  }
+}
+
+pub spec fn is_unconnected(before: Plan, after: Plan, ref: StepRef, clash: Clash) -> Bool {
+  clashes.is_real(before, clash)
+    and is_bystander(before, after, ref, clash.cause)
+    and if clash.trouble is :endangers(_, victim) { is_bystander(before, after, ref, victim) }
+}
+
+pub spec fn is_bystander(before: Plan, after: Plan, ref: StepRef, other: StepRef) -> Bool {
+  other != ref
+    and before.has(other)
+    and after.has(other)
+    and after.step(other) == before.step(other)
+}
+
+pub proof fn clear_steps_make_no_clash(before: Plan, after: Plan, ref: StepRef) {
+  require before.has(ref) and changes_only_steps(before, after, ref.painting)
+
+  spec were = before.paintings[ref.painting].steps
+  spec are = after.paintings[ref.painting].steps
+
+  require are.size == were.size and every i in 0..were.size {
+    (i != ref.step and are[i] == were[i]) or is_clear(before, ref.painting, are[i])
+  }
+
+  claim frees(before, after, ref)
+
+  prove every clash: Clash {
+    if clashes.is_real(after, clash) { is_unconnected(before, after, ref, clash) }
+  } by {
+    if clash.trouble is :endangers(hazard, victim) {
+      clashes.a_clash_says_what_and_when(after, clash, clash.span.from)
+      prove not hazards.get_along(after.step(clash.cause), after.step(victim))
+      prove not hazards.get_along(after.step(victim), after.step(clash.cause))
+      prove is_bystander(before, after, ref, clash.cause)
+      prove is_bystander(before, after, ref, victim)
+    }
+  }
 }
