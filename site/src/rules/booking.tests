@@ -1,0 +1,40 @@
+import ./clashes
+import ./fixtures { at, harbor, monday, plan_of, portrait }
+import ./treatments { Treatment }
+
+// The harbor scene lies under weights for five weeks, until 11 on a Monday.
+fn with_table_taken(collection: Slot) -> Plan {
+  pressing = Step { ..Treatment.gluing.step(at(monday, 9)), wait: 35 * 48 }
+  plan_of([
+    harbor([pressing], collection: at(monday + 36, 12)),
+    portrait([], collection: collection),
+  ])
+}
+
+test "a new step waits for a safe place, even one that's more than four weeks off" {
+  var plan = with_table_taken(at(monday + 60, 12))
+  ref = book(edit plan, 1, Treatment.gluing.step(0), at(monday, 9))
+  expect plan.step(ref).start == at(monday + 35, 11) and clashes.find(plan).is_empty()
+}
+
+test "with no safe place before the collection, it goes as soon as it can" {
+  (collection, expected) = each(
+    (at(monday + 37, 13), at(monday + 35, 11)),
+    (at(monday + 37, 12, minute: 30), at(monday, 9, minute: 30)),
+    (at(monday - 7, 12), at(monday, 9, minute: 30)),
+  )
+  var plan = with_table_taken(collection)
+  ref = book(edit plan, 1, Treatment.gluing.step(0), at(monday, 9))
+  expect plan.step(ref).start == expected
+}
+
+test "a whole course waits for the table too, however far off its collection is" {
+  var plan = with_table_taken(at(monday, 12))
+  take_in(edit plan, portrait([], collection: slots.last_slot), :reline, at(monday, 9))
+  expect plan.paintings[2].steps.map(step => (step.name, step.start)) == [
+    ("Consolidating", at(monday + 35, 11)),
+    ("Flattening", at(monday + 36, 9)),
+    ("Lining", at(monday + 37, 11)),
+    ("Framing", at(monday + 39, 15)),
+  ]
+}
