@@ -2,11 +2,16 @@
 import widgets/tooltips
 import ./forms/open_form { OpenForm }
 import ./state/commands
+import ./state/studio
 import ./views/calendar { Calendar }
 import ./views/clash_list { ClashList }
 import ./views/ledge { Ledge }
 import ./views/masthead { Masthead }
 import ./views/rooms { Rooms }
+
+// No handler, even one that's added later, can save a plan behind the history's back.
+claim never uses studio.save except [studio.apply, studio.undo, studio.redo]
+claim never uses Storage.set except [studio.save]
 
 view Page() {
   <main on.keydown={commands.press(event)}>

@@ -17,6 +17,11 @@ pub fn open_with(plan: Plan) -> BrowserTab {
   tab
 }
 
+pub fn saved_plan(tab: BrowserTab) -> Plan {
+  saved = tab.stored(:local, "plan") else panic("nothing is saved")
+  json.try_decode<Plan>(saved) else panic("what's saved isn't a plan")
+}
+
 pub fn clash_sentences(tab: BrowserTab) -> List<Text> { tab.texts(css(".clashes li p")) }
 
 pub fn ledge_says(tab: BrowserTab) -> Text { tab.texts(css(".ledge p")).join(" ") }

@@ -50,6 +50,8 @@ pub fn pick_up(ref: StepRef) {
 
 // Each aim starts again from the saved plan, so pushed steps spring back when she retreats.
 pub fn aim(start: Slot) {
+  claim studio.apply never called
+
   ref = @held else return
   if @preview.step(ref).start == start { return }
   var moved = studio.plan
@@ -71,6 +73,8 @@ pub fn step_among(starts: [Slot], direction: Direction) {
 }
 
 pub fn put_down() {
+  claim studio.apply.calls.size <= 1
+
   ref = @held else return
   let_go()
   studio.apply(@preview, wording.move_made(studio.plan, @preview, ref))

@@ -1,5 +1,6 @@
-import test_tabs { css, open_blank_tab, open_tab, role }
-import ../helpers { clash_sentences, dust_clash, late_clash, table_clash }
+import test_tabs { BrowserTab, css, open_blank_tab, open_tab, role }
+import ../helpers { clash_sentences, dust_clash, late_clash, open_with, saved_plan, table_clash }
+import ../rules/fixtures { monday }
 
 with test_tabs
 
@@ -18,6 +19,72 @@ test "changes are undone and redone one at a time, and outlast a reload" {
   tab.click("Redo")
   tab.reload()
   expect clash_sentences(tab) == [table_clash, late_clash]
+}
+
+type Change = push | new_step | edited_step | new_painting | edited_painting | removal | emptying
+
+fn make(tab: BrowserTab, change: Change) {
+  match change {
+    :push => {
+      tab.click("Varnishing the harbor scene")
+      for _ in 0..13 { tab.press("right") }
+      tab.click("Put down")
+    }
+    :new_step => {
+      tab.click("Add a step to Fox in Winter")
+      tab.click("Save")
+    }
+    :edited_step => {
+      tab.double_click("Gluing the still life")
+      tab.type("Hours of drying", "300")
+      tab.click("Save")
+    }
+    :new_painting => {
+      tab.click("Add painting")
+      tab.type("Title", "Peonies")
+      tab.click("Save")
+    }
+    :edited_painting => for target in ["Edit Fox in Winter", "Shapes", "Save"] { tab.click(target) }
+    :removal => for target in ["Edit Fox in Winter", "Remove painting"] { tab.click(target) }
+    :emptying => for target in ["More", "Empty the studio"] { tab.click(target) }
+  }
+}
+
+test "one undo restores the whole saved plan, and one redo the whole change" {
+  set_time_limit(120s)
+  before = sample.studio(monday)
+  tab = open_with(before)
+  for change in Change.all {
+    make(tab, change)
+    after = saved_plan(tab)
+    expect after != before and tab.is_disabled("Redo")
+    tab.click("Undo")
+    expect saved_plan(tab) == before and tab.is_disabled("Undo")
+    tab.press_in("Redo", "ctrl+shift+z")
+    expect saved_plan(tab) == after
+    tab.click("Undo")
+    expect saved_plan(tab) == before
+    tab.click("Today")
+  }
+}
+
+test "the keys still undo and redo once the button that she pressed has gone" {
+  before = sample.studio(monday)
+  tab = open_with(before)
+  tab.click(frame_sooner)
+  tab.press("ctrl+z")
+  expect saved_plan(tab) == before
+  make(tab, :removal)
+  tab.press("ctrl+z")
+  expect saved_plan(tab) == before
+}
+
+test "Ctrl+Z in a form leaves the plan, and the form, alone" {
+  tab = open_tab("/")
+  tab.click(change_room)
+  tab.click("Edit Fox in Winter")
+  tab.press_in(each("Title", "At", "Shapes"), "ctrl+z")
+  expect tab.is_visible("Save") and clash_sentences(tab) == [table_clash, late_clash]
 }
 
 test "two tabs share the plan, and neither can undo the other's work" {
