@@ -137,3 +137,14 @@ pub proof fn clear_steps_make_no_clash(before: Plan, after: Plan, ref: StepRef) 
     }
   }
 }
+
+// Putting a step down where it's lit leaves it, and all that it pushes, out of every clash.
+pub fn a_safe_move_makes_no_clash(plan: Plan, ref: StepRef, start: Slot) -> ProofOnly<Bool> {
+  require plan.has(ref) and is_safe(plan, ref, start)
+  claim succeeds and result
+
+  var moved = copy plan
+  moved.move_step(ref, start)
+  proof clear_steps_make_no_clash(plan, moved, ref)
+  proof_only(moved.step(ref).start == start and frees(plan, moved, ref))
+}

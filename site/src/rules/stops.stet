@@ -7,6 +7,13 @@ pub type Direction = earlier | later
 
 // Every start that's in working hours and after the wait before it, whether it's safe or not.
 pub fn all(plan: Plan, ref: StepRef, within: Span) -> List<Slot> {
+  require plan.has(ref)
+  claim every start: Slot {
+    result.has(start)
+      == (within.has(start)
+        and push.can_start(plan.paintings[ref.painting].steps, ref.step, start, plan.hours))
+  }
+
   steps = plan.paintings[ref.painting].steps
   var starts = List<Slot>()
   for slot in within.from..within.to {
@@ -27,8 +34,19 @@ pub fn next(starts: [Slot], from: Slot, direction: Direction) -> Slot? {
 
 // Joins starts that follow one another, so that each run of them can be lit as one place.
 pub fn runs(starts: [Slot]) -> List<Span> {
+  // No run reaches over a start that isn't among these, and none of these is left dark.
+  claim every run in result { is_run_of(starts, run) }
+  claim every start in starts {
+    any run in result { run.has(start) }
+  }
+
   var joined = List<Span>()
-  for start in starts {
+  for done, start in starts {
+    invariant every run in joined { is_run_of(starts, run) }
+    invariant every i in 0..done {
+      any run in joined { run.has(starts[i]) }
+    }
+
     if edit joined.last() is some(run) and run.to == start {
       run.to += 1
     } else {
@@ -37,6 +55,12 @@ pub fn runs(starts: [Slot]) -> List<Span> {
   }
 
   joined
+}
+
+pub spec fn is_run_of(starts: [Slot], run: Span) -> Bool {
+  run.from < run.to and every slot in run.from..run.to {
+    any start in starts { start == slot }
+  }
 }
 
 expect runs([3, 4, 5, 9]) == [Span { from: 3, to: 6 }, Span { from: 9, to: 10 }]
