@@ -1,5 +1,9 @@
 import test_tabs { BrowserTab, css, open_tab, role }
-import ../helpers { clash_sentences, handwork_of, late_clash, ledge_says, table_clash }
+import ../helpers {
+  clash_sentences, handwork_of, late_clash, ledge_says, open_with, saved_plan, table_clash,
+}
+import ../rules/fixtures { at, harbor, monday, plan_of }
+import ../rules/sample
 
 with test_tabs
 
@@ -79,6 +83,25 @@ test "a new step goes in the first safe place" {
 
   // The varnish is dry on Thursday at 4, and on Friday she's busy with the still life until 11.
   expect ledge_says(tab) == "Framing the portrait is booked for Fri Mar 12, 11 am to 1 pm."
+}
+
+test "a new step isn't booked into the past, however long ago the last one dried" {
+  tab = open_with(plan_of([harbor([Treatment.examining.step(at(monday - 7, 9))])]))
+  tab.click("Add a step to Harbor")
+  tab.click("Save")
+  expect ledge_says(tab)
+    == "Cleaning the harbor scene is booked for Mon Mar 1, 9:30 am to 11:30 am."
+}
+
+test "a step's place and time of day are saved, and nothing else changes" {
+  var expected = copy sample.studio(monday).paintings
+  expected[0].steps[1].place = :flat_table
+  expected[0].steps[1].start = at(monday + 1, 10, minute: 30)
+  tab = editing_varnish()
+  tab.type("Where it stays", "Flat table, front room")
+  tab.type("At", "10:30 am")
+  tab.click("Save")
+  expect saved_plan(tab).paintings == expected
 }
 
 test "a removed step comes back with undo" {

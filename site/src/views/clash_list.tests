@@ -65,3 +65,16 @@ test "last week's clash doesn't disturb the calm, or hide one that's still to co
   tab.click("Do the sanding in the front room")
   expect tab.texts(css(".clashes h2")) == ["All is calm"]
 }
+
+test "work that has begun is offered no remedy" {
+  last_friday = monday - 3
+  tab = open_with(plan_of([
+    harbor(
+      [Step { ..Treatment.gluing.step(at(last_friday, 9)), wait: 240 }],
+      collection: at(tuesday, 12),
+    ),
+  ]))
+  expect clash_sentences(tab)
+    == ["The harbor scene won’t be ready until 23 hours after its owner comes for it."]
+  expect tab.count(css(".remedies")) == 1 and tab.count(css(".remedies button")) == 0
+}

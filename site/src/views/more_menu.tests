@@ -1,5 +1,6 @@
 import test_tabs { BrowserTab, css, open_tab }
 import ../helpers { clash_sentences, late_clash, table_clash }
+import ../rules/fixtures { monday }
 
 with test_tabs
 
@@ -23,6 +24,20 @@ test "a downloaded copy opens on another device, and any other file is refused" 
   expect laptop.is_visible("That file isn’t a plan from this calendar.")
   laptop.type("A copy that you downloaded", saved.name)
   expect clash_sentences(laptop) == [table_clash, late_clash]
+}
+
+test "a copy that was edited to cut a wait short, or to work out of hours, is refused" {
+  (found, edited) = each((`"wait":96`, `"wait":960`), (`"opens":18`, `"opens":19`))
+  tab = open_tab("/")
+  tab.add_file(
+    "edited.json",
+    "application/json",
+    json.encode(sample.studio(monday)).replace(found, edited).bytes,
+  )
+  choose(tab, "Open a copy…")
+  tab.type("A copy that you downloaded", "edited.json")
+  expect tab.is_visible("That file isn’t a plan from this calendar.")
+  expect tab.stored(:local, "plan") is none
 }
 
 test "an emptied studio stays empty until the sample is brought back" {
