@@ -25,16 +25,7 @@ pub fn book(edit plan: Plan, painting: Size, step: Step, now: Slot) -> StepRef {
 
   ref = StepRef { painting, step: plan.paintings[painting].steps.size }
   plan.add_step(painting, Step { ..step, start: now + 1 })
-  spec added = plan
-  if first_clear_start(plan, painting, plan.step(ref)) is some(start) {
-    spec asked = plan.paintings[painting].steps.with_item_at(ref.step, Step { ..step, start })
-    prove push.is_workable(asked, plan.hours) and push.is_delay(asked, asked)
-    plan.move_step(ref, start)
-    prove push.can_start(plan.paintings[painting].steps, ref.step, start, plan.hours)
-    prove plan.step(ref) == Step { ..step, start }
-  }
-
-  proof clearness_ignores_own_steps(added, plan, painting)
+  if first_clear_start(plan, painting, plan.step(ref)) is some(start) { plan.move_step(ref, start) }
   ref
 }
 
@@ -53,7 +44,6 @@ pub fn take_in(edit plan: Plan, painting: Painting, course: Course, now: Slot) {
   plan.add_painting(painting)
   planned = course.treatments()
   for position, treatment in planned {
-    invariant is_addition(old plan, plan, painting)
     invariant has_course(plan, index, planned[..position], now)
 
     spec before = plan
@@ -131,19 +121,10 @@ pub spec fn is_addition(before: Plan, after: Plan, painting: Painting) -> Bool {
     and after.paintings[count] == Painting { ..painting, steps: after.paintings[count].steps }
 }
 
-proof fn clearness_ignores_own_steps(before: Plan, after: Plan, painting: Size) {
-  require changes_only_steps(before, after, painting)
-  claim every step: Step {
-    safety.is_clear(after, painting, step) == safety.is_clear(before, painting, step)
-  }
-}
-
 // Adding more steps doesn't spoil a booking.
 proof fn bookings_stay(before: Plan, after: Plan, ref: StepRef, asked: Step, now: Slot) {
   require changes_only_steps(before, after, ref.painting)
     and is_well_booked(before, ref, asked, now)
   require before.paintings[ref.painting].steps.is_prefix_of(after.paintings[ref.painting].steps)
   claim is_well_booked(after, ref, asked, now)
-
-  clearness_ignores_own_steps(before, after, ref.painting)
 }

@@ -185,7 +185,6 @@ pub proof fn a_coming_lateness_is_listed(plan: Plan, now: Slot, ref: StepRef) {
 
   steps = plan.paintings[ref.painting].steps
   last = StepRef { ..ref, step: steps.size - 1 }
-  push.workable_steps_do_no_harm(steps, plan.hours, last.step)
   prove lateness(plan, last) is some(clash) and still_open(plan, now).has(clash)
 }
 
@@ -215,8 +214,6 @@ pub proof fn calm_means_no_harm_to_come(
         a_coming_harm_is_listed(plan, now, hazard, one, other, slot)
       }
     }
-
-    hazards.every_harm_has_a_name(slot, plan.step(one), plan.step(other))
   }
 }
 

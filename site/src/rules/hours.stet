@@ -99,7 +99,6 @@ pub proof fn fits_every_week(hours: Hours, from: Slot, length: Work) {
       is some(weekday) {
     tomorrow = slots.day_of(from) + 1
     day = tomorrow + (weekday - slots.weekday_of(tomorrow)).floor_mod(7)
-    prove slots.weekday_of(day) == weekday
     prove hours.fits(day * slots.per_day + hours.shifts[weekday].opens, length)
   }
 }

@@ -138,10 +138,7 @@ pub proof fn earlier_steps_stay(before: [Step], after: [Step], count: Size, hour
   require every i in 0..count { is_least_push(before[i], after, i, hours) }
   claim every i in 0..count { after[i] == before[i] }
 
-  if count > 0 {
-    earlier_steps_stay(before, after, count - 1, hours)
-    prove can_start(after, count - 1, before[count - 1].start, hours)
-  }
+  if count > 0 { earlier_steps_stay(before, after, count - 1, hours) }
 }
 
 pub spec fn is_move(before: [Step], index: Size, start: Slot, after: [Step], hours: Hours) -> Bool {

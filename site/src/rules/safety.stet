@@ -77,6 +77,7 @@ pub fn nearest_safe_start(plan: Plan, ref: StepRef, now: Slot) -> Slot? {
 
   middle = max(plan.step(ref).start, now)
   for distance in 0..4 * slots.per_week + 1 {
+    // Nothing closer was safe.
     invariant every other: Slot {
       if other >= now and middle - distance < other < middle + distance {
         not is_safe(plan, ref, other)
@@ -130,10 +131,6 @@ pub proof fn clear_steps_make_no_clash(before: Plan, after: Plan, ref: StepRef) 
   } by {
     if clash.trouble is :endangers(hazard, victim) {
       clashes.a_clash_says_what_and_when(after, clash, clash.span.from)
-      prove not hazards.get_along(after.step(clash.cause), after.step(victim))
-      prove not hazards.get_along(after.step(victim), after.step(clash.cause))
-      prove is_bystander(before, after, ref, clash.cause)
-      prove is_bystander(before, after, ref, victim)
     }
   }
 }

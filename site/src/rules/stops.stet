@@ -41,12 +41,7 @@ pub fn runs(starts: [Slot]) -> List<Span> {
   }
 
   var joined = List<Span>()
-  for done, start in starts {
-    invariant every run in joined { is_run_of(starts, run) }
-    invariant every i in 0..done {
-      any run in joined { run.has(starts[i]) }
-    }
-
+  for start in starts {
     if edit joined.last() is some(run) and run.to == start {
       run.to += 1
     } else {
