@@ -23,22 +23,50 @@ A first visit has six invented paintings, and three clashes to sort out.
 
 ### Proved
 
-These hold for every plan.
+These hold for every plan. Each group ends with where its proofs stop.
+
+**Moves and other changes** (rules/push.stet, plan.stet)
 
 - Handwork is always within her working hours.
 - No step begins until every earlier step of its painting is dry. Drying counts nights and weekends.
 - A move changes nothing but the starts of that step and its painting's later steps. So it never shortens a wait, and never moves another painting.
 - A later step is only ever pushed forward, and no smaller push would have done.
-- A move that's refused changes nothing. That a move is refused only at the end of the calendar is only tested.
-- If no clash is found, she's never needed at two paintings at once, no two share the flat table, nothing tacky shares a room with dusty or damp work, and everything is dry by its collection. Two steps are only found to clash if one of those harms really happens.
-- The starts that are found safe are exactly those that the step can move to with neither it, nor any step that it pushes, in a clash or late for the collection.
+- New hours, or a new or changed step or painting, give her just what she asked for, with those smallest pushes. Removing a step or a painting moves nothing, and reordering keeps every step and its wait.
+- A change is refused just when no pushes could fit its steps on the calendar, and it then changes nothing. That takes a sitting longer than any working day, or a date near the calendar's end in 2199, where near is 374 days for each of the painting's steps.
+- Which date and weekday a half hour falls on is only tested.
+
+**Undo** (rules/history.stet, state/studio.stet, app.stet)
+
+- One undo puts the whole push back. After any change, it gives back exactly the plan from before, and one redo gives back the change.
+- No handler saves a plan unless the history has just recorded it or given it back. Aiming a step applies no change, and putting it down applies at most one. These rest on Stet's experimental model of a page.
+- That the page hands the history its present plan, and undoing several changes in a row, are only tested.
+
+**Clashes** (rules/hazards.stet, clashes.stet)
+
+- The harms are that she's needed at two paintings at once, two share the flat table, something tacky shares a room with dusty or damp work, or a painting isn't dry by its collection.
+- The list that she sees has every harm that isn't over yet, soonest first, whatever else is or was wrong. So when it's empty, none is still to come.
+- Each clash on it is real, names the right hazard, and covers exactly the half hours of that harm. A late painting's runs from the collection until its last step is dry.
+- That no clash is listed twice, and that the page says "All is calm" only of an empty list, are only tested.
+
+**Safe places, remedies and new work** (rules/safety.stet, stops.stet, remedies.stet, booking.stet)
+
+- The starts that are found safe are exactly those that the step can move to with neither it, nor any step that it pushes, in a clash or late for the collection. Joining them into lit places adds none and loses none.
+- A remedy is never refused. It takes one of the clash's steps out of every clash, makes no new clash, and leaves alone work that began before this half hour.
+- A new time is offered whenever a step of the clash that hasn't begun has a safe start within four weeks of its own. The search for it finds the nearest.
+- A new step, and each step of a new painting's course, gets the first safe start that's still to come, or if there's none, the first possible one. Nothing else moves.
+- That a change of room is offered when one would help, and which weeks and which "now" the page asks about, are only tested.
+
+### Checked as it runs
+
+- A saved plan or an opened copy is refused if it has handwork out of hours, or a wait cut short.
+- A new order of steps has to name each step once.
 
 ### Only tested
 
-- One undo puts a whole push back.
 - All that's drawn and said: where the blocks, tails and lights are, the sentences, the lanes and the rooms.
 - Turning a drag, a tap or a key into a move, and giving it up when it's interrupted.
-- The remedies, the forms, finding a time for a new step, saving, and sharing a plan between tabs.
+- Turning a form's fields into a change, and dropping a new painting whose course is refused partway.
+- Saving, and sharing a plan between tabs.
 
 ### Where the brief was silent
 
@@ -48,7 +76,8 @@ These hold for every plan.
 - A step may be put down in a clash. It can't be put into the wait before it, and moving it earlier pulls nothing along.
 - The calendar shows four weeks at a time, and lights the safe places in those. The past is never lit, and a clash that's over isn't listed, but a step may be put there to record what happened.
 - She has one working week, so new hours push any handwork that no longer fits, even in the past.
-- A reload ends the undo history. So does a change in another tab, which also closes an open form.
+- The half hour that's passing still counts as open, so it can be lit, and work that starts in it can be offered a remedy. New work is booked from the next one.
+- Undo goes back a thousand changes. A reload ends its history. So does a change in another tab, which also closes an open form.
 
 ## The code
 
