@@ -1,11 +1,15 @@
+import json
 import test_tabs { BrowserTab, css, open_blank_tab, open_tab, role }
-import ../helpers { clash_sentences, dust_clash, late_clash, open_with, saved_plan, table_clash }
-import ../rules/fixtures { monday }
+import ../helpers {
+  clash_sentences, dust_clash, late_clash, ledge_says, open_with, saved_plan, table_clash,
+}
+import ../rules/fixtures { harbor, monday, plan_of }
 
 with test_tabs
 
 const change_room = "Do the sanding in the front room"
 const frame_sooner = "Move framing to Fri Mar 5, 1 pm"
+const too_late = "The plan was changed in another tab, so that wasn’t done. This is the newer plan."
 
 test "changes are undone and redone one at a time, and outlast a reload" {
   tab = open_tab("/")
@@ -94,6 +98,17 @@ test "two tabs share the plan, and neither can undo the other's work" {
   expect clash_sentences(one) == [table_clash] and one.is_disabled("Undo")
   other.click("Undo")
   expect clash_sentences(one) == [table_clash, late_clash]
+}
+
+test "a tab that slept through a new painting doesn't erase it" {
+  tab = open_with(sample.studio(monday))
+  newer = plan_of(sample.studio(monday).paintings + [harbor([])])
+  tab.store(:local, "plan", json.encode(newer), is_heard: false)
+  tab.click(change_room)
+  expect saved_plan(tab).paintings.size == 7 and tab.count(css(".name")) == 7
+  expect ledge_says(tab) == too_late
+  tab.click(change_room)
+  expect saved_plan(tab).paintings.size == 7 and clash_sentences(tab) == [table_clash, late_clash]
 }
 
 test "she's told if the saved plan can't be read" {
