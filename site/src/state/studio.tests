@@ -111,6 +111,28 @@ test "a tab that slept through a new painting doesn't erase it" {
   expect saved_plan(tab).paintings.size == 7 and clash_sentences(tab) == [table_clash, late_clash]
 }
 
+// Another tab saves, unheard, and then she does something in this one, which has a history.
+fn expect_newer_plan_survives(act: fn(BrowserTab)) {
+  tab = open_with(sample.studio(monday))
+  for target in [change_room, frame_sooner, "Undo"] { tab.click(target) }
+  newer = plan_of([harbor([])])
+  tab.store(:local, "plan", json.encode(newer), is_heard: false)
+  act(tab)
+  expect saved_plan(tab) == newer and tab.count(css(".name")) == 1 and ledge_says(tab) == too_late
+  expect tab.is_disabled("Undo") and tab.is_disabled("Redo")
+}
+
+test "no change is saved over a plan that this tab hasn't seen" {
+  set_time_limit(120s)
+  change = Change.all[each(0..Change.all.size)]
+  expect_newer_plan_survives(tab => make(tab, change))
+}
+
+test "no undo or redo is saved over a plan that this tab hasn't seen" {
+  button = each("Undo", "Redo")
+  expect_newer_plan_survives(tab => tab.click(button))
+}
+
 test "she's told if the saved plan can't be read" {
   tab = open_blank_tab()
   tab.store(:local, "plan", "not a plan")
