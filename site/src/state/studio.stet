@@ -5,10 +5,22 @@ import ../rules/plan { Plan }
 import ../rules/sample
 import ./clock
 
+const storage_key = "plan"
+
 // Until something is saved the plan is the sample, which mustn't slide along at midnight.
 var first_opened = clock.today
-live store = storage.slot("plan", sample.studio(@first_opened), on.outside_change: forget_history())
+
+live store = storage.slot(
+  storage_key,
+  sample.studio(@first_opened),
+  on.outside_change: accept_outside_change(),
+)
+
 var history = History()
+
+// A tab that was frozen may have missed another's saves, so it only replaces a plan that it's seen.
+var seen_text = stored_text()
+var is_behind = false
 
 pub live plan = @store.value
 pub live is_unreadable = @store.is_unreadable
@@ -23,37 +35,53 @@ pub var news: Text? = none
 pub fn apply(changed: Plan, description: Str) {
   claim History.record.calls.size == 1
   claim after History.record(_, _, _) returned true { save called }
-  claim before save(saved) {
+  claim before save(saved, _) {
     last History.record(after: saved) returned true and saved == changed
   }
 
   if not @history.record(@plan, changed) { return }
-  @news = description
-  save(changed)
+  save(changed, description)
 }
 
 pub fn undo() {
   claim History.undo.calls.size == 1
   claim after History.undo(_, _) returned some(_) { save called }
-  claim before save(saved) { last History.undo returned restored and restored == saved }
+  claim before save(saved, _) { last History.undo returned restored and restored == saved }
 
-  save(@history.undo(@plan) else return)
-  @news = "Undone. Everything is back where it was."
+  save(@history.undo(@plan) else return, "Undone. Everything is back where it was.")
 }
 
 pub fn redo() {
   claim History.redo.calls.size == 1
   claim after History.redo(_, _) returned some(_) { save called }
-  claim before save(saved) { last History.redo returned restored and restored == saved }
+  claim before save(saved, _) { last History.redo returned restored and restored == saved }
 
-  save(@history.redo(@plan) else return)
-  @news = "Redone."
+  save(@history.redo(@plan) else return, "Redone.")
 }
 
-fn save(saved: Plan) { @store.set(saved) }
+fn save(saved: Plan, description: Str) {
+  @is_behind = stored_text() != @seen_text
+  if @is_behind { return }
+  @store.set(saved)
+  @seen_text = stored_text()
+  @news = description
+}
 
-// Undo would otherwise erase what she did in the other tab.
-fn forget_history() {
+// Reading again runs a handler, so the claims above couldn't be proved if `save` did this itself.
+task catch_up {
+  run while @is_behind
+
+  @store.read_again()
+  accept_outside_change()
+  @news = "The plan was changed in another tab, so that wasn’t done. This is the newer plan."
+  @is_behind = false
+}
+
+// The history goes, since Undo would otherwise erase what she did in the other tab.
+fn accept_outside_change() {
   @history = History()
+  @seen_text = stored_text()
   @news = "The plan was changed in another tab."
 }
+
+fn stored_text() -> Text? { Storage.get(:local, storage_key) }

@@ -147,3 +147,14 @@ test "she's told if a change can't be saved" {
   expect tab.has_text(role(:alert), "save")
   expect clash_sentences(tab) == [table_clash, late_clash]
 }
+
+test "changes that couldn't be saved aren't taken for another tab's, and are saved with the next" {
+  tab = open_with(sample.studio(monday))
+  tab.set_storage_full(true)
+  for target in [change_room, frame_sooner, "Undo"] { tab.click(target) }
+  expect clash_sentences(tab) == [table_clash, late_clash]
+  tab.set_storage_full(false)
+  tab.click("Redo")
+  tab.reload()
+  expect clash_sentences(tab) == [table_clash]
+}
