@@ -62,6 +62,16 @@ test "a move pushes only that painting's later steps, and one undo puts them all
   expect not tab.is_visible("Put down")
 }
 
+test "an undo with the step still in her hand puts that push back, and not the change before it" {
+  tab = open_tab("/")
+  tab.click("Move framing to Fri Mar 5, 1 pm")
+  tab.click(varnishing)
+  for _ in 0..13 { tab.press("right") }
+  tab.press("ctrl+z")
+  expect handwork_of(tab, 0)[1..] == ["Tue Mar 2, 9 am to 11 am", "Fri Mar 5, 9 am to 10 am"]
+  expect clash_sentences(tab) == [dust_clash, table_clash]
+}
+
 test "pushed steps spring back if she returns to where she began" {
   tab = open_tab("/")
   tab.click(varnishing)
