@@ -1,4 +1,4 @@
-import test_tabs { css, open_tab }
+import test_tabs { BrowserTab, css, open_tab }
 import ../helpers {
   clash_sentences, drawn_at, dust_clash, handwork_of, late_clash, ledge_says, table_clash,
 }
@@ -6,6 +6,10 @@ import ../helpers {
 with test_tabs
 
 const varnishing = "Varnishing the harbor scene"
+
+fn calendar_of(tab: BrowserTab) -> List<List<Text>> {
+  List.filled_by(6, track => handwork_of(tab, track))
+}
 
 test "picking up a step lights its safe places, and a click puts it in one" {
   tab = open_tab("/")
@@ -47,7 +51,7 @@ test "a step that has no safe place says so" {
 
 test "a move pushes only that painting's later steps, and one undo puts them all back" {
   tab = open_tab("/")
-  before = List.filled_by(6, track => handwork_of(tab, track))
+  before = calendar_of(tab)
   tab.press_in("Cleaning the harbor scene", "enter")
   for _ in 0..20 { tab.press("right") }
   tab.press("enter")
@@ -70,6 +74,31 @@ test "an undo with the step still in her hand puts that push back, and not the c
   tab.press("ctrl+z")
   expect handwork_of(tab, 0)[1..] == ["Tue Mar 2, 9 am to 11 am", "Fri Mar 5, 9 am to 10 am"]
   expect clash_sentences(tab) == [dust_clash, table_clash]
+}
+
+test "one undo gives back the calendar from before a move, whether or not it's been put down" {
+  set_time_limit(120s)
+  (has_history, is_put_down) = (each(false, true), each(false, true))
+  tab = open_tab("/")
+  if has_history { tab.click("Move framing to Fri Mar 5, 1 pm") }
+  before = calendar_of(tab)
+  for by_key in [true, false] {
+    for target in [varnishing, "Later safe place"] { tab.click(target) }
+    if is_put_down { tab.click("Put down") }
+    expect handwork_of(tab, 0) != before[0]
+    if by_key { tab.press("ctrl+z") } else { tab.click("Undo") }
+    expect calendar_of(tab) == before and tab.is_enabled("Undo") == has_history
+  }
+}
+
+test "as after any other change, there's nothing to redo once the step in her hand has moved" {
+  tab = open_tab("/")
+  for target in ["Move framing to Fri Mar 5, 1 pm", "Undo", varnishing] { tab.click(target) }
+  expect tab.is_enabled("Redo")
+  tab.press("right")
+  moved = calendar_of(tab)
+  tab.press("ctrl+shift+z")
+  expect calendar_of(tab) == moved and tab.is_disabled("Redo")
 }
 
 test "pushed steps spring back if she returns to where she began" {
