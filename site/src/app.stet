@@ -2,6 +2,7 @@
 import widgets/tooltips
 import ./forms/open_form { OpenForm }
 import ./state/commands
+import ./state/hand
 import ./state/studio
 import ./views/calendar { Calendar }
 import ./views/clash_list { ClashList }
@@ -12,6 +13,10 @@ import ./views/rooms { Rooms }
 // No handler, even one that's added later, can save a plan behind the history's back.
 claim never uses studio.save except [studio.apply, studio.undo, studio.redo]
 claim never uses Storage.set except [studio.save]
+
+// Nor can one undo or redo past a move that's still in her hand.
+claim never uses studio.undo except [hand.undo]
+claim never uses studio.redo except [hand.redo]
 
 view Page() {
   <main on.keydown={commands.press(event)}>

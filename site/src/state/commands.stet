@@ -1,7 +1,6 @@
 // The keyboard's shortcuts.
 import widgets/shortcuts { Command }
 import ./hand
-import ./studio
 
 type Action = undo | redo | earlier | later | safe_earlier | safe_later | let_go
 
@@ -24,8 +23,8 @@ pub fn press(key: KeyEvent) {
   available = if hand.held is none { anytime } else { while_holding }
   chosen = @listener.press(key, available) else return
   match chosen {
-    :undo => studio.undo()
-    :redo => studio.redo()
+    :undo => hand.undo()
+    :redo => hand.redo()
     :earlier => hand.step_among(hand.reachable, :earlier)
     :later => hand.step_among(hand.reachable, :later)
     :safe_earlier => hand.step_among(hand.lit, :earlier)

@@ -22,6 +22,11 @@ pub live held: StepRef? = if @grip is some(grip) and grip.taken_from == studio.p
 // The plan as it would be if she put the step down now.
 pub var preview = studio.plan
 
+// To her, a move that's on the calendar is the latest change, even before she puts it down.
+live has_moved = @held is not none and @preview != studio.plan
+pub live can_undo = @has_moved or studio.can_undo
+pub live can_redo = studio.can_redo and not @has_moved
+
 pub live reachable: List<Slot> = if @held is some(ref) {
   stops.all(studio.plan, ref, viewport.axis.span)
 } else {
@@ -81,5 +86,13 @@ pub fn put_down() {
 }
 
 pub fn let_go() { @grip = none }
+
+pub fn undo() {
+  if @has_moved { let_go() } else { studio.undo() }
+}
+
+pub fn redo() {
+  if @can_redo { studio.redo() }
+}
 
 pub fn block_id(ref: StepRef) -> HtmlName { "step-{ref.painting}-{ref.step}" }

@@ -1,6 +1,7 @@
 import icons { Icon }
 import ../rules/scale { Zoom }
 import ../state/editing
+import ../state/hand
 import ../state/studio
 import ../state/viewport
 import ./more_menu { MoreMenu }
@@ -18,17 +19,17 @@ pub view Masthead() {
       </div>
       <button
         class="ghost"
-        disabled={not studio.can_undo}
+        disabled={not hand.can_undo}
         aria-label="Undo"
-        on.click={studio.undo()}
+        on.click={hand.undo()}
       >
         <Icon name={icons.undo_2}/><span class="wide-only">"Undo"</span>
       </button>
       <button
         class="ghost"
-        disabled={not studio.can_redo}
+        disabled={not hand.can_redo}
         aria-label="Redo"
-        on.click={studio.redo()}
+        on.click={hand.redo()}
       >
         <Icon name={icons.redo_2}/><span class="wide-only">"Redo"</span>
       </button>
