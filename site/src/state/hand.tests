@@ -101,6 +101,14 @@ test "as after any other change, there's nothing to redo once the step in her ha
   expect calendar_of(tab) == moved and tab.is_disabled("Redo")
 }
 
+test "a move isn't lost when she picks up the next step" {
+  tab = open_tab("/")
+  for target in ["Framing the nocturne", "Earlier safe place"] { tab.click(target) }
+  expect clash_sentences(tab) == [dust_clash, table_clash]
+  tab.click("Sanding the portrait")
+  expect clash_sentences(tab) == [dust_clash, table_clash] and ledge_says(tab) == dust_clash
+}
+
 test "pushed steps spring back if she returns to where she began" {
   tab = open_tab("/")
   tab.click(varnishing)
