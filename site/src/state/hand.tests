@@ -1,7 +1,11 @@
+import json
 import test_tabs { BrowserTab, css, open_tab }
 import ../helpers {
-  clash_sentences, drawn_at, dust_clash, handwork_of, late_clash, ledge_says, table_clash,
+  clash_sentences, drawn_at, dust_clash, handwork_of, late_clash, ledge_says, open_with, saved_plan,
+  table_clash,
 }
+import ../rules/fixtures { at, friday, monday, plan_of }
+import ../rules/sample
 
 with test_tabs
 
@@ -107,6 +111,50 @@ test "a move isn't lost when she picks up the next step" {
   expect clash_sentences(tab) == [dust_clash, table_clash]
   tab.click("Sanding the portrait")
   expect clash_sentences(tab) == [dust_clash, table_clash] and ledge_says(tab) == dust_clash
+}
+
+fn with_framing_moved() -> BrowserTab {
+  tab = open_with(sample.studio(monday))
+  for target in ["Framing the nocturne", "Earlier safe place"] { tab.click(target) }
+  tab
+}
+
+fn has_framing_moved(plan: Plan) -> Bool { plan.paintings[4].steps[2].start == at(friday, 13) }
+
+const detours: List<List<Text>> = [
+  ["Days", "A week later", "Today", "Put down"],
+  ["Retouching the nocturne", "Put back"],
+  ["Edit", "Cancel"],
+  ["Hours", "Cancel"],
+  ["Add painting", "Cancel"],
+  ["Edit Fox in Winter", "Shapes", "Save"],
+  ["Add a step to Fox in Winter", "Save", "Undo"],
+  ["More", "Empty the studio", "Undo"],
+  ["More", "Bring back the sample", "Undo"],
+]
+
+test "a move in her hand is kept, whatever she goes on to do" {
+  set_time_limit(180s)
+  detour = detours[each(0..detours.size)]
+  tab = with_framing_moved()
+  for target in detour { tab.click(target) }
+  expect has_framing_moved(saved_plan(tab))
+}
+
+test "a downloaded copy has the move that's in her hand" {
+  tab = with_framing_moved()
+  for target in ["More", "Download a copy"] { tab.click(target) }
+  expect json.try_decode<Plan>(tab.downloads()[0].text()) is some(plan) and has_framing_moved(plan)
+}
+
+test "if her move finds that the plan has changed, what she clicked next is dropped too" {
+  target = each("Edit", "Edit Fox in Winter", "Sanding the portrait")
+  tab = with_framing_moved()
+  tab.store(:local, "plan", json.encode(plan_of([])), is_heard: false)
+  tab.click(target)
+  expect tab.is_visible("A quiet studio")
+    and not tab.is_visible("Save")
+    and not tab.is_visible("Put down")
 }
 
 test "pushed steps spring back if she returns to where she began" {
