@@ -22,10 +22,7 @@ task close_after_change {
   if @form is none { close() }
 }
 
-pub fn open(form: Form) {
-  hand.let_go()
-  @opened = Opened { form, plan: studio.plan }
-}
+pub fn open(form: Form) { @opened = Opened { form, plan: hand.finish_move() } }
 
 pub fn close() { @opened = none }
 

@@ -49,7 +49,9 @@ task let_go_after_change {
 }
 
 pub fn pick_up(ref: StepRef) {
-  @grip = Grip { ref, taken_from: studio.plan }
+  if @held == ref { return }
+  taken_from = finish_move()
+  @grip = Grip { ref, taken_from }
   @preview = studio.plan
 }
 
@@ -83,6 +85,14 @@ pub fn put_down() {
   ref = @held else return
   let_go()
   studio.apply(@preview, wording.move_made(studio.plan, @preview, ref))
+}
+
+// Going on to something else puts the step down where she has it. This returns the plan that she
+// was looking at, which is now the saved one unless another tab got in first.
+pub fn finish_move() -> Plan {
+  seen = if @held is none { copy studio.plan } else { copy @preview }
+  put_down()
+  seen
 }
 
 pub fn let_go() { @grip = none }

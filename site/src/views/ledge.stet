@@ -69,15 +69,12 @@ view HeldTools(held: StepRef) {
     Window.focus(hand.block_id(held))
   }
 
-  fn edit_step() {
-    hand.put_down()
-    editing.open(:step(held))
-  }
-
   <div class="tools">
     <Hop label="Earlier safe place" direction={:earlier}><Icon name={icons.chevrons_left}/></Hop>
     <Hop label="Later safe place" direction={:later}><Icon name={icons.chevrons_right}/></Hop>
-    <button class="small" on.click={edit_step()}><Icon name={icons.pencil}/>"Edit"</button>
+    <button class="small" on.click={editing.open(:step(held))}>
+      <Icon name={icons.pencil}/>"Edit"
+    </button>
     <button class="small" on.click={release(keeps_move: false)}>"Put back"</button>
     <button class="small primary" on.click={release(keeps_move: true)}>"Put down"</button>
   </div>

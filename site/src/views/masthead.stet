@@ -17,20 +17,10 @@ pub view Masthead() {
           </button>
         }
       </div>
-      <button
-        class="ghost"
-        disabled={not hand.can_undo}
-        aria-label="Undo"
-        on.click={hand.undo()}
-      >
+      <button class="ghost" disabled={not hand.can_undo} aria-label="Undo" on.click={hand.undo()}>
         <Icon name={icons.undo_2}/><span class="wide-only">"Undo"</span>
       </button>
-      <button
-        class="ghost"
-        disabled={not hand.can_redo}
-        aria-label="Redo"
-        on.click={hand.redo()}
-      >
+      <button class="ghost" disabled={not hand.can_redo} aria-label="Redo" on.click={hand.redo()}>
         <Icon name={icons.redo_2}/><span class="wide-only">"Redo"</span>
       </button>
       <button class="ghost" aria-label="Hours" on.click={editing.open(:hours)}>

@@ -9,6 +9,7 @@ import ../rules/sample
 import ../rules/slots
 import ../state/clock
 import ../state/commands
+import ../state/hand
 import ../state/studio
 import ../state/viewport
 
@@ -33,10 +34,12 @@ pub view MoreMenu() {
 }
 
 fn download() {
-  Files.download(File([json.encode(studio.plan)], "studio-{slots.date_of(clock.today)}.json"))
+  contents = json.encode(hand.finish_move())
+  Files.download(File([contents], "studio-{slots.date_of(clock.today)}.json"))
 }
 
 fn start_over(fresh: Plan, description: Str) {
+  hand.put_down()
   studio.apply(fresh, "{description} Undo brings back what you had.")
   viewport.go_to_today()
 }
