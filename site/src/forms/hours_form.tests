@@ -1,5 +1,8 @@
-import test_tabs { BrowserTab, open_tab, role }
-import ../helpers { drawn_at, handwork_of, ledge_says }
+import test_tabs { BrowserTab, open_tab, role, wait }
+import ../helpers { clash_sentences, drawn_at, dust_clash, handwork_of, ledge_says, open_with }
+import ../rules/fixtures { at, friday, harbor, monday, plan_of, portrait }
+import ../rules/steps { Step }
+import ../rules/treatments { Treatment }
 
 with test_tabs
 
@@ -46,4 +49,31 @@ test "hours that can't work are refused with a reason" {
   )
   tab.press("escape")
   expect not tab.is_visible("Save") and tab.is_disabled("Undo")
+}
+
+test "taking Fridays off doesn't make this morning's varnish look as if it weren't on yet" {
+  tab = open_with(plan_of([
+    harbor([
+      Treatment.cleaning.step(at(friday - 7, 9)),
+      Treatment.varnishing.step(at(monday, 9)),
+      Treatment.framing.step(at(friday, 9)),
+    ]),
+    portrait([Step { ..Treatment.sanding.step(at(monday, 14)), place: :back_easel }]),
+  ]))
+  wait(3h)
+  for target in ["Hours", "Friday", "Save"] { tab.click(target) }
+  tab.reload()
+  expect clash_sentences(tab) == [dust_clash]
+  tab.click("A week earlier")
+  expect handwork_of(tab, 0)
+    == ["Fri Feb 26, 9 am to 11 am", "Mon Mar 1, 9 am to 11 am", "Mon Mar 8, 9 am to 10 am"]
+}
+
+test "a long sitting that's over doesn't stop her from working shorter days" {
+  tab = open_with(plan_of([harbor([Treatment.lining.step(at(monday - 7, 9))])]))
+  tab.click("Hours")
+  tab.type("Monday ends", "noon")
+  for target in ["Tuesday", "Wednesday", "Thursday", "Friday", "Save"] { tab.click(target) }
+  expect not tab.is_visible("Save")
+  expect ledge_says(tab) == "Your hours are changed, and nothing had to move."
 }
