@@ -1,6 +1,7 @@
 import locale
 import ../rules/hours { Hours, Shift }
 import ../rules/slots { TimeOfDay }
+import ../state/clock
 import ../state/editing
 import ../state/studio
 import ../wording
@@ -30,7 +31,7 @@ pub view EditHours() {
 
     hours = Hours { shifts: @days.map(day => day.shift()) }
     var changed = copy studio.plan
-    changed.set_hours(hours) catch refusal {
+    changed.set_week(hours.shifts, clock.now) catch refusal {
       @problem = wording.no_room(refusal, hours)
       return
     }

@@ -1,6 +1,6 @@
 // The whole calendar, and every way to change it. A change that fails leaves it as it was.
 import json { Json }
-import ./hours { Hours }
+import ./hours { Hours, Shift }
 import ./paintings { Painting }
 import ./push
 import ./slots { Slot }
@@ -91,8 +91,16 @@ pub fn Plan.remove_painting(edit self, index: Size) {
   _ = @paintings.remove(index)
 }
 
+// Gives her a new shift for each day of the week.
+pub fn Plan.set_week(edit self, shifts: List<Shift>, now: Slot) {
+  require shifts.size == 7
+  claim keeps_begun_work(old self, self, now)
+
+  @set_hours(Hours { shifts })
+}
+
 // Handwork that the new hours leave out is pushed to the next time that it fits.
-pub fn Plan.set_hours(edit self, hours: Hours) {
+fn Plan.set_hours(edit self, hours: Hours) {
   spec were = old @paintings
   claim succeeds == every painting in were { push.has_room(painting.steps, hours) }
   claim if fails { self == old self } else { @hours == hours }
@@ -150,6 +158,15 @@ fn Plan.change_steps(edit self, index: Size, change: fn(edit List<Step>)) {
 
 fn settled(painting: Painting, hours: Hours) -> Painting {
   Painting { ..painting, steps: push.settle(painting.steps, hours) }
+}
+
+// What's done, or drying, is where it really is, so the harms that it's open to are still found.
+pub spec fn keeps_begun_work(before: Plan, after: Plan, now: Slot) -> Bool {
+  every ref: StepRef {
+    if before.has(ref) and before.step(ref).start <= now {
+      after.has(ref) and after.step(ref) == before.step(ref)
+    }
+  }
 }
 
 // This is the painting that she asked for, with no change but the pushes that its steps needed.
