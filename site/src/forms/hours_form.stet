@@ -45,7 +45,9 @@ pub view EditHours() {
         <DayFields name={locale.weekday_name(weekday + 1)} day={edit @days[weekday]}/>
       }
     </div>
-    <small>"Handwork that no longer fits is pushed to the next time that it does."</small>
+    <small>
+      "Handwork that no longer fits is pushed to the next time that it does. If it has already begun, its day keeps the old hours."
+    </small>
   </Frame>
 }
 

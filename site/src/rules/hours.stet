@@ -1,6 +1,6 @@
 // The conservator's working week, and where a piece of handwork fits into it.
 import json { Json }
-import ./slots { Slot, TimeOfDay }
+import ./slots { Day, Slot, TimeOfDay }
 import ./steps { Work }
 
 // A day off keeps its times, so that they're still there if she goes back to working on it.
@@ -8,14 +8,30 @@ pub data Shift { is_worked: Bool, opens: TimeOfDay, closes: TimeOfDay } where op
 pub Shift is Json
 
 // There's a shift for each day of the week, beginning with Monday.
-pub data Hours { shifts: List<Shift> } where shifts.size == 7
+pub data Hours {
+  shifts: List<Shift>,
+  // Days that she worked before her week changed, with the shift that each had.
+  kept: Map<Day, Shift> = Map(),
+} where shifts.size == 7
+
 pub Hours is Json
 
 pub fn Hours.nine_to_five() -> Hours {
   Hours { shifts: List.filled_by(7, day => Shift { is_worked: day < 5, opens: 18, closes: 34 }) }
 }
 
-pub fn Hours.shift_on(self, day: Int) -> Shift { @shifts[slots.weekday_of(day)] }
+pub fn Hours.shift_on(self, day: Int) -> Shift {
+  if Day.of(day) is some(known) and @kept.get(known) is some(shift) { return shift }
+  @shifts[slots.weekday_of(day)]
+}
+
+// The slot from which every week is like the last.
+pub fn Hours.regular_from(self) -> Int {
+  claim result >= 0 and every day, _ in @kept { (day + 1) * slots.per_day <= result }
+  claim result == 0 or any day, _ in @kept { (day + 1) * slots.per_day == result }
+
+  if @kept.keys().max() is some(last) { (last + 1) * slots.per_day } else { 0 }
+}
 
 pub fn Hours.longest_shift(self) -> Int {
   claim every shift in @shifts { not shift.is_worked or shift.closes - shift.opens <= result }
@@ -48,8 +64,8 @@ pub fn Hours.fits(self, start: Slot, length: Work) -> Bool {
   shift.is_worked and shift.opens <= begins and begins + length <= shift.closes
 }
 
-// The first start from `from` on at which the handwork fits. Every week is like the last, so the
-// search gives up after one.
+// The first start from `from` on at which the handwork fits. The search gives up after one
+// regular week.
 pub fn Hours.next_start(self, from: Int, length: Work) -> Slot? {
   claim if result is some(start) {
     start >= from and @fits(start, length) and every sooner: Slot {
@@ -63,34 +79,38 @@ pub fn Hours.next_start(self, from: Int, length: Work) -> Slot? {
     }
   }
 
-  // Giving up after a week misses nothing.
+  // Giving up then misses nothing.
   claim if result is none and from >= 0 {
     every start: Slot {
       if start >= from { not @fits(start, length) }
     }
   }
 
-  for slot in from..from + slots.per_week {
+  regular = max(from, @regular_from())
+  for slot in from..regular + slots.per_week {
     if Slot.of(slot) is some(start) and @fits(start, length) { return start }
   }
 
   prove every start: Slot {
     if 0 <= from <= start { not @fits(start, length) }
   } by {
-    weeks_are_alike(self, start, from + (start - from) % slots.per_week, length)
+    if start >= regular {
+      weeks_are_alike(self, start, regular + (start - regular) % slots.per_week, length)
+    }
   }
 
   none
 }
 
 proof fn weeks_are_alike(hours: Hours, one: Slot, other: Slot, length: Work) {
-  require (one - other) % slots.per_week == 0
+  require (one - other) % slots.per_week == 0 and min(one, other) >= hours.regular_from()
   claim hours.fits(one, length) == hours.fits(other, length)
 }
 
-// Handwork that's no longer than her longest day fits somewhere in every week.
+// Handwork that's no longer than her longest day fits somewhere in every regular week.
 pub proof fn fits_every_week(hours: Hours, from: Slot, length: Work) {
   require length <= hours.longest_shift() and from + 8 * slots.per_day <= slots.last_slot
+  require from >= hours.regular_from()
   claim any start: Slot {
     from <= start < from + 8 * slots.per_day and hours.fits(start, length)
   }

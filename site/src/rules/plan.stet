@@ -3,7 +3,7 @@ import json { Json }
 import ./hours { Hours, Shift }
 import ./paintings { Painting }
 import ./push
-import ./slots { Slot }
+import ./slots { Day, Slot }
 import ./steps { Step }
 
 pub type Plan { pub readonly hours: Hours, pub readonly paintings: List<Painting> }
@@ -91,12 +91,68 @@ pub fn Plan.remove_painting(edit self, index: Size) {
   _ = @paintings.remove(index)
 }
 
-// Gives her a new shift for each day of the week.
+// Gives her a new shift for each day of the week, and pushes only work that's still to come.
 pub fn Plan.set_week(edit self, shifts: List<Shift>, now: Slot) {
   require shifts.size == 7
   claim keeps_begun_work(old self, self, now)
+  spec hours = (old self).hours_with(shifts, now)
+  spec were = old @paintings
+  claim succeeds == every painting in were { push.has_room(painting.steps, hours) }
+  claim if fails { self == old self } else { @hours == hours }
+  claim if succeeds {
+    @paintings.size == were.size
+      and every i in 0..were.size { is_settled(were[i], @paintings[i], hours) }
+  }
 
-  @set_hours(Hours { shifts })
+  spec before = self
+  @set_hours(@hours_with(shifts, now))
+  prove every ref: StepRef {
+    if before.has(ref) and before.step(ref).start <= now { @step(ref) == before.step(ref) }
+  } by {
+    // The steps before a begun one have begun too, so all of them still fit.
+    steps = before.paintings[ref.painting].steps
+    push.workable_steps_do_no_harm(steps, before.hours, ref.step)
+    prove every i in 0..=ref.step { @hours.fits(steps[i].start, steps[i].work) } by {
+      prove before.step(StepRef { ..ref, step: i }).start <= now
+    }
+
+    push.earlier_steps_stay(
+      steps[..ref.step + 1],
+      @paintings[ref.painting].steps,
+      ref.step + 1,
+      @hours,
+    )
+  }
+}
+
+// A new week, with the old shift kept on just those days where begun work wouldn't fit it.
+pub fn Plan.hours_with(self, shifts: List<Shift>, now: Slot) -> Hours {
+  require shifts.size == 7
+  claim result.shifts == shifts
+  claim every day, shift in result.kept {
+    shift == @hours.shift_on(day) and any ref: StepRef {
+      @has(ref)
+        and slots.day_of(@step(ref).start) == day
+        and @step(ref).start <= now
+        and not Hours { shifts }.fits(@step(ref).start, @step(ref).work)
+    }
+  }
+
+  claim every ref: StepRef {
+    if @has(ref) and @step(ref).start <= now { result.fits(@step(ref).start, @step(ref).work) }
+  }
+
+  week = Hours { shifts }
+  var kept = Map<Day, Shift>()
+  for ref in @refs() {
+    step = @step(ref)
+    day = slots.day_of(step.start)
+    if step.start <= now and not week.fits(step.start, step.work) {
+      kept[day] = @hours.shift_on(day)
+    }
+  }
+
+  Hours { shifts, kept }
 }
 
 // Handwork that the new hours leave out is pushed to the next time that it fits.

@@ -1,4 +1,6 @@
-import ./fixtures { at, harbor, monday, plan_of, portrait, thursday, tuesday, wednesday }
+import ./fixtures {
+  DrawnStudio, at, harbor, monday, plan_of, portrait, thursday, tuesday, wednesday,
+}
 
 const gluing = Step { name: "Gluing", start: at(monday, 9), work: 4, wait: 48 }
 const filling = Step { name: "Filling", start: at(tuesday, 11), work: 6 }
@@ -36,6 +38,44 @@ test "hours that are too short for a step are refused" {
   for edit shift in hours.shifts { shift.closes = 22 }
   expect plan.set_hours(hours) fails push.NoRoom { step: filling }
   expect plan == two_paintings()
+}
+
+type Opening = Int where 0 <= it <= 40
+
+test "through any changes of hours, begun work stays, and later days follow the new week" (
+  studio: DrawnStudio,
+  weeks: [[(Bool, Opening); 7]; 3],
+) {
+  var plan = studio.plan()
+  for days_later, week in weeks {
+    now: Slot = studio.now() + days_later * 48
+    var shifts = week.map(((is_worked, opens)) => Shift { is_worked, opens, closes: opens + 8 })
+    shifts[3].is_worked = true
+    before = copy plan
+    plan.set_week(shifts, now)
+    for ref in plan.refs() {
+      step = plan.step(ref)
+      if before.step(ref).start <= now { expect step == before.step(ref) }
+      if step.start / 48 > now / 48 { expect Hours { shifts }.fits(step.start, step.work) }
+    }
+
+    expect json.try_decode<Plan>(json.encode(plan)) == plan
+  }
+}
+
+test "a day keeps its old shift only for as long as begun work needs it" {
+  var plan = two_paintings(), shifts = Hours.nine_to_five().shifts
+  for day in 0..2 { shifts[day].is_worked = false }
+  plan.set_week(shifts, at(monday, 9))
+  expect plan.hours.kept.keys() == [monday]
+  expect starts(plan) == [at(monday, 9), at(wednesday, 9), at(wednesday, 9)]
+  plan.set_week(Hours.nine_to_five().shifts, at(tuesday, 9))
+  expect plan.hours == Hours.nine_to_five()
+}
+
+test "a plan that was saved before days could keep their shifts still reads" {
+  saved = json.encode(two_paintings()).replace(`,"kept":[]`, "")
+  expect not saved.contains("kept") and json.try_decode<Plan>(saved) == two_paintings()
 }
 
 test "reordered steps take over each other's starts, and keep their own waits" {

@@ -45,7 +45,8 @@ pub fn settle(steps: [Step], hours: Hours) -> List<Step> {
 
   // She's only turned away for a sitting that's longer than any day, or near the calendar's end.
   spec is_ordinary = every step in steps {
-    step.work <= hours.longest_shift() and is_far_from_the_end(step.start, steps.size)
+    step.work <= hours.longest_shift()
+      and is_far_from_the_end(max(step.start, hours.regular_from()), steps.size)
   }
 
   claim if is_ordinary { succeeds }
@@ -67,7 +68,9 @@ pub fn settle(steps: [Step], hours: Hours) -> List<Step> {
 
     from = max(step.start, earliest_start(settled, settled.size))
     proof {
-      if is_ordinary { fits_every_week(hours, from, step.work) }
+      if is_ordinary {
+        fits_every_week(hours, max(from, hours.regular_from()), step.work)
+      }
     }
 
     start = hours.next_start(from, step.work) else fail NoRoom { step }
@@ -121,8 +124,10 @@ pub fn move(steps: [Step], index: Size, start: Slot, hours: Hours) -> List<Step>
 
   claim succeeds == has_room(steps.with_item_at(index, Step { ..steps[index], start }), hours)
 
-  claim if is_far_from_the_end(start, steps.size)
-      and every step in steps { is_far_from_the_end(step.start, steps.size) } {
+  // Only a day that has kept its old shift can hold a sitting that's too long to move.
+  claim if is_far_from_the_end(max(start, hours.regular_from()), steps.size)
+      and (every step in steps { is_far_from_the_end(step.start, steps.size) })
+      and (hours.kept.is_empty() or every step in steps { step.work <= hours.longest_shift() }) {
     succeeds
   }
 

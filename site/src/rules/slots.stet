@@ -11,6 +11,8 @@ pub const last_slot = 84_006 * per_day - 1
 
 pub type Slot = Int where 0 <= it <= last_slot
 
+pub type Day = Int where 0 <= it <= last_slot / per_day
+
 // A count of slots since midnight, where 48 is the midnight that ends the day.
 pub type TimeOfDay = Int where 0 <= it <= per_day
 

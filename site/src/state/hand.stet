@@ -63,7 +63,8 @@ pub fn aim(start: Slot) {
   if @preview.step(ref).start == start { return }
   var moved = studio.plan
 
-  // This fails only at the very end of the calendar, where the step stays at its last stop.
+  // The step stays at its last stop if a later one can't be pushed. That takes the calendar's end,
+  // or a sitting in the past that's longer than her days are now.
   moved.move_step(ref, start) catch _ { return }
   @preview = moved
 }
