@@ -78,3 +78,16 @@ test "work that has begun is offered no remedy" {
     == ["The harbor scene won’t be ready until 23 hours after its owner comes for it."]
   expect tab.count(css(".remedies")) == 1 and tab.count(css(".remedies button")) == 0
 }
+
+test "when two paintings are to be glued, the remedy says which one it moves" {
+  // The portrait's gluing is wedged between its cleaning and its collection.
+  cleaning = Step { ..Treatment.cleaning.step(at(monday, 9)), wait: 52 }
+  tab = open_with(plan_of([
+    harbor([Treatment.gluing.step(at(tuesday, 9))]),
+    portrait([cleaning, Treatment.gluing.step(at(tuesday, 13))], collection: at(tuesday + 2, 15)),
+  ]))
+  expect tab.texts(css(".remedies button"))
+    == ["Move gluing of the harbor scene to Thu Mar 4, 3 pm"]
+  tab.resize(320, 740)
+  expect not tab.overflows_horizontally(css(".clashes li"))
+}
