@@ -40,3 +40,18 @@ test "the other clashes have sentences too" {
     "Flattening the portrait dampens the air while the harbor scene is tacky.",
   ]
 }
+
+test "a remedy for one step of a clash never reads like one for the other" {
+  names: List<Text> = Treatment.all.map(treatment => copy treatment.label) + ["gluing", "GLUING"]
+  step = Treatment.gluing.step(at(monday, 9))
+  for one in names {
+    for other in names {
+      plan =
+        plan_of([harbor([Step { ..step, name: one }]), portrait([Step { ..step, name: other }])])
+      clash = clashes.find(plan)[0]
+      remedies: List<Remedy> = clash.steps()
+        .flat_map(ref => [Remedy.move(ref, at(tuesday, 9)), Remedy.relocate(ref, :back_easel)])
+      expect Set.of(remedies.map(remedy => offer(plan, remedy).lower_ascii())).size == 4
+    }
+  }
+}
