@@ -91,11 +91,20 @@ fn threat(plan: Plan, hazard: Hazard, victim: StepRef, span: Span) -> Text {
   }
 }
 
-pub fn offer(plan: Plan, remedy: Remedy) -> Text {
+pub fn offer(plan: Plan, clash: Clash, remedy: Remedy) -> Text {
   match remedy {
-    :move(ref, start) => "Move {uncapitalized(plan.step(ref).name)} to {moment(start)}"
-    :relocate(ref, place) => "Do the {uncapitalized(plan.step(ref).name)} in the {place.room.label}"
+    :move(ref, start) => "Move {name_in(plan, clash, ref)} to {moment(start)}"
+    :relocate(ref, place) => "Do the {name_in(plan, clash, ref)} in the {place.room.label}"
   }
+}
+
+// A step's name, with its painting's if the clash's other step is called the same.
+fn name_in(plan: Plan, clash: Clash, ref: StepRef) -> Text {
+  name = uncapitalized(plan.step(ref).name)
+  has_namesake = clash.steps().any(
+    other => other != ref and unicode.name_key(plan.step(other).name) == unicode.name_key(name)
+  )
+  if has_namesake { "{name} of {plan.paintings[ref.painting].nickname}" } else { name }
 }
 
 pub fn move_made(before: Plan, after: Plan, ref: StepRef) -> Text {

@@ -51,7 +51,7 @@ test "a remedy for one step of a clash never reads like one for the other" {
       clash = clashes.find(plan)[0]
       remedies: List<Remedy> = clash.steps()
         .flat_map(ref => [Remedy.move(ref, at(tuesday, 9)), Remedy.relocate(ref, :back_easel)])
-      expect Set.of(remedies.map(remedy => offer(plan, remedy).lower_ascii())).size == 4
+      expect Set.of(remedies.map(remedy => offer(plan, clash, remedy).lower_ascii())).size == 4
     }
   }
 }

@@ -65,7 +65,7 @@ view Remedies(clash: Clash) {
     for i, remedy in @offered key i {
       // The second half of a double click would land on the next clash's remedy.
       <button class="small" on.click={if event.click_count < 2 { accept(remedy) }}>
-        {wording.offer(shown.plan, remedy)}
+        {wording.offer(shown.plan, clash, remedy)}
       </button>
     }
   </div>

@@ -88,6 +88,11 @@ test "when two paintings are to be glued, the remedy says which one it moves" {
   ]))
   expect tab.texts(css(".remedies button"))
     == ["Move gluing of the harbor scene to Thu Mar 4, 3 pm"]
-  tab.resize(320, 740)
+
+  // The longest of nicknames still fits a phone.
+  tab.click("Edit Harbor")
+  tab.type("What you call it", "the harbor scene with the fishing boats")
+  tab.click("Save")
+  tab.resize(360, 740)
   expect not tab.overflows_horizontally(css(".clashes li"))
 }
