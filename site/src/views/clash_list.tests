@@ -1,5 +1,7 @@
 import test_tabs { css, open_tab, wait }
-import ../helpers { clash_sentences, drawn_at, dust_clash, late_clash, open_with, table_clash }
+import ../helpers {
+  clash_sentences, drawn_at, dust_clash, late_clash, ledge_says, open_with, table_clash,
+}
 import ../rules/fixtures { at, harbor, monday, plan_of, portrait, tuesday }
 import ../rules/steps { Step }
 import ../rules/treatments { Treatment }
@@ -95,4 +97,16 @@ test "when two paintings are to be glued, the remedy says which one it moves" {
   tab.click("Save")
   tab.resize(360, 740)
   expect not tab.overflows_horizontally(css(".clashes li"))
+}
+
+test "behind a long wait, she's offered the safe place, and isn't told that there's none" {
+  pressing = Step { ..Treatment.gluing.step(at(monday - 3, 9)), wait: 40 * 48 }
+  tab = open_with(plan_of([
+    harbor([pressing], collection: at(monday + 60, 12)),
+    portrait([Treatment.lining.step(at(tuesday, 9))], collection: at(monday + 60, 12)),
+  ]))
+  offered = tab.texts(css(".remedies button"))
+  tab.click("Lining the portrait")
+  expect ledge_says(tab).ends_with("Nowhere in these weeks is safe, but Wed Apr 7, 11 am is.")
+  expect offered == ["Move lining to Wed Apr 7, 11 am"]
 }
