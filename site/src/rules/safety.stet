@@ -70,7 +70,7 @@ pub fn nearest_safe_start(plan: Plan, ref: StepRef, now: Slot) -> Slot? {
   // It finds one if there's one to find, and none is closer. A tie goes to the later.
   spec own = max(plan.step(ref).start, now)
   claim every other: Slot {
-    if other >= now and (other - own).abs() <= 28 * slots.per_day and is_safe(plan, ref, other) {
+    if other >= now and is_safe(plan, ref, other) {
       result is some(start) and ((start - own).abs(), other) <= ((other - own).abs(), start)
     }
   }
