@@ -62,7 +62,7 @@ pub fn safe_starts(plan: Plan, ref: StepRef, within: Span) -> List<Slot> {
   starts
 }
 
-// The safe start that's closest to the step's own, from `now` on and within four weeks of it.
+// The safe start that's closest to the step's own, from `now` on.
 pub fn nearest_safe_start(plan: Plan, ref: StepRef, now: Slot) -> Slot? {
   require plan.has(ref)
   claim if result is some(start) { start >= now and is_safe(plan, ref, start) }
@@ -75,8 +75,12 @@ pub fn nearest_safe_start(plan: Plan, ref: StepRef, now: Slot) -> Slot? {
     }
   }
 
-  middle = max(plan.step(ref).start, now)
-  for distance in 0..4 * slots.per_week + 1 {
+  // Nothing is safe before the step ahead of it is dry, or after the collection.
+  painting = plan.paintings[ref.painting]
+  first = max(push.earliest_start(painting.steps, ref.step), now)
+  if first >= painting.collection { return none }
+  middle = min(max(plan.step(ref).start, now), painting.collection)
+  for distance in 0..max(middle - first, painting.collection - middle) + 1 {
     // Nothing closer was safe.
     invariant every other: Slot {
       if other >= now and middle - distance < other < middle + distance {

@@ -48,6 +48,14 @@ test "a start isn't safe if it misses the collection, and isn't offered once it 
   expect nearest_safe_start(plan, on_portrait, at(monday, 11)) is none
 }
 
+test "the nearest safe start is found across a year's wait, or back from a mistyped century" {
+  curing = Step { ..varnishing, start: at(monday, 9), wait: 365 * 48 }
+  blocked = plan_of([harbor([curing]), portrait([sanding], collection: slots.last_slot)])
+  expect nearest_safe_start(blocked, on_portrait, at(monday, 9)) == at(monday + 365, 11)
+  strayed = plan_of([harbor([]), portrait([Step { ..sanding, start: at(monday + 36_400, 9) }])])
+  expect nearest_safe_start(strayed, on_portrait, at(monday, 9)) == at(monday + 21, 10)
+}
+
 type InWeek = Int where 0 <= it < 240
 type Sitting = Int where 1 <= it <= 16
 

@@ -41,6 +41,13 @@ pub live lit: List<Slot> = if @held is some(ref) {
   []
 }
 
+// This looks beyond the weeks that are shown.
+pub live nearest_safe: Slot? = if @held is some(ref) {
+  safety.nearest_safe_start(studio.plan, ref, clock.now)
+} else {
+  none
+}
+
 // Without this, an undo that brought back the old plan would bring back the grip too.
 task let_go_after_change {
   restart on studio.plan

@@ -51,7 +51,11 @@ view Verdict(held: StepRef) {
     <p class="danger">
       {wording.sentence(shown.plan, clash)}
       if hand.lit.is_empty() {
-        " Nowhere in these weeks is safe, so something else has to change."
+        if hand.nearest_safe is some(elsewhere) {
+          " Nowhere in these weeks is safe, but {wording.moment(elsewhere)} is."
+        } else {
+          " Nowhere in these weeks is safe, so something else has to change."
+        }
       }
     </p>
   }
