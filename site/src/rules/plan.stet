@@ -95,6 +95,12 @@ pub fn Plan.remove_painting(edit self, index: Size) {
 pub fn Plan.set_week(edit self, shifts: List<Shift>, now: Slot) {
   require shifts.size == 7
   claim keeps_begun_work(old self, self, now)
+  claim every day: Day {
+    if succeeds and day > slots.day_of(now) {
+      @hours.shift_on(day) == shifts[slots.weekday_of(day)]
+    }
+  }
+
   spec hours = (old self).hours_with(shifts, now)
   spec were = old @paintings
   claim succeeds == every painting in were { push.has_room(painting.steps, hours) }
