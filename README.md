@@ -9,12 +9,20 @@ It's written in Stet, whose pages are experimental, and has only been tried in C
     stet prove          # proves the claims
     stet release        # writes the site to site/dist
 
+## Questions for the owner
+
+1. **Should a wait allow for summer time?** Time goes in half hours on the wall clock, so a wait that spans the spring change is really an hour shorter, though the brief says that a move never shortens one. The alternative is to give the plan a time zone.
+2. **Should the half hour that's passing count as begun?** It's still lit, and at 9:29 a remedy may offer to move work that began at 9. The alternative also takes 9 o'clock away from her at 9:01.
+3. **Should dates show their year?** Only the forms do, and the calendar turns a week at a time. So a collection that's typed a year late looks much the same, and a step that's typed years ahead is hard to reach again.
+4. **Should it keep more through an accident?** A killed browser can lose the last minute's changes. A reload, or a change in another tab, drops an open form or a move that's still in her hand. The next change replaces a saved plan that can't be read, and the page has no way to get at the copy that's kept of it.
+
 ## Using it
 
 A first visit has six invented paintings, and three clashes to sort out.
 
 - **Drag a block,** and every place where it could safely go lights up. Or click it, and then click a lit place. On a touch screen, tap it or rest a finger on it.
 - **By keyboard,** Enter picks a step up and puts it down, the arrows move it, Shift and an arrow go to the next safe start, and Escape puts it back. Ctrl+Z or ⌘Z undoes any change.
+- **A step in her hand** is put down where it is if she picks up another, opens a form or downloads a copy. Undo puts it back.
 - **Each clash** has a sentence, and usually a button that settles it by a change of room or time.
 - **Point at the calendar** to see what's in the two rooms at that moment.
 - **Double-click a step,** or click a painting's name, to change it. The + beside a name adds a step, Hours sets the working week, and the ⋯ menu downloads a copy or empties the studio.
@@ -27,19 +35,20 @@ These hold for every plan. Each group ends with where its proofs stop.
 
 **Moves and other changes** (rules/push.stet, plan.stet)
 
-- Handwork is always within her working hours.
+- Handwork is always within the working hours of its day.
 - No step begins until every earlier step of its painting is dry. Drying counts nights and weekends.
 - A move changes nothing but the starts of that step and its painting's later steps. So it never shortens a wait, and never moves another painting.
 - A later step is only ever pushed forward, and no smaller push would have done.
 - New hours, or a new or changed step or painting, give her just what she asked for, with those smallest pushes. Removing a step or a painting moves nothing, and reordering keeps every step and its wait.
+- New hours never move work that has begun. A day on which such work wouldn't fit keeps its old hours, and every day after today has the new ones.
 - A change is refused just when no pushes could fit its steps on the calendar, and it then changes nothing. That takes a sitting longer than any working day, or a date near the calendar's end in 2199, where near is 374 days for each of the painting's steps.
-- Which date and weekday a half hour falls on is only tested.
+- Which date and weekday a half hour falls on, and that the Hours form passes on the right "now", are only tested.
 
 **Undo** (rules/history.stet, state/studio.stet, app.stet)
 
 - One undo puts the whole push back. After any change, it gives back exactly the plan from before, and one redo gives back the change.
 - No handler saves a plan unless the history has just recorded it or given it back. Aiming a step applies no change, and putting it down applies at most one. These rest on Stet's experimental model of a page.
-- That the page hands the history its present plan, and undoing several changes in a row, are only tested.
+- That the page hands the history its present plan, undoing several changes in a row, and undoing a move that's still in her hand, are only tested.
 
 **Clashes** (rules/hazards.stet, clashes.stet)
 
@@ -52,7 +61,7 @@ These hold for every plan. Each group ends with where its proofs stop.
 
 - The starts that are found safe are exactly those that the step can move to with neither it, nor any step that it pushes, in a clash or late for the collection. Joining them into lit places adds none and loses none.
 - A remedy is never refused. It takes one of the clash's steps out of every clash, makes no new clash, and leaves alone work that began before this half hour.
-- A new time is offered whenever a step of the clash that hasn't begun has a safe start within four weeks of its own. The search for it finds the nearest.
+- A new time is offered whenever a step of the clash that hasn't begun has a safe start still to come, however far off. The search for it finds the nearest.
 - A new step, and each step of a new painting's course, gets the first safe start that's still to come, or if there's none, the first possible one. Nothing else moves.
 - That a change of room is offered when one would help, and which weeks and which "now" the page asks about, are only tested.
 
@@ -66,18 +75,17 @@ These hold for every plan. Each group ends with where its proofs stop.
 - All that's drawn and said: where the blocks, tails and lights are, the sentences, the lanes and the rooms.
 - Turning a drag, a tap or a key into a move, and giving it up when it's interrupted.
 - Turning a form's fields into a change, and dropping a new painting whose course is refused partway.
-- Saving, and sharing a plan between tabs.
+- Saving, and sharing a plan between tabs. A tab that has missed another's save refuses her change, says so, and shows the newer plan.
 
 ### Where the brief was silent
 
-- Time goes in half hours on the wall clock. A wait that spans a change to or from summer time is really an hour shorter or longer.
 - A step's handwork is one sitting, so it has to fit into one working day. Longer work takes several steps.
 - A painting dries where it was worked on, and takes up no place between steps. Dust and damp last only as long as the handwork.
 - A step may be put down in a clash. It can't be put into the wait before it, and moving it earlier pulls nothing along.
-- The calendar shows four weeks at a time, and lights the safe places in those. The past is never lit, and a clash that's over isn't listed, but a step may be put there to record what happened.
-- She has one working week, so new hours push any handwork that no longer fits, even in the past.
-- The half hour that's passing still counts as open, so it can be lit, and work that starts in it can be offered a remedy. New work is booked from the next one.
-- Undo goes back a thousand changes. A reload ends its history. So does a change in another tab, which also closes an open form.
+- The calendar shows four weeks at a time, and lights the safe places in those. If a clashing step has none there, the page names the nearest elsewhere. The past is never lit, and a clash that's over isn't listed, but a step may be put there to record what happened.
+- She has one working week, with no holidays. If today keeps its old hours for work that has begun, it keeps them all day.
+- New work is booked from the next half hour, and new hours leave alone work that starts in this one.
+- Undo goes back a thousand changes. A reload ends its history. So does a change in another tab.
 
 ## The code
 
