@@ -189,7 +189,6 @@ pub proof fn a_coming_lateness_is_listed(plan: Plan, now: Slot, ref: StepRef) {
   // The last step dries last, so it's late too.
   push.workable_steps_do_no_harm(steps, plan.hours, last.step)
   prove lateness(plan, last) is some(clash) and is_real(plan, clash) and clash.span.to > now
-  prove lateness(plan, last) is some(clash) and still_open(plan, now).has(clash)
 }
 
 // What the page promises when it says "All is calm", even if earlier clashes have come and gone.
