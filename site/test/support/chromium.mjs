@@ -83,6 +83,10 @@ async function openTab(command, url, width, height) {
   const tab = {
     texts: (selector) => evaluate(`${all(selector)}.map(element => element.textContent)`),
     box: (selector) => evaluate(`${all(selector)}[0].getBoundingClientRect().toJSON()`),
+    async call(selector, method) {
+      await evaluate(`${all(selector)}[0].${method}`);
+      await drawn();
+    },
     async mouse(type, x, y) {
       await send("Input.dispatchMouseEvent", { type, x, y, button: "left", clickCount: 1 });
       await drawn();
@@ -96,6 +100,7 @@ async function openTab(command, url, width, height) {
   await send("Page.addScriptToEvaluateOnNewDocument", { source: "Date.now = () => Date.UTC(2027, 2, 1, 9)" });
   await send("Page.navigate", { url });
   while ((await tab.texts("main")).length === 0) await drawn();
+  await evaluate(`Promise.all(${all("img")}.map(image => image.decode()))`);
   await drawn();
   return tab;
 }
