@@ -4,6 +4,7 @@ import ./forms/open_form { OpenForm }
 import ./state/commands
 import ./state/hand
 import ./state/studio
+import ./views/below { Below }
 import ./views/calendar { Calendar }
 import ./views/clash_list { ClashList }
 import ./views/ledge { Ledge }
@@ -22,7 +23,7 @@ view Page() {
   <main on.keydown={commands.press(event)}>
     <Masthead/>
     <div class="board"><Ledge/><Calendar/></div>
-    <div class="below"><ClashList/><Rooms/></div>
+    <Below><ClashList/><Rooms/></Below>
     <OpenForm/>
     <tooltips.Tooltips/>
   </main>

@@ -1,5 +1,8 @@
 html, body { background: var(--linen) }
 
+/* A scrollbar that came and went with the clashes would shift the calendar under her hand. */
+html { overflow-y: scroll }
+
 main {
   display: grid;
   grid-template-columns: minmax(0, 1fr);
@@ -32,6 +35,7 @@ main {
 .below {
   display: grid;
   grid-template-columns: minmax(0, 1fr) clamp(440px, 36%, 600px);
+  align-content: start;
   align-items: start;
   gap: 14px 24px;
 
