@@ -1,0 +1,53 @@
+import clock { FakeClock }
+import test_tabs { BrowserTab, css, wait }
+import ../helpers { clash_sentences, dust_clash, late_clash, ledge_says, open_with, table_clash }
+import ../rules/fixtures { friday, monday, tuesday }
+import ../rules/sample
+
+with test_tabs
+
+fn clock_at(day: Int, time: Duration) -> FakeClock { FakeClock { ms: (24h * day + time).ms() } }
+
+fn offers(tab: BrowserTab) -> List<Text> { tab.texts(css(".remedies button")) }
+
+const for_the_dust: List<Text> = [
+  "Do the sanding in the front room",
+  "Move sanding to Thu Mar 4, 1 pm",
+]
+
+const for_the_others: List<Text> = [
+  "Move flattening to Fri Mar 5, 1 pm",
+  "Move framing to Fri Mar 5, 1 pm",
+]
+
+test "from its first minute, work is offered neither another time nor another room"
+    with Clock = clock_at(tuesday, 12h + 59m + 40s) {
+  tab = open_with(sample.studio(monday))
+  expect offers(tab) == for_the_dust + for_the_others
+  for pause in [21s, 29m] {
+    wait(pause)
+    expect clash_sentences(tab) == [dust_clash, table_clash, late_clash]
+    expect offers(tab) == for_the_others
+  }
+}
+
+test "the passing half hour isn't offered, lit or called safe, though she can put a step there"
+    with Clock = clock_at(friday, 12h + 59m) {
+  tab = open_with(sample.studio(monday))
+  expect offers(tab) == ["Move framing to Fri Mar 5, 1 pm"]
+  tab.click("Framing the nocturne")
+  expect tab.count(css(".dot")) == 1 and tab.is_visible("Safe: Fri Mar 5, 1 pm to 2 pm")
+  tab.click("Put back")
+
+  wait(30m)
+  expect clash_sentences(tab) == [late_clash] and offers(tab) == []
+  tab.click("Framing the nocturne")
+  expect tab.count(css(".dot, .glow")) == 0 and tab.is_disabled("Earlier safe place")
+  expect ledge_says(tab)
+    == "{late_clash} Nowhere in these weeks is safe, so something else has to change."
+  for _ in 0..6 { tab.press("left") }
+  expect ledge_says(tab) == "This time has already passed."
+  tab.click("Put down")
+  expect ledge_says(tab) == "Framing the nocturne now starts Fri Mar 5, 1 pm."
+  expect tab.is_visible("All is calm")
+}
