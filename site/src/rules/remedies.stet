@@ -1,7 +1,7 @@
 // Small changes that would settle a clash without causing another.
 import ./clashes { Clash }
 import ./hours { Hours }
-import ./plan { Plan, StepRef, changes_only_steps }
+import ./plan { Plan, StepRef, changes_only_steps, keeps_begun_work }
 import ./push
 import ./safety
 import ./slots { Slot }
@@ -15,11 +15,11 @@ pub fn suggest(plan: Plan, clash: Clash, now: Slot) -> List<Remedy> {
   claim every remedy in result {
     is_safe(plan, remedy)
       and clash.steps().has(remedy.step())
-      and plan.step(remedy.step()).start >= now
+      and plan.step(remedy.step()).start > now
   }
 
   claim every remedy in result {
-    if remedy is :move(_, start) { start >= now }
+    if remedy is :move(_, start) { start > now }
   }
 
   claim result.count(remedy => remedy is :move(_, _)) <= 1
@@ -27,7 +27,7 @@ pub fn suggest(plan: Plan, clash: Clash, now: Slot) -> List<Remedy> {
 
   // A new time is offered whenever a step that hasn't begun has a safe start within reach.
   claim every ref in clash.steps() {
-    if plan.step(ref).start >= now and safety.nearest_safe_start(plan, ref, now) is not none {
+    if plan.step(ref).start > now and safety.nearest_safe_start(plan, ref, now) is not none {
       any remedy in result { remedy is :move(_, _) }
     }
   }
@@ -92,6 +92,14 @@ pub fn Remedy.applied_to(self, take plan: Plan) -> Plan {
   }
 
   plan
+}
+
+// With all that it pushes, a remedy changes no work that has begun, and puts none in the past.
+pub proof fn a_remedy_leaves_the_past_alone(plan: Plan, clash: Clash, now: Slot, remedy: Remedy) {
+  require clash.steps().all(ref => plan.has(ref)) and suggest(plan, clash, now).has(remedy)
+  claim remedy.applied_to(plan) returns after
+    and keeps_begun_work(plan, after, now)
+    and keeps_begun_work(after, plan, now)
 }
 
 pub spec fn Remedy.step(self) -> StepRef {

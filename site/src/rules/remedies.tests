@@ -36,7 +36,7 @@ test "in any studio, a remedy leaves fewer clashes on her list, and no begun wor
       after = clashes.still_open(changed, now)
       expect not after.has(clash) and after.all(other => before.has(other))
       expect plan.refs()
-        .all(ref => plan.step(ref).start >= now or changed.step(ref) == plan.step(ref))
+        .all(ref => plan.step(ref).start > now or changed.step(ref) == plan.step(ref))
     }
   }
 }

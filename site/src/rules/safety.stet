@@ -48,29 +48,30 @@ pub fn is_clear(plan: Plan, painting: Size, step: Step) -> Bool {
   step.dry_at() <= plan.paintings[painting].collection
 }
 
-pub fn safe_starts(plan: Plan, ref: StepRef, within: Span) -> List<Slot> {
+// `now` is the half hour that's passing, which counts as begun.
+pub fn safe_starts(plan: Plan, ref: StepRef, within: Span, now: Slot) -> List<Slot> {
   require plan.has(ref)
   claim every start: Slot {
-    result.has(start) == (within.has(start) and is_safe(plan, ref, start))
+    result.has(start) == (within.has(start) and start > now and is_safe(plan, ref, start))
   }
 
   var starts = List<Slot>()
-  for slot in within.from..within.to {
+  for slot in max(within.from, now)..within.to {
     if Slot.of(slot) is some(start) and is_safe(plan, ref, start) { starts.push(start) }
   }
 
   starts
 }
 
-// The safe start that's closest to the step's own, from `now` on.
+// The safe start that's closest to the step's own, among those that haven't begun.
 pub fn nearest_safe_start(plan: Plan, ref: StepRef, now: Slot) -> Slot? {
   require plan.has(ref)
-  claim if result is some(start) { start >= now and is_safe(plan, ref, start) }
+  claim if result is some(start) { start > now and is_safe(plan, ref, start) }
 
   // It finds one if there's one to find, and none is closer. A tie goes to the later.
   spec own = max(plan.step(ref).start, now)
   claim every other: Slot {
-    if other >= now and is_safe(plan, ref, other) {
+    if other > now and is_safe(plan, ref, other) {
       result is some(start) and ((start - own).abs(), other) <= ((other - own).abs(), start)
     }
   }

@@ -20,7 +20,7 @@ test "sanding can go before the varnish, or once it's dry" {
   plan = plan_of([harbor([varnishing]), portrait([sanding])])
   before = [at(monday, 9), at(monday, 9, minute: 30), at(monday, 10)]
   after = [at(tuesday, 14), at(tuesday, 14, minute: 30), at(tuesday, 15)]
-  expect safe_starts(plan, on_portrait, two_days) == before[..] + after
+  expect safe_starts(plan, on_portrait, two_days, at(monday, 0)) == before[..] + after
   expect nearest_safe_start(plan, on_portrait, at(monday, 9)) == at(tuesday, 14)
 }
 
@@ -28,7 +28,7 @@ test "a start isn't safe if it pushes a later step into a clash" {
   filling = Step { name: "Filling", start: at(monday, 9), work: 1 }
   plan =
     plan_of([harbor([varnishing]), portrait([filling, Step { ..sanding, start: at(monday, 10) }])])
-  expect safe_starts(plan, on_portrait, two_days) == [
+  expect safe_starts(plan, on_portrait, two_days, at(monday, 0)) == [
     at(monday, 9),
     at(monday, 9, minute: 30),
     at(tuesday, 13, minute: 30),

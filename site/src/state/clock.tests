@@ -1,6 +1,8 @@
 import clock { FakeClock }
 import test_tabs { BrowserTab, css, wait }
-import ../helpers { clash_sentences, dust_clash, late_clash, ledge_says, open_with, table_clash }
+import ../helpers {
+  clash_sentences, drawn_at, dust_clash, late_clash, ledge_says, open_with, table_clash,
+}
 import ../rules/fixtures { friday, monday, tuesday }
 import ../rules/sample
 
@@ -50,4 +52,35 @@ test "the passing half hour isn't offered, lit or called safe, though she can pu
   tab.click("Put down")
   expect ledge_says(tab) == "Framing the nocturne now starts Fri Mar 5, 1 pm."
   expect tab.is_visible("All is calm")
+}
+
+// The line that marks the passing half hour is 18 pixels along at 9, and goes 12 further with each.
+fn half_hours_since_nine(tab: BrowserTab) -> Int { (drawn_at(tab, ".past").1 - 18) / 12 }
+
+test "each half hour is noticed as it begins, whenever the page was opened"
+    with Clock = clock_at(monday, 9h) {
+  delay = each(0s, 20s, 7m + 59s, 29m + 58s)
+  wait(delay)
+  tab = open_with(sample.studio(monday))
+  wait(30m - delay - 1s)
+  for passed in 0..2 {
+    expect half_hours_since_nine(tab) == passed
+    wait(2s)
+    expect half_hours_since_nine(tab) == passed + 1
+    wait(30m - 2s)
+  }
+}
+
+fn sleepy_clock() -> FakeClock {
+  var sleepy = clock_at(monday, 9h)
+  sleepy.jump_after(10s, 2h)
+  sleepy
+}
+
+test "the time that her computer slept is noticed as she comes back" with Clock = sleepy_clock() {
+  tab = open_with(sample.studio(monday))
+  tab.hide()
+  wait(20s)
+  tab.show()
+  expect half_hours_since_nine(tab) == 4
 }

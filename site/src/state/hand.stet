@@ -1,7 +1,7 @@
 // The step that she has picked up. Nothing is saved until she puts it down.
 import ../rules/plan { Plan, StepRef }
 import ../rules/safety
-import ../rules/slots { Slot, Span }
+import ../rules/slots { Slot }
 import ../rules/stops { Direction }
 import ../wording
 import ./clock
@@ -33,10 +33,8 @@ pub live reachable: List<Slot> = if @held is some(ref) {
   []
 }
 
-live still_to_come = Span { ..viewport.axis.span, from: max(viewport.axis.span.from, clock.now) }
-
 pub live lit: List<Slot> = if @held is some(ref) {
-  safety.safe_starts(studio.plan, ref, @still_to_come)
+  safety.safe_starts(studio.plan, ref, viewport.axis.span, clock.now)
 } else {
   []
 }
