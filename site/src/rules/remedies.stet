@@ -32,7 +32,7 @@ pub fn suggest(plan: Plan, clash: Clash, now: Slot) -> List<Remedy> {
     }
   }
 
-  waiting = clash.steps().filter(ref => plan.step(ref).start >= now)
+  waiting = clash.steps().filter(ref => plan.step(ref).start > now)
   var found = List<Remedy>()
   if other_room(plan, waiting) is some(remedy) { found.push(remedy) }
   if other_time(plan, waiting, now) is some(remedy) { found.push(remedy) }
@@ -100,6 +100,12 @@ pub proof fn a_remedy_leaves_the_past_alone(plan: Plan, clash: Clash, now: Slot,
   claim remedy.applied_to(plan) returns after
     and keeps_begun_work(plan, after, now)
     and keeps_begun_work(after, plan, now)
+
+  // Only later steps are pushed, and they start after the remedy's own, which hasn't begun.
+  steps = plan.paintings[remedy.step().painting].steps
+  prove every later in remedy.step().step..steps.size { steps[later].start > now } by {
+    push.workable_steps_do_no_harm(steps, plan.hours, later)
+  }
 }
 
 pub spec fn Remedy.step(self) -> StepRef {

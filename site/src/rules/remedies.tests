@@ -20,9 +20,9 @@ test "work that has begun isn't offered a move" {
   gluing = Treatment.gluing.step(at(monday, 9))
   plan = plan_of([harbor([gluing]), portrait([Treatment.lining.step(at(monday, 11))])])
   clash = clashes.find(plan)[0]
-  expect suggest(plan, clash, at(monday, 11))
+  expect suggest(plan, clash, at(monday, 10, minute: 30))
     == [:move(StepRef { painting: 1, step: 0 }, at(wednesday, 11))]
-  expect suggest(plan, clash, at(monday, 12)) == []
+  expect suggest(plan, clash, at(monday, each(11, 12))) == []
 }
 
 test "in any studio, a remedy leaves fewer clashes on her list, and no begun work changed" (

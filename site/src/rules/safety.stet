@@ -56,7 +56,7 @@ pub fn safe_starts(plan: Plan, ref: StepRef, within: Span, now: Slot) -> List<Sl
   }
 
   var starts = List<Slot>()
-  for slot in max(within.from, now)..within.to {
+  for slot in max(within.from, now + 1)..within.to {
     if Slot.of(slot) is some(start) and is_safe(plan, ref, start) { starts.push(start) }
   }
 
@@ -69,7 +69,7 @@ pub fn nearest_safe_start(plan: Plan, ref: StepRef, now: Slot) -> Slot? {
   claim if result is some(start) { start > now and is_safe(plan, ref, start) }
 
   // It finds one if there's one to find, and none is closer. A tie goes to the later.
-  spec own = max(plan.step(ref).start, now)
+  spec own = max(plan.step(ref).start, now + 1)
   claim every other: Slot {
     if other > now and is_safe(plan, ref, other) {
       result is some(start) and ((start - own).abs(), other) <= ((other - own).abs(), start)
@@ -78,21 +78,19 @@ pub fn nearest_safe_start(plan: Plan, ref: StepRef, now: Slot) -> Slot? {
 
   // Nothing is safe before the step ahead of it is dry, or after the collection.
   painting = plan.paintings[ref.painting]
-  first = max(push.earliest_start(painting.steps, ref.step), now)
+  first = max(push.earliest_start(painting.steps, ref.step), now + 1)
   if first >= painting.collection { return none }
-  middle = min(max(plan.step(ref).start, now), painting.collection)
+  middle = min(max(plan.step(ref).start, now + 1), painting.collection)
   for distance in 0..max(middle - first, painting.collection - middle) + 1 {
     // Nothing closer was safe.
     invariant every other: Slot {
-      if other >= now and middle - distance < other < middle + distance {
+      if other > now and middle - distance < other < middle + distance {
         not is_safe(plan, ref, other)
       }
     }
 
     for slot in [middle + distance, middle - distance] {
-      if Slot.of(slot) is some(start) and start >= now and is_safe(plan, ref, start) {
-        return start
-      }
+      if Slot.of(slot) is some(start) and start > now and is_safe(plan, ref, start) { return start }
     }
   }
 

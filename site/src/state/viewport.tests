@@ -29,10 +29,13 @@ test "the past is never lit, though she can record work there" {
   tab = open_tab("/")
   tab.click("Cleaning the harbor scene")
   tab.click("A week earlier")
-  for _ in 0..2 { tab.press("left") }
-  expect ledge_says(tab) == "It’s safe here." and tab.is_disabled("Earlier safe place")
   tab.press("left")
-  expect ledge_says(tab) == "This time has already passed."
+  expect ledge_says(tab) == "It’s safe here." and tab.is_disabled("Earlier safe place")
+  for _ in 0..2 {
+    tab.press("left")
+    expect ledge_says(tab) == "This time has already passed."
+  }
+
   tab.click("Put down")
   expect ledge_says(tab) == "Cleaning the harbor scene now starts Fri Feb 26, 3 pm."
 }

@@ -43,7 +43,7 @@ view Verdict(held: StepRef) {
   start = shown.plan.step(held).start
   pushes = wording.push_note(studio.plan, shown.plan, held)
 
-  if start < clock.now {
+  if start <= clock.now {
     <p>"This time has already passed.{pushes}"</p>
   } else if safety.is_safe(studio.plan, held, start) {
     <p class="success">"It’s safe here.{pushes}"</p>

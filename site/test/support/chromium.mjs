@@ -81,6 +81,7 @@ async function openTab(command, url, width, height) {
   const drawn = () =>
     evaluate("new Promise(done => requestAnimationFrame(() => requestAnimationFrame(done)))");
   const tab = {
+    evaluate,
     texts: (selector) => evaluate(`${all(selector)}.map(element => element.textContent)`),
     box: (selector) => evaluate(`${all(selector)}[0].getBoundingClientRect().toJSON()`),
     async call(selector, method) {
