@@ -22,6 +22,12 @@ pub fn saved_plan(tab: BrowserTab) -> Plan {
   json.try_decode<Plan>(saved) else panic("what's saved isn't a plan")
 }
 
+pub fn retype_start(tab: BrowserTab, step: Str, date: Str) {
+  for target in [step, "Edit"] { tab.click(target) }
+  tab.type("Starts", date)
+  tab.click("Save")
+}
+
 pub fn clash_sentences(tab: BrowserTab) -> List<Text> { tab.texts(css(".clashes li p")) }
 
 pub fn ledge_says(tab: BrowserTab) -> Text { tab.texts(css(".ledge p")).join(" ") }

@@ -1,5 +1,5 @@
 import test_tabs { css, open_blank_tab, open_tab, wait }
-import ../helpers { drawn_at }
+import ../helpers { drawn_at, retype_start }
 
 with test_tabs
 
@@ -39,4 +39,16 @@ test "her working hours are drawn wide and numbered, on weekdays only" {
   tab = open_tab("/")
   expect drawn_at(tab, ".shift:first-child") == (18, 8 * 24) and tab.count(css(".shift")) == 20
   expect tab.texts(css(".hour"))[..9].join(" ") == "9 10 11 12 1 2 3 4 9"
+}
+
+test "a collection or a step that's typed in the wrong year says so" {
+  tab = open_tab("/")
+  tab.click("Edit Moon over the Weir")
+  tab.type("Collection", "2028-03-05")
+  tab.click("Save")
+  due = tab.texts(css(".name small"))
+  expect due[4] == "Due Sun Mar 5, 2028, 2 pm" and due[0] == "Due Fri Mar 5, 3 pm"
+  expect not tab.overflows_horizontally(css(".name small"))
+  retype_start(tab, "Retouching the fox", "2072-03-17")
+  expect tab.texts(css(".clashes small")).last() == "Mon Mar 22, noon to Fri Mar 18, 2072, 1 pm"
 }
