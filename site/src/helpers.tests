@@ -1,4 +1,5 @@
 // What the page tests share. Their clock starts on Monday, March 1, 2027, at 9 in the morning.
+import clock { FakeClock }
 import json
 import test_tabs { BrowserTab, css, open_blank_tab }
 import ./rules/plan { Plan }
@@ -9,6 +10,8 @@ pub const table_clash =
   "Flattening the orchard needs the flat table while the still life is drying on it."
 
 pub const late_clash = "The nocturne won’t be ready until 3 hours after its owner comes for it."
+
+pub fn clock_at(day: Int, time: Duration) -> FakeClock { FakeClock { ms: (24h * day + time).ms() } }
 
 pub fn open_with(plan: Plan) -> BrowserTab {
   tab = open_blank_tab()

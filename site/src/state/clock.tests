@@ -1,14 +1,11 @@
-import clock { FakeClock }
 import test_tabs { BrowserTab, css, wait }
 import ../helpers {
-  clash_sentences, drawn_at, dust_clash, late_clash, ledge_says, open_with, table_clash,
+  clash_sentences, clock_at, drawn_at, dust_clash, late_clash, ledge_says, open_with, table_clash,
 }
 import ../rules/fixtures { friday, monday, tuesday }
 import ../rules/sample
 
 with test_tabs
-
-fn clock_at(day: Int, time: Duration) -> FakeClock { FakeClock { ms: (24h * day + time).ms() } }
 
 fn offers(tab: BrowserTab) -> List<Text> { tab.texts(css(".remedies button")) }
 

@@ -1,5 +1,8 @@
 import test_tabs { css, open_blank_tab, open_tab, wait }
-import ../helpers { drawn_at, retype_start }
+import ../helpers { drawn_at, open_with, retype_start }
+import ../rules/fixtures { at, harbor, monday }
+import ../rules/hours { Hours }
+import ../rules/plan { Plan }
 
 with test_tabs
 
@@ -51,4 +54,31 @@ test "a collection or a step that's typed in the wrong year says so" {
   expect not tab.overflows_horizontally(css(".name small"))
   retype_start(tab, "Retouching the fox", "2072-03-17")
   expect tab.texts(css(".clashes small")).last() == "Mon Mar 22, noon to Fri Mar 18, 2072, 1 pm"
+}
+
+test "no year is cut off, however short her days are, or the calendar's" {
+  set_time_limit(120s)
+  closes = each(19, 24, 34)
+  var hours = Hours.nine_to_five()
+  for edit shift in hours.shifts { shift.closes = closes }
+  var plan = Plan(hours)
+  plan.add_painting(harbor([], collection: at(monday + 450, 10, minute: 30)))
+  tab = open_with(plan)
+  expect tab.texts(css(".name small")) == ["Due Wed May 24, 2028, 10:30 am"]
+  expect not tab.overflows_horizontally(css(".name small"))
+  expect tab.bounding_box(css(".name .plain")).height <= tab.bounding_box(css(".name")).height
+
+  for _ in 0..10 { tab.click("A week earlier") }
+  for zoom in ["Days", "Week", "Fortnight"] {
+    tab.click(zoom)
+    days = tab.bounding_boxes(css(".day", showing: ", 2026"))
+    years = tab.bounding_boxes(css(".day *", text: "2026"))
+    expect days.size == 9 and years.size == 9
+    for i, year in years {
+      expect days[i].x <= year.x and year.x + year.width <= days[i].x + days[i].width
+
+      // The hours are numbered from 29 pixels down.
+      expect days[i].y <= year.y and year.y + year.height <= days[i].y + 29.0
+    }
+  }
 }
