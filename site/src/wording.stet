@@ -25,17 +25,24 @@ pub fn clock_hour(slot: Int) -> Int { (slots.time_of(slot) / slots.per_hour + 11
 
 pub fn weekday(day: Int) -> Text { locale.date(slots.date_of(day), :short_weekday) }
 
-pub fn date(day: Int) -> Text { locale.date(slots.date_of(day), :month_and_day) }
+pub fn month_and_day(day: Int) -> Text { locale.date(slots.date_of(day), :month_and_day) }
 
-// Such as "Tue Mar 2, 9 am".
-pub fn moment(slot: Int) -> Text {
-  day = slots.day_of(slot)
-  "{weekday(day)} {date(day)}, {time(slot)}"
+// The year that a date has to give, which is any but the present one.
+pub fn other_year(day: Int, today: Int) -> Int? {
+  year = slots.date_of(day).year
+  if year == slots.date_of(today).year { none } else { year }
 }
 
-pub fn period(span: Span) -> Text {
+// Such as "Tue Mar 2, 9 am" or "Sun Mar 5, 2028, 2 pm".
+pub fn moment(slot: Int, today: Int) -> Text {
+  day = slots.day_of(slot)
+  year = if other_year(day, today) is some(other) { ", {other}" } else { "" }
+  "{weekday(day)} {month_and_day(day)}{year}, {time(slot)}"
+}
+
+pub fn period(span: Span, today: Int) -> Text {
   is_one_day = slots.day_of(span.from) == slots.day_of(span.to - 1)
-  "{moment(span.from)} to {if is_one_day { time(span.to) } else { moment(span.to) }}"
+  "{moment(span.from, today)} to {if is_one_day { time(span.to) } else { moment(span.to, today) }}"
 }
 
 // A count of slots, such as "1½ hours" or "2 days 3 hours".
@@ -62,9 +69,9 @@ pub fn job(plan: Plan, ref: StepRef) -> Text {
   capitalized("{plan.step(ref).name} {plan.paintings[ref.painting].nickname}")
 }
 
-pub fn summary(step: Step) -> Text {
-  handwork = "{period(step.handwork())} · {step.place.label}"
-  if step.wait == 0 { handwork } else { "{handwork} · Dry by {moment(step.dry_at())}" }
+pub fn summary(step: Step, today: Int) -> Text {
+  handwork = "{period(step.handwork(), today)} · {step.place.label}"
+  if step.wait == 0 { handwork } else { "{handwork} · Dry by {moment(step.dry_at(), today)}" }
 }
 
 pub fn sentence(plan: Plan, clash: Clash) -> Text {
@@ -91,9 +98,9 @@ fn threat(plan: Plan, hazard: Hazard, victim: StepRef, span: Span) -> Text {
   }
 }
 
-pub fn offer(plan: Plan, clash: Clash, remedy: Remedy) -> Text {
+pub fn offer(plan: Plan, clash: Clash, remedy: Remedy, today: Int) -> Text {
   match remedy {
-    :move(ref, start) => "Move {name_in(plan, clash, ref)} to {moment(start)}"
+    :move(ref, start) => "Move {name_in(plan, clash, ref)} to {moment(start, today)}"
     :relocate(ref, place) => "Do the {name_in(plan, clash, ref)} in the {place.room.label}"
   }
 }
@@ -107,8 +114,8 @@ fn name_in(plan: Plan, clash: Clash, ref: StepRef) -> Text {
   if has_namesake { "{name} of {plan.paintings[ref.painting].nickname}" } else { name }
 }
 
-pub fn move_made(before: Plan, after: Plan, ref: StepRef) -> Text {
-  "{job(after, ref)} now starts {moment(after.step(ref).start)}.{push_note(before, after, ref)}"
+pub fn move_made(before: Plan, after: Plan, ref: StepRef, today: Int) -> Text {
+  "{job(after, ref)} now starts {moment(after.step(ref).start, today)}.{push_note(before, after, ref)}"
 }
 
 // A sentence to add to another, or nothing if no step was pushed.
@@ -121,8 +128,8 @@ pub fn push_note(before: Plan, after: Plan, ref: StepRef) -> Text {
   }
 }
 
-pub fn booked(plan: Plan, ref: StepRef) -> Text {
-  "{job(plan, ref)} is booked for {period(plan.step(ref).handwork())}."
+pub fn booked(plan: Plan, ref: StepRef, today: Int) -> Text {
+  "{job(plan, ref)} is booked for {period(plan.step(ref).handwork(), today)}."
 }
 
 pub fn hours_changed(before: Plan, after: Plan) -> Text {

@@ -13,9 +13,19 @@ test "times and lengths read as she would say them" {
     == ["midnight", "12:30 am", "9 am", "noon", "12:30 pm", "2:30 pm", "midnight"]
   expect [1, 2, 3, 48, 49, 102].map(count => length(count))
     == ["½ hour", "1 hour", "1½ hours", "1 day", "1 day ½ hour", "2 days 3 hours"]
-  expect period(Span { from: at(monday, 9), to: at(monday, 12) }) == "Mon Mar 1, 9 am to noon"
-  expect period(Span { from: at(monday, 9), to: at(tuesday, 9) })
+  expect period(Span { from: at(monday, 9), to: at(monday, 12) }, monday)
+    == "Mon Mar 1, 9 am to noon"
+  expect period(Span { from: at(monday, 9), to: at(tuesday, 9) }, monday)
     == "Mon Mar 1, 9 am to Tue Mar 2, 9 am"
+}
+
+test "a date gives its year just when that isn't the present one" (
+  slot: slots.Slot,
+  today: slots.Day,
+) {
+  year = slots.date_of(slot / 48).year
+  expect moment(slot, today).contains(", {year}, ") == (year != slots.date_of(today).year)
+  expect moment(slot, today).replace(", {year}", "") == moment(slot, slot / 48)
 }
 
 test "her own names fit into a sentence" {
@@ -51,7 +61,8 @@ test "a remedy for one step of a clash never reads like one for the other" {
       clash = clashes.find(plan)[0]
       remedies: List<Remedy> = clash.steps()
         .flat_map(ref => [Remedy.move(ref, at(tuesday, 9)), Remedy.relocate(ref, :back_easel)])
-      expect Set.of(remedies.map(remedy => offer(plan, clash, remedy).lower_ascii())).size == 4
+      expect Set.of(remedies.map(remedy => offer(plan, clash, remedy, monday).lower_ascii())).size
+        == 4
     }
   }
 }

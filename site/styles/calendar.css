@@ -22,9 +22,9 @@
   .plain:hover cite { text-decoration: underline var(--paint) }
   .danger { color: var(--alarm); font-weight: 600 }
   span { flex: 1; min-width: 0 }
-  cite, small { display: block; overflow: hidden; text-overflow: ellipsis; white-space: nowrap }
-  cite { font: italic 600 16px / 1.25 var(--font-heading) }
-  small { color: var(--faint-ink); font-size: 11.5px }
+  cite, small { display: block }
+  cite { overflow: hidden; font: italic 600 16px / 1.25 var(--font-heading); text-overflow: ellipsis; white-space: nowrap }
+  small { color: var(--faint-ink); font-size: 11.5px; text-wrap: balance }
 }
 
 #scroller { overflow: auto hidden; overscroll-behavior-x: contain; scrollbar-width: thin }
@@ -52,6 +52,17 @@
   b { color: var(--foreground) }
   &.off b { color: inherit; font-size: 11px; font-weight: 400 }
   &.today, &.today b { color: var(--primary-text) }
+}
+
+/* In a narrow day, the year takes a line of its own, so that it's never the part that's cut off. */
+.with-year {
+  align-content: center;
+  height: 28px;
+  font-size: 12px;
+  line-height: 13px;
+  white-space: normal;
+
+  span { white-space: nowrap }
 }
 
 .hour {

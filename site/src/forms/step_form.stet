@@ -29,7 +29,7 @@ pub view EditStep(ref: StepRef) {
 
     editing.save(
       changed,
-      wording.booked(changed, ref) + wording.push_note(studio.plan, changed, ref),
+      wording.booked(changed, ref, clock.today) + wording.push_note(studio.plan, changed, ref),
     )
     viewport.bring_into_sight(changed.step(ref).start)
   }
@@ -68,7 +68,7 @@ pub view NewStep(painting: Size) {
       return
     }
 
-    editing.save(changed, wording.booked(changed, ref))
+    editing.save(changed, wording.booked(changed, ref, clock.today))
     viewport.bring_into_sight(changed.step(ref).start)
   }
 

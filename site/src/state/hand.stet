@@ -90,7 +90,7 @@ pub fn put_down() {
 
   ref = @held else return
   let_go()
-  studio.apply(@preview, wording.move_made(studio.plan, @preview, ref))
+  studio.apply(@preview, wording.move_made(studio.plan, @preview, ref, clock.today))
 }
 
 // Going on to something else puts the step down where she has it. This returns the plan that she

@@ -3,6 +3,7 @@ import storage
 import ../rules/history { History }
 import ../rules/plan { Plan }
 import ../rules/sample
+import ../rules/slots
 import ./clock
 
 const storage_key = "plan"
@@ -29,6 +30,13 @@ pub live can_redo = @history.can_redo()
 
 // A sentence about the last thing that happened.
 pub var news: Text? = none
+
+// A date in last year's news would read as this year's.
+task forget_news {
+  restart on slots.date_of(clock.today).year
+
+  @news = none
+}
 
 // These three each take one step of the history, and save what it leads to. That they give it the
 // present plan is only tested.

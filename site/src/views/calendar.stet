@@ -70,7 +70,9 @@ view Name(index: Size, painting: Painting) {
       <Thumbnail picture={painting.picture}/>
       <span>
         <cite>{painting.title}</cite>
-        <small class.danger={painting.is_late()}>"Due {wording.moment(painting.collection)}"</small>
+        <small class.danger={painting.is_late()}>
+          "Due {wording.moment(painting.collection, clock.today)}"
+        </small>
       </span>
     </button>
     <button
@@ -103,7 +105,14 @@ view Day(day: Int) {
     class.off={not shift.is_worked}
     span={Span { from: midnight, to: midnight + slots.per_day }}
   >
-    <b>{wording.weekday(day)}</b>
-    if shift.is_worked { " {wording.date(day)}" }
+    if shift.is_worked and wording.other_year(day, clock.today) is some(year) {
+      <div class="with-year">
+        <span><b>{wording.weekday(day)}</b>" {wording.month_and_day(day)},"</span>
+        " " <span>"{year}"</span>
+      </div>
+    } else {
+      <b>{wording.weekday(day)}</b>
+      if shift.is_worked { " {wording.month_and_day(day)}" }
+    }
   </Band>
 }

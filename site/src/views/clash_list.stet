@@ -44,7 +44,7 @@ view ClashNote(number: Int, clash: Clash) {
       <p>{wording.sentence(shown.plan, clash)}</p>
       <small>
         <button class="link" data-tip="Show on the calendar" on.click={show_on_calendar(clash)}>
-          {wording.period(clash.span)}
+          {wording.period(clash.span, clock.today)}
         </button>
       </small>
     </div>
@@ -65,7 +65,7 @@ view Remedies(clash: Clash) {
     for i, remedy in @offered key i {
       // The second half of a double click would land on the next clash's remedy.
       <button class="small" on.click={if event.click_count < 2 { accept(remedy) }}>
-        {wording.offer(shown.plan, clash, remedy)}
+        {wording.offer(shown.plan, clash, remedy, clock.today)}
       </button>
     }
   </div>
@@ -74,7 +74,7 @@ view Remedies(clash: Clash) {
 fn accept(remedy: Remedy) {
   changed = remedy.applied_to(studio.plan)
   studio.apply(changed, match remedy {
-    :move(ref, _) => wording.move_made(studio.plan, changed, ref)
+    :move(ref, _) => wording.move_made(studio.plan, changed, ref, clock.today)
     :relocate(ref, place) => "{wording.job(changed, ref)} is now in the {place.room.label}."
   })
 }

@@ -15,7 +15,7 @@ pub view Ledge() {
   <div class="ledge" class.holding={hand.held is not none}>
     <div class="message" role="status">
       if hand.held is some(ref) {
-        <b>"{wording.job(shown.plan, ref)} · {wording.period(shown.plan.step(ref).handwork())}"</b>
+        <b>"{wording.job(shown.plan, ref)} · {wording.period(shown.plan.step(ref).handwork(), clock.today)}"</b>
         <Verdict held={ref}/>
       } else {
         <p>
@@ -52,7 +52,7 @@ view Verdict(held: StepRef) {
       {wording.sentence(shown.plan, clash)}
       if hand.lit.is_empty() {
         if hand.nearest_safe is some(elsewhere) {
-          " Nowhere in these weeks is safe, but {wording.moment(elsewhere)} is."
+          " Nowhere in these weeks is safe, but {wording.moment(elsewhere, clock.today)} is."
         } else {
           " Nowhere in these weeks is safe, so something else has to change."
         }

@@ -3,6 +3,7 @@
 import ../rules/plan { StepRef }
 import ../rules/slots { Span }
 import ../rules/stops
+import ../state/clock
 import ../state/hand
 import ../state/studio
 import ../state/viewport
@@ -19,7 +20,7 @@ pub view Lights(held: StepRef) {
       <button
         class="plain"
         tabindex="-1"
-        aria-label="Safe: {wording.period(covered)}"
+        aria-label="Safe: {wording.period(covered, clock.today)}"
         on.click={put_down_in(run, event.x)}
       ></button>
     </Band>

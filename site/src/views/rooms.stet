@@ -2,6 +2,7 @@
 import ../rules/plan { StepRef }
 import ../rules/scene
 import ../rules/steps { Place, Room }
+import ../state/clock
 import ../state/peek
 import ../state/shown
 import ../state/viewport
@@ -12,7 +13,7 @@ pub view Rooms() {
   span = viewport.axis.span
 
   <section class="rooms">
-    <h2>"In the studio " <small>{wording.moment(peek.slot)}</small></h2>
+    <h2>"In the studio " <small>{wording.moment(peek.slot, clock.today)}</small></h2>
     <div class="house" class.closed={not shown.plan.hours.is_working(peek.slot)}>
       <Interior room={:front}>
         <Stands place={:flat_table}/>
@@ -25,7 +26,7 @@ pub view Rooms() {
       <input
         type="range"
         aria-label="Time to look in at"
-        aria-valuetext={wording.moment(peek.slot)}
+        aria-valuetext={wording.moment(peek.slot, clock.today)}
         min={span.from}
         max={span.to - 1}
         value={peek.slot}

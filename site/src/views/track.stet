@@ -4,6 +4,7 @@ import ../rules/paintings { Painting }
 import ../rules/plan { StepRef }
 import ../rules/slots { Span }
 import ../rules/steps { Step }
+import ../state/clock
 import ../state/editing
 import ../state/hand
 import ../state/pointer
@@ -73,7 +74,7 @@ view Block(ref: StepRef, step: Step, nickname: Str) {
       id={hand.block_id(ref)}
       class="plain"
       aria-label="{step.name} {nickname}"
-      data-tip={wording.summary(step)}
+      data-tip={wording.summary(step, clock.today)}
       aria-pressed={@is_held}
       on.dblclick={editing.open(:step(ref))}
       on.pointerdown={pointer.press(ref, event)}
