@@ -19,6 +19,22 @@ dialog.editor {
   .thumbnail { display: block; width: 100%; border: 0 }
 }
 
+.step-order {
+  display: grid;
+  grid-template-columns: repeat(auto-fit, minmax(14rem, 1fr));
+
+  li > div { flex: 1 }
+}
+
+.step-row {
+  display: flex;
+  align-items: center;
+  gap: 6px;
+
+  span { flex: 1; line-height: 1.25; overflow-wrap: anywhere }
+  small { display: block; color: var(--faint-ink); font-size: 11.5px; text-wrap: balance }
+}
+
 .shifts {
   display: grid;
   gap: 6px;

@@ -7,7 +7,7 @@
   display: flex;
   align-items: center;
   gap: 4px 16px;
-  height: 54px;
+  height: var(--ledge);
   padding: 0 12px 0 16px;
   border-bottom: 1px solid var(--rule);
 

@@ -1,7 +1,7 @@
 @media (width < 1000px) {
   .below { grid-template-columns: minmax(0, 1fr) }
   .legend { display: none }
-  .ledge { height: 72px }
+  .board { --ledge: 72px }
 }
 
 @media (width < 700px) {
@@ -12,10 +12,11 @@
     .segmented button { padding-inline: 6px; font-size: 12.5px }
   }
 
+  .board { --ledge: 122px }
+
   .ledge {
     flex-direction: column;
     align-items: stretch;
-    height: 122px;
     padding: 6px 10px;
 
     .message { align-content: center }

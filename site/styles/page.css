@@ -25,6 +25,7 @@ main {
 .tools { display: flex; align-items: center; flex-wrap: wrap; gap: 4px; margin-left: auto }
 
 .board {
+  --ledge: 54px;
   overflow: clip;
   border: 1px solid var(--rule);
   border-radius: 12px;

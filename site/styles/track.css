@@ -28,7 +28,7 @@
     background: linear-gradient(#fff2, transparent) var(--paint);
     box-shadow: 0 1px 2px #0005;
     color: white;
-    scroll-margin-inline: 80px;
+    scroll-margin: calc(var(--ledge) + 20px) 80px 0;
     cursor: grab;
     pointer-events: auto;
   }

@@ -1,3 +1,4 @@
+import browser
 import widgets/dialog
 import ../state/editing
 
@@ -11,7 +12,7 @@ pub view Frame(
   children: view(),
 ) {
   <dialog.AlertDialog class="editor" role="dialog" aria-label={title} on.close={editing.close()}>
-    <form on.submit={on.save()}>
+    <form id="editor" on.submit={on.save()}>
       <h2>{title}</h2>
       children()
       if problem is some(message) { <p class="alert danger" role="alert">{message}</p> }
@@ -24,4 +25,10 @@ pub view Frame(
       </footer>
     </form>
   </dialog.AlertDialog>
+}
+
+// Has the browser check the fields and point out any mistake, as it does before Save.
+pub fn check_fields() -> Bool {
+  form = document.get_element_by_id("editor")?.as<HTMLFormElement>() else panic("a form is open")
+  form.report_validity()
 }

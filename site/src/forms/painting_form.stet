@@ -3,16 +3,20 @@ import unicode
 import extra/sortable { Sortable }
 import ../rules/booking
 import ../rules/paintings { Painting, Picture }
+import ../rules/plan { StepRef }
+import ../rules/push
 import ../rules/slots { TimeOfDay }
 import ../rules/steps { Step }
 import ../rules/treatments { Course }
 import ../state/clock
 import ../state/editing
+import ../state/hand
 import ../state/studio
 import ../views/parts { Thumbnail }
 import ../wording
 import ./fields { MomentFields }
 import ./frame { Frame }
+import ../state/viewport
 
 // What the fields hold, which may not be a whole painting yet.
 data Entries {
@@ -50,15 +54,31 @@ pub view EditPainting(index: Size) {
   var order: List<Size> = List.filled_by(@painting.steps.size, position => position)
   var problem: Text? = none
 
-  fn save() {
+  // The steps as Save would leave them, which is where they are if it would refuse.
+  live listed = push.settle(@painting.steps_in(@order), studio.plan.hours) catch _ {
+    @order.map(position => copy @painting.steps[position])
+  }
+
+  fn new_position(position: Size) -> Size {
+    @order.find(position) else panic("the order has every step")
+  }
+
+  // Returns false if there's no room, or another tab got in first.
+  fn save() -> Bool {
     edited = @entries.painting(@painting.steps_in(@order))
     var changed = copy studio.plan
     changed.set_painting(index, edited) catch refusal {
       @problem = wording.no_room(refusal, changed.hours)
-      return
+      return false
     }
 
     editing.save(changed, "“{edited.title}” is up to date.")
+    studio.plan == changed
+  }
+
+  fn show(position: Size) {
+    ref = StepRef { painting: index, step: new_position(position) }
+    if frame.check_fields() and save() { go_to(ref) }
   }
 
   fn remove() {
@@ -71,13 +91,13 @@ pub view EditPainting(index: Size) {
     title={@painting.title}
     problem={@problem}
     remove_label="Remove painting"
-    on.save={save()}
+    on.save={_ = save()}
     on.remove={remove()}
   >
     <PaintingFields entries={edit @entries}/>
-    if @order.size > 1 {
+    if not @order.is_empty() {
       <fieldset>
-        <legend>"The order of its steps"</legend>
+        <legend>"Its steps, in order"</legend>
         <Sortable
           items={@order}
           id={position => position}
@@ -87,11 +107,31 @@ pub view EditPainting(index: Size) {
           class="step-order"
           on.move={value.apply(edit @order, position => position)}
         >
-          view row(position) { {@painting.steps[position].name} }
+          view row(position) {
+            <StepRow step={@listed[new_position(position)]} on.show={show(position)}/>
+          }
         </Sortable>
       </fieldset>
     }
   </Frame>
+}
+
+view StepRow(step: Step, on.show) {
+  start = wording.moment(step.start, clock.today)
+
+  <div class="step-row">
+    <span>"{step.name} " <small>{start}</small></span>
+    // If this sent the form, Enter in a field would press it in place of Save.
+    <button type="button" class="small" aria-label="Show {step.name}, {start}" on.click={on.show()}>
+      "Show"
+    </button>
+  </div>
+}
+
+fn go_to(ref: StepRef) {
+  viewport.bring_into_sight(studio.plan.step(ref).start)
+  Window.scroll_into_view(hand.block_id(ref))
+  Window.focus(hand.block_id(ref))
 }
 
 pub view NewPainting() {

@@ -1,11 +1,14 @@
-import test_tabs { css, open_tab, role }
+import json
+import test_tabs { BrowserTab, css, open_tab, role }
 import ../helpers {
-  clash_sentences, dust_clash, handwork_of, late_clash, open_with, saved_plan, table_clash,
+  clash_sentences, dust_clash, handwork_of, late_clash, ledge_says, open_with, retype_start,
+  saved_plan, table_clash,
 }
 import ../rules/fixtures { at, harbor, monday, plan_of }
 import ../rules/hours { Hours }
 import ../rules/plan { Plan }
 import ../rules/sample
+import ../rules/treatments { Treatment }
 
 with test_tabs
 
@@ -41,9 +44,7 @@ test "a new painting's treatment is fitted around the others" {
 test "steps that trade places trade times, and keep their waits" {
   tab = open_tab("/")
   tab.click("Edit Harbor at Low Tide")
-  tab.press_in(css(".step-order li:first-child button"), "space")
-  tab.press("right")
-  tab.press("space")
+  swap_first_two(tab)
   tab.click("Save")
   expect tab.texts(css("#track-0 .caption")) == ["Varnishing", "Cleaning", "Framing"]
   expect handwork_of(tab, 0)
@@ -105,4 +106,111 @@ test "a course that's refused partway leaves none of its steps behind" {
   tab.click("Save")
   expect saved_plan(tab).paintings.map(painting => (painting.nickname, painting.steps.size))
     == [("Peonies", 0)]
+}
+
+fn show_button(row: Int) -> Text { css(".step-order li:nth-child({row}) .step-row button") }
+
+fn swap_first_two(tab: BrowserTab) {
+  tab.press_in(css(".step-order li:first-child [aria-label^=Move]"), "space")
+  for key in ["right", "space"] { tab.press(key) }
+}
+
+// The form has gone, and the whole block is in view, with the focus.
+fn expect_shown(tab: BrowserTab, step: Str, window_height: F64 = 800.0) {
+  expect not tab.is_visible("Save") and tab.is_focused(step) and not tab.is_visible("Put down")
+  block = tab.bounding_box(step)
+  (days, ledge) = (tab.bounding_box(css("#scroller")), tab.bounding_box(css(".ledge")))
+  expect days.x <= block.x and block.x + block.width <= days.x + days.width
+  expect ledge.y + ledge.height <= block.y and block.y + block.height <= window_height
+}
+
+test "a step that's typed a year early is listed, and Show goes to it without changing anything" {
+  tab = open_tab("/")
+  retype_start(tab, "Examining the fox", "2026-03-04")
+  for target in ["Today", "Edit Fox in Winter"] { tab.click(target) }
+  expect tab.texts(css(".step-row span")) == [
+    "Examining Wed Mar 4, 2026, 4 pm",
+    "Cleaning Fri Mar 5, 10 am",
+    "Filling Tue Mar 9, 9 am",
+    "Consolidating Mon Mar 15, 2 pm",
+    "Retouching Wed Mar 17, 9 am",
+  ]
+  tab.click(show_button(1))
+  expect_shown(tab, "Examining the fox")
+  expect tab.bounding_box(css(".day", text: "Wed Mar 4, 2026"))
+    .overlaps(tab.bounding_box("Examining the fox"))
+  tab.press("ctrl+z")
+  expect saved_plan(tab) == sample.studio(monday) and tab.is_disabled("Undo")
+}
+
+test "Show reaches an only step, late in a day that's wider than a phone" {
+  day = each(monday, 0, slots.day_of(slots.last_slot))
+  tab = open_with(plan_of([harbor([Treatment.framing.step(at(day, 16))])]))
+  tab.resize(390, 800)
+  for target in ["Days", "Edit Harbor"] { tab.click(target) }
+  expect not tab.overflows_horizontally(css("dialog"))
+  tab.tap(show_button(1))
+  expect_shown(tab, "Framing the harbor scene")
+}
+
+test "by keyboard, Show brings a step out from under the strip, and doesn't pick it up" {
+  tab = open_tab("/")
+  tab.resize(390, 500)
+  tab.focus("Edit Harbor at Low Tide")
+  tab.scroll_by(css(".ledge"), 0.0, 250.0)
+  tab.press("enter")
+  tab.press_in(show_button(3), each("enter", "space"))
+  expect_shown(tab, "Framing the harbor scene", window_height: 500.0)
+}
+
+test "Show saves the form as one change, and follows its step to a new place in the order" {
+  tab = open_tab("/")
+  tab.click("Edit Harbor at Low Tide")
+  tab.type("What you call it", "the boats")
+  swap_first_two(tab)
+  tab.click("Show Cleaning, Wed Mar 3, noon")
+  expect_shown(tab, "Cleaning the boats")
+  expect handwork_of(tab, 0)[1] == "Wed Mar 3, noon to 2 pm"
+  tab.click("Undo")
+  expect saved_plan(tab) == sample.studio(monday)
+}
+
+test "Show leaves a form with a mistake open" {
+  (field, entry) = each(("Title", " "), ("Collection", ""), ("Collection", "2200-01-01"))
+  tab = open_tab("/")
+  tab.click("Edit Fox in Winter")
+  tab.type(field, entry)
+  tab.click(show_button(5))
+  expect tab.is_focused(field) and tab.stored(:local, "plan") is none
+}
+
+test "Show leaves the form open if the new order has no room" {
+  last_day = slots.day_of(slots.last_slot)
+  plan = plan_of([
+    harbor([Treatment.framing.step(at(last_day, 9)), Treatment.gluing.step(at(last_day, 10))]),
+  ])
+  tab = open_with(plan)
+  tab.click("Edit Harbor")
+  swap_first_two(tab)
+  tab.click(show_button(1))
+  expect tab.is_visible("Framing would run off the end of the calendar.")
+    and saved_plan(tab) == plan
+}
+
+test "Show goes nowhere if another tab has got in first" {
+  tab = open_with(plan_of([harbor([Treatment.framing.step(at(monday + 371, 9))])]))
+  tab.click("Edit Harbor")
+  tab.type("Title", "Boats")
+  tab.store(:local, "plan", json.encode(plan_of([])), is_heard: false)
+  tab.click(show_button(1))
+  expect ledge_says(tab).contains("so that wasn’t done")
+    and tab.texts(css(".day"))[0] == "Mon Mar 1"
+}
+
+test "Enter in a field saves, and shows no step" {
+  tab = open_tab("/")
+  tab.click("Edit Fox in Winter")
+  tab.type("Title", "Vixen")
+  tab.press("enter")
+  expect tab.is_focused("Edit Vixen")
 }
