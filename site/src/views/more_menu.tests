@@ -1,4 +1,4 @@
-import test_tabs { BrowserTab, css, open_tab }
+import test_tabs { BrowserTab, css, open_tab, role }
 import ../helpers { clash_sentences, late_clash, table_clash }
 import ../rules/fixtures { monday }
 
@@ -55,4 +55,32 @@ test "the keys are listed" {
   tab = open_tab("/")
   choose(tab, "Keyboard shortcuts")
   expect tab.is_visible("Half an hour later")
+}
+
+const rescue = "Download the unreadable plan"
+
+// Takes each unreadable plan that the menu offers, and returns what was downloaded.
+fn rescued_by_menu(tab: BrowserTab) -> List<Text> {
+  earlier = tab.downloads().size
+  tab.click("More")
+  items = tab.texts(role(:menuitem)).filter(item => item.contains("unreadable"))
+  tab.press("escape")
+  for item in items { choose(tab, role(:menuitem, item)) }
+  tab.downloads()[earlier..].map(file => file.text())
+}
+
+test "a plan that was cut short can be downloaded, even after her next change and a reload" {
+  tab = open_tab("/")
+  expect rescued_by_menu(tab) == []
+  tab.click("Move framing to Fri Mar 5, 1 pm")
+  expect rescued_by_menu(tab) == []
+  whole = tab.stored(:local, "plan") else panic("the change is saved")
+  damaged = whole[..whole.size - 5]
+  tab.store(:local, "plan", damaged, is_heard: false)
+  tab.reload()
+  tab.click(role(:button, rescue))
+  expect tab.downloads().map(file => file.text()) == [damaged]
+  tab.click("Do the sanding in the front room")
+  tab.reload()
+  expect rescued_by_menu(tab) == [damaged] and clash_sentences(tab) == [table_clash, late_clash]
 }
