@@ -84,3 +84,51 @@ test "a plan that was cut short can be downloaded, even after her next change an
   tab.reload()
   expect rescued_by_menu(tab) == [damaged] and clash_sentences(tab) == [table_clash, late_clash]
 }
+
+test "whatever was stored comes back exactly, whether or not a change has been saved since" {
+  set_time_limit(120s)
+  out_of_hours = json.encode(sample.studio(monday)).replace(`"opens":18`, `"opens":19`)
+  damaged: Text = each("", " [ ]\r\n", "\u{feff}Étude 🦊\u{0}", out_of_hours)
+  tab = open_tab("/")
+  tab.store(:local, "plan", damaged)
+  tab.click(role(:button, rescue))
+  expect tab.downloads()[0].body == damaged.bytes and rescued_by_menu(tab) == [damaged]
+  tab.set_storage_full(true)
+  tab.click("Do the sanding in the front room")
+  expect rescued_by_menu(tab) == [damaged]
+  tab.set_storage_full(false)
+  choose(tab, "Empty the studio")
+  expect rescued_by_menu(tab) == [damaged] and tab.count(role(:button, rescue)) == 0
+}
+
+test "every tab offers each unreadable plan, for just as long as the browser keeps it" {
+  (tab, other) = (open_tab("/"), open_tab("/"))
+  var lost = List<Text>()
+  for damaged in ["first", "second", "second", "third"] {
+    if not lost.has(damaged) { lost.push(damaged) }
+    tab.store(:local, "plan", damaged)
+    tab.click(role(:button, rescue))
+    expect tab.downloads().last()?.text() == damaged and rescued_by_menu(other) == lost
+    tab.click("Do the sanding in the front room")
+    expect rescued_by_menu(other) == lost
+  }
+
+  for key in tab.stored_keys(:local) {
+    lost.retain(text => tab.stored(:local, key) != text)
+    tab.store(:local, key, none, is_heard: false)
+    expect rescued_by_menu(tab) == lost
+  }
+
+  expect lost.is_empty()
+}
+
+test "downloading an unreadable plan saves nothing, not even the move in her hand" {
+  tab = open_tab("/")
+  tab.store(:local, "plan", "damaged")
+  for target in ["Framing the nocturne", "Earlier safe place", role(:button, rescue)] {
+    tab.click(target)
+  }
+
+  expect rescued_by_menu(tab) == ["damaged"] and tab.is_visible("Put down")
+  expect tab.stored_keys(:local) == ["plan"] and tab.stored(:local, "plan") == "damaged"
+}
