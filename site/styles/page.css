@@ -24,6 +24,8 @@ main {
 
 .tools { display: flex; align-items: center; flex-wrap: wrap; gap: 4px; margin-left: auto }
 
+.unreadable { flex-wrap: wrap }
+
 .board {
   --ledge: 54px;
   overflow: clip;

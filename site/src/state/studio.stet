@@ -1,4 +1,5 @@
 // Her plan, which is kept in the browser, and its history. Every change goes through `apply`.
+import json
 import storage
 import ../rules/history { History }
 import ../rules/plan { Plan }
@@ -93,3 +94,18 @@ fn accept_outside_change() {
 }
 
 fn stored_text() -> Text? { Storage.get(:local, storage_key) }
+
+// Every saved text that can't be read, with any that's still in the plan's place last. A save first
+// copies such a text to "plan.unread", or if that's taken, to "plan.unread.2" and so on.
+pub fn unreadable_plans() -> List<Text> {
+  var found = Storage.keys(:local)
+    .filter(key => key.starts_with("{storage_key}.unread"))
+    .sorted_by(key => key.size)
+    .filter_map(key => Storage.get(:local, key))
+  if stored_text() is some(text) and json.try_decode<Plan>(text) is none {
+    found.retain(other => other != text)
+    found.push(text)
+  }
+
+  found
+}

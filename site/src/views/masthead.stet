@@ -2,9 +2,9 @@ import icons { Icon }
 import ../rules/scale { Zoom }
 import ../state/editing
 import ../state/hand
-import ../state/studio
 import ../state/viewport
 import ./more_menu { MoreMenu }
+import ./unreadable { UnreadableNotice }
 
 pub view Masthead() {
   <header class="masthead">
@@ -32,9 +32,5 @@ pub view Masthead() {
       <MoreMenu/>
     </div>
   </header>
-  if studio.is_unreadable {
-    <p class="alert warning" role="alert">
-      "The plan that was saved in this browser can’t be read, so this is the sample studio."
-    </p>
-  }
+  <UnreadableNotice/>
 }

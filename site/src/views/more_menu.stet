@@ -12,6 +12,7 @@ import ../state/commands
 import ../state/hand
 import ../state/studio
 import ../state/viewport
+import ./unreadable { UnreadableItems }
 
 pub view MoreMenu() {
   var is_opening = false
@@ -20,6 +21,7 @@ pub view MoreMenu() {
   <Menu class="ghost icon" aria-label="More">
     view label() { <Icon name={icons.ellipsis}/> }
     <MenuItem on.click={download()}>"Download a copy"</MenuItem>
+    <UnreadableItems/>
     <MenuItem on.click={@is_opening = true}>"Open a copy…"</MenuItem>
     <MenuItem on.click={start_over(Plan(studio.plan.hours), "The studio is empty.")}>
       "Empty the studio"

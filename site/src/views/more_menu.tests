@@ -91,22 +91,27 @@ test "whatever was stored comes back exactly, whether or not a change has been s
   damaged: Text = each("", " [ ]\r\n", "\u{feff}Étude 🦊\u{0}", out_of_hours)
   tab = open_tab("/")
   tab.store(:local, "plan", damaged)
+  tab.reload()
   tab.click(role(:button, rescue))
   expect tab.downloads()[0].body == damaged.bytes and rescued_by_menu(tab) == [damaged]
   tab.set_storage_full(true)
   tab.click("Do the sanding in the front room")
-  expect rescued_by_menu(tab) == [damaged]
+  expect tab.has_text(role(:alert), "couldn't be saved") and rescued_by_menu(tab) == [damaged]
   tab.set_storage_full(false)
   choose(tab, "Empty the studio")
   expect rescued_by_menu(tab) == [damaged] and tab.count(role(:button, rescue)) == 0
 }
 
 test "every tab offers each unreadable plan, for just as long as the browser keeps it" {
-  (tab, other) = (open_tab("/"), open_tab("/"))
+  set_time_limit(120s)
+  tab = open_tab("/")
   var lost = List<Text>()
   for damaged in ["first", "second", "second", "third"] {
+    // Chromium drops a tab's eleventh download in a burst, so each round has a new one.
+    other = open_tab("/")
     if not lost.has(damaged) { lost.push(damaged) }
     tab.store(:local, "plan", damaged)
+    tab.reload()
     tab.click(role(:button, rescue))
     expect tab.downloads().last()?.text() == damaged and rescued_by_menu(other) == lost
     tab.click("Do the sanding in the front room")
