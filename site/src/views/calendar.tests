@@ -82,3 +82,15 @@ test "no year is cut off, however short her days are, or the calendar's" {
     }
   }
 }
+
+test "on a phone, a row has its title and due date, and its steps can be tapped" {
+  tab = open_tab("/")
+  tab.resize(390, 844)
+  for step in ["Cleaning the harbor scene", "Framing the harbor scene"] {
+    expect tab.texts(css(".name.paint-harbor :is(cite, small)"))
+      == ["Harbor at Low Tide", "Due Fri Mar 5, 3 pm"]
+    expect tab.bounding_box(step).overlaps(tab.bounding_box(css("#scroller")))
+    for target in [step, "Put back"] { tab.tap(target) }
+    tab.scroll_by(css("#scroller"), 4.0 * 224.0, 0.0)
+  }
+}
