@@ -1,8 +1,9 @@
 import test_tabs { css, open_blank_tab, open_tab, wait }
 import ../helpers { drawn_at, open_with, retype_start }
-import ../rules/fixtures { at, harbor, monday }
+import ../rules/fixtures { at, harbor, monday, plan_of }
 import ../rules/hours { Hours }
 import ../rules/plan { Plan }
+import ../rules/sample
 
 with test_tabs
 
@@ -92,5 +93,36 @@ test "on a phone, a row has its title and due date, and its steps can be tapped"
     expect tab.bounding_box(step).overlaps(tab.bounding_box(css("#scroller")))
     for target in [step, "Put back"] { tab.tap(target) }
     tab.scroll_by(css("#scroller"), 4.0 * 224.0, 0.0)
+  }
+}
+
+test "at any width, every row has a title and a whole due date, clear of its steps" {
+  set_time_limit(120s)
+  (width, width_of_days) =
+    each((320, 214.0), (390, 284.0), (699, 588.0), (700, 427.0), (1280, 989.0))
+  var paintings = copy sample.studio(monday).paintings
+  paintings[1].title = "Mrs. Aldous in Red, ".repeat(4)
+  paintings[1].collection = at(monday + 450, 10, minute: 30)
+  tab = open_with(plan_of(paintings))
+  tab.resize(width, 844)
+  board = tab.bounding_box(css(".board"))
+  expect tab.bounding_box(css("#scroller")).width.floor() == width_of_days
+
+  for distance in [0.0, 900.0, 9000.0] {
+    tab.scroll_by(css("#scroller"), distance, 0.0)
+    (titles, dates) =
+      (tab.bounding_boxes(css(".name cite")), tab.bounding_boxes(css(".name small")))
+    (rows, tracks) = (tab.bounding_boxes(css(".name")), tab.bounding_boxes(css(".track")))
+    days = tab.bounding_box(css("#scroller"))
+    expect not tab.overflows_horizontally(css("html, .name small"))
+    for i, row in rows {
+      expect row.y + row.height == tracks[i].y + tracks[i].height
+      expect titles[i].width >= 60.0 and not titles[i].overlaps(dates[i])
+      for label in [titles[i], dates[i]] {
+        expect board.x <= label.x and label.x + label.width <= board.x + board.width
+        expect row.y <= label.y and label.y + label.height <= row.y + row.height
+        expect not (label.overlaps(days) and label.overlaps(tracks[i]))
+      }
+    }
   }
 }
