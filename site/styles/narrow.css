@@ -25,11 +25,40 @@
     p { font-size: 15px }
   }
 
-  /* A painting is known by its picture alone. */
+  /* A title and its due date get a line above their row, which reaches across the days. */
+  .calendar { --title: 24px; container-type: inline-size; isolation: isolate }
+  .track { margin-top: var(--title); border-top-color: transparent }
   .names { width: 88px }
   .corner button, .name .icon { width: auto; min-width: 0; padding-inline: 2px; font-size: 12px }
-  .name { padding: 0 2px 0 9px }
-  .name .plain span { display: none }
+
+  .name {
+    position: relative;
+    height: calc(var(--title) + var(--track));
+    padding: var(--title) 2px 0 9px;
+
+    .plain span {
+      position: absolute;
+      top: -1px;
+      left: 4px;
+      z-index: 1;
+      display: flex;
+      align-items: baseline;
+      justify-content: space-between;
+      gap: 10px;
+      width: calc(100cqw - 4px);
+      height: var(--title);
+      padding: 3px 8px 0 5px;
+      border-top: 1px solid var(--rule);
+      background: var(--paper);
+
+      /* A swipe beside the title still scrolls the days. */
+      pointer-events: none;
+    }
+
+    cite { padding-right: 2px; font-size: 15px; pointer-events: auto }
+    small { flex: none }
+  }
+
   .lane-name { padding-right: 5px; font-size: 11px }
   .pictures { grid-template-columns: repeat(4, 1fr) }
 }
