@@ -15,7 +15,9 @@ pub view Ledge() {
   <div class="ledge" class.holding={hand.held is not none}>
     <div class="message" role="status">
       if hand.held is some(ref) {
-        <b>"{wording.job(shown.plan, ref)} · {wording.period(shown.plan.step(ref).handwork(), clock.today)}"</b>
+        <b>
+          "{wording.job(shown.plan, ref)} · {wording.period(shown.plan.step(ref).handwork(), clock.today)}"
+        </b>
         <Verdict held={ref}/>
       } else {
         <p>
