@@ -6,15 +6,9 @@ It's written in Stet, whose pages are experimental, and has only been tried in C
 
     stet run --watch    # serves the page
     stet test           # runs the tests, many of them in Chromium
+    stet test --scripts # also tries real scrollbars, and a clock that jumps
     stet prove          # proves the claims
     stet release        # writes the site to site/dist
-
-## Questions for the owner
-
-1. **Should a wait allow for summer time?** Time goes in half hours on the wall clock, so a wait that spans the spring change is really an hour shorter, though the brief says that a move never shortens one. The alternative is to give the plan a time zone.
-2. **Should the half hour that's passing count as begun?** It's still lit, and at 9:29 a remedy may offer to move work that began at 9. The alternative also takes 9 o'clock away from her at 9:01.
-3. **Should dates show their year?** Only the forms do, and the calendar turns a week at a time. So a collection that's typed a year late looks much the same, and a step that's typed years ahead is hard to reach again.
-4. **Should it keep more through an accident?** A killed browser can lose the last minute's changes. A reload, or a change in another tab, drops an open form or a move that's still in her hand. The next change replaces a saved plan that can't be read, and the page has no way to get at the copy that's kept of it.
 
 ## Using it
 
@@ -22,10 +16,12 @@ A first visit has six invented paintings, and three clashes to sort out.
 
 - **Drag a block,** and every place where it could safely go lights up. Or click it, and then click a lit place. On a touch screen, tap it or rest a finger on it.
 - **By keyboard,** Enter picks a step up and puts it down, the arrows move it, Shift and an arrow go to the next safe start, and Escape puts it back. Ctrl+Z or ⌘Z undoes any change.
-- **A step in her hand** is put down where it is if she picks up another, opens a form or downloads a copy. Undo puts it back.
+- **A step in her hand** is put down where it is if she picks up another, opens a form or chooses "Download a copy". Undo puts it back.
 - **Each clash** has a sentence, and usually a button that settles it by a change of room or time.
 - **Point at the calendar** to see what's in the two rooms at that moment.
 - **Double-click a step,** or click a painting's name, to change it. The + beside a name adds a step, Hours sets the working week, and the ⋯ menu downloads a copy or empties the studio.
+- **A painting's form lists its steps,** with the starts that Save would give them. Show saves the form and goes to that step, however far off it is. If Save would refuse the form, it stays open.
+- **If the saved plan can't be read,** the page shows the sample, and offers to download the plan exactly as it was stored. So does the ⋯ menu, for as long as the browser keeps it. If that has happened more than once, the menu has an item for each.
 
 ## Its rules
 
@@ -59,11 +55,12 @@ These hold for every plan. Each group ends with where its proofs stop.
 
 **Safe places, remedies and new work** (rules/safety.stet, stops.stet, remedies.stet, booking.stet)
 
-- The starts that are found safe are exactly those that the step can move to with neither it, nor any step that it pushes, in a clash or late for the collection. Joining them into lit places adds none and loses none.
-- A remedy is never refused. It takes one of the clash's steps out of every clash, makes no new clash, and leaves alone work that began before this half hour.
+- The passing half hour counts as begun, so no light or remedy points to it, or to an earlier one.
+- The starts that are found safe are exactly those still to come that the step can move to with neither it, nor any step that it pushes, in a clash or late for the collection. Joining them into lit places adds none and loses none.
+- A remedy is never refused. It takes one of the clash's steps out of every clash, makes no new clash, and changes neither the time nor the room of any work that has begun, even by a push.
 - A new time is offered whenever a step of the clash that hasn't begun has a safe start still to come, however far off. The search for it finds the nearest.
 - A new step, and each step of a new painting's course, gets the first safe start that's still to come, or if there's none, the first possible one. Nothing else moves.
-- That a change of room is offered when one would help, and which weeks and which "now" the page asks about, are only tested.
+- That a change of room is offered when one would help, that the strip never calls a begun half hour safe, and which weeks and which "now" the page asks about, are only tested.
 
 ### Checked as it runs
 
@@ -73,9 +70,12 @@ These hold for every plan. Each group ends with where its proofs stop.
 ### Only tested
 
 - All that's drawn and said: where the blocks, tails and lights are, the sentences, the lanes and the rooms.
-- Turning a drag, a tap or a key into a move, and giving it up when it's interrupted.
+- A date outside the present year always gives its year. Every row has its title and its whole due date, even on a phone.
+- Turning a drag, a tap or a key into a move, and giving it up when it's interrupted. The calendar keeps its place while clashes come and go, so a dragged step lands where she holds it.
+- The page notices a new half hour as it begins, and reads the clock again when she comes back to it.
 - Turning a form's fields into a change, and dropping a new painting whose course is refused partway.
 - Saving, and sharing a plan between tabs. A tab that has missed another's save refuses her change, says so, and shows the newer plan.
+- Downloading an unreadable plan, which changes nothing.
 
 ### Where the brief was silent
 
@@ -84,8 +84,15 @@ These hold for every plan. Each group ends with where its proofs stop.
 - A step may be put down in a clash. It can't be put into the wait before it, and moving it earlier pulls nothing along.
 - The calendar shows four weeks at a time, and lights the safe places in those. If a clashing step has none there, the page names the nearest elsewhere. The past is never lit, and a clash that's over isn't listed, but a step may be put there to record what happened.
 - She has one working week, with no holidays. If today keeps its old hours for work that has begun, it keeps them all day.
-- New work is booked from the next half hour, and new hours leave alone work that starts in this one.
+- The passing half hour counts as begun from its first minute, for new work and new hours too. The line on the calendar marks its start.
+- A day off is headed by its weekday alone, with no date or year. The strip forgets its last sentence at New Year.
 - Undo goes back a thousand changes. A reload ends its history. So does a change in another tab.
+
+## Limits
+
+- There's no time zone. A wait is counted on the studio's wall clock, so one that spans a clock change is an hour out, which is within the estimate of a drying time.
+- A reload, or a change in another tab, may drop an open form or a move in her hand. A browser that's killed can lose the last minute's changes.
+- A move is refused if it would push a finished sitting that no working day now fits.
 
 ## The code
 
