@@ -23,6 +23,16 @@ A first visit has six invented paintings, and three clashes to sort out.
 - **A painting's form lists its steps,** with the starts that Save would give them. Show saves the form and goes to that step, however far off it is. If Save would refuse the form, it stays open.
 - **If the saved plan can't be read,** the page shows the sample, and offers to download the plan exactly as it was stored. So does the ⋯ menu, for as long as the browser keeps it. If that has happened more than once, the menu has an item for each.
 
+## Fits, promises and arrivals
+
+- **A fit** lays out one painting around the others. Steps that have begun stay. Each other step, in order, gets the first possible start still to come that clashes with no other painting, whatever the collection. If a step fits nowhere, the form says why, and no fit is offered.
+- **A painting is ready** when its last step is dry. Its promise is the first working half hour still to come that begins with it ready.
+- **Both painting forms** say when a fit would have it ready, unless no step is left to place. If that's late, they say by how much, and Use puts the promise into the Collection fields. "Fit it in" does what Save does, and then fits.
+- **New work** is always fitted, even if that's late. A step added by + moves nothing else.
+- **A clash with no other button** offers a fit for each painting whose step in it hasn't begun, and a lateness offers one even if it has. It reads Refit if it's in time. Otherwise it reads Promise, and moves the collection too. A lateness then says if a fit around only the others' begun steps would be in time.
+- **After a fit,** the strip says when the painting will be ready, and how many steps moved. One undo puts everything back.
+- **An arrival** is optional, and no step starts before it. A later one pushes the steps just as far as needed, even begun ones. An earlier or cleared one moves nothing.
+
 ## Its rules
 
 ### Proved
@@ -59,17 +69,17 @@ These hold for every plan. Each group ends with where its proofs stop.
 - The starts that are found safe are exactly those still to come that the step can move to with neither it, nor any step that it pushes, in a clash or late for the collection. Joining them into lit places adds none and loses none.
 - A remedy is never refused. It takes one of the clash's steps out of every clash, makes no new clash, and changes neither the time nor the room of any work that has begun, even by a push.
 - A new time is offered whenever a step of the clash that hasn't begun has a safe start still to come, however far off. The search for it finds the nearest.
-- A new step, and each step of a new painting's course, gets the first safe start that's still to come, or if there's none, the first possible one. Nothing else moves.
 - That a change of room is offered when one would help, that the strip never calls a begun half hour safe, and which weeks and which "now" the page asks about, are only tested.
 
 ### Checked as it runs
 
-- A saved plan or an opened copy is refused if it has handwork out of hours, or a wait cut short.
+- A saved plan or an opened copy is refused if it has handwork out of hours, a wait cut short, or a step before its painting's arrival.
 - A new order of steps has to name each step once.
 
 ### Only tested
 
 - All that's drawn and said: where the blocks, tails and lights are, the sentences, the lanes and the rooms.
+- A step that's dry before the first day shown has no caption. A collection or an arrival outside the days shown has no flag, only shading.
 - A date outside the present year always gives its year. Every row has its title and its whole due date, even on a phone.
 - Turning a drag, a tap or a key into a move, and giving it up when it's interrupted. The calendar keeps its place while clashes come and go, so a dragged step lands where she holds it.
 - The page notices a new half hour as it begins, and reads the clock again when she comes back to it.
