@@ -64,10 +64,10 @@
   display: flex;
   align-items: start;
   gap: 3px;
-  border-left: 2px solid var(--paint);
   background: repeating-linear-gradient(135deg, transparent 0 6px, #8881 6px 8px);
   color: var(--faint-ink);
   font-size: 11px;
 
+  &.flagged { border-left: 2px solid var(--paint) }
   svg { margin: 2px 0 0 -3px; color: var(--paint); fill: var(--paint) }
 }

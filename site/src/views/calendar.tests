@@ -1,9 +1,10 @@
 import test_tabs { css, open_blank_tab, open_tab, wait }
-import ../helpers { drawn_at, open_with, retype_start }
-import ../rules/fixtures { at, harbor, monday, plan_of }
+import ../helpers { clock_at, drawn_at, open_with, retype_start }
+import ../rules/fixtures { at, harbor, monday, plan_of, tuesday }
 import ../rules/hours { Hours }
 import ../rules/plan { Plan }
 import ../rules/sample
+import ../rules/steps { Step }
 
 with test_tabs
 
@@ -125,4 +126,30 @@ test "at any width, every row has a title and a whole due date, clear of its ste
       }
     }
   }
+}
+
+test "last week's steps and collections leave no caption or flag at the left edge"
+    with Clock = clock_at(tuesday + 7, 9h) {
+  var paintings = copy sample.studio(monday).paintings
+  paintings[1].steps[1].place = :front_easel
+  tab = open_with(plan_of(paintings))
+  for row in ["#track-0", "#track-4"] {
+    expect drawn_at(tab, "{row} .collected") == (0, 20 * 224 + 8 * 48)
+    expect tab.count(css("{row} :is(.caption, .flagged, svg)")) == 0
+    expect not tab.has_text(css(row), "Collection")
+  }
+
+  expect [3, 5, 1].map(row => copy tab.texts(css("#track-{row} .caption"))[0])
+    == ["Lining", "Filling", "Retouching"]
+  tab.click("A week earlier")
+  expect tab.texts(css("#track-0 :is(.caption, .flagged:has(svg))"))
+    == ["Collection", "Varnishing", "Framing"]
+}
+
+test "a caption and a flag need only the first half hour that's shown" {
+  (last_half_hour, count) = each((at(monday, 0) - 1, 0), (at(monday, 0), 1))
+  start = at(monday - 3, 9)
+  gluing = Step { name: "Gluing", start, work: 1, wait: last_half_hour - start }
+  tab = open_with(plan_of([harbor([gluing], collection: last_half_hour)]))
+  expect tab.count(css(".caption")) == count and tab.count(css(".collected svg")) == count
 }

@@ -9,6 +9,7 @@ import ../state/editing
 import ../state/hand
 import ../state/pointer
 import ../state/shown
+import ../state/viewport
 import ../wording
 import ./lights { Lights }
 import ./parts { Band }
@@ -21,18 +22,16 @@ pub view Track(index: Size, painting: Painting) {
     role="group"
     aria-label={painting.title}
   >
-    <Band class="collected" span={Span { from: painting.collection, to: slots.last_slot }}>
-      <Icon name={icons.flag}/>
-      // The word would run into the caption of a step that's late.
-      if painting.steps.all(step => step.dry_at() < painting.collection) { "Collection" }
-    </Band>
+    <Collection painting={painting}/>
     if hand.held is some(held) and held.painting == index { <Lights held={held}/> }
     for position, step in painting.steps key position {
       // A caption may run on until the next step begins.
       caption_ends = painting.steps.get(position + 1)?.start else slots.last_slot
-      <Band class="caption" aria-hidden="true" span={Span { from: step.start, to: caption_ends }}>
-        {step.name}
-      </Band>
+      if step.dry_at() > viewport.axis.span.from {
+        <Band class="caption" aria-hidden="true" span={Span { from: step.start, to: caption_ends }}>
+          {step.name}
+        </Band>
+      }
       <Tail step={step}/>
       <Block
         ref={StepRef { painting: index, step: position }}
@@ -48,6 +47,19 @@ pub view Track(index: Size, painting: Painting) {
       }
     }
   </div>
+}
+
+view Collection(painting: Painting) {
+  is_shown = viewport.axis.span.has(painting.collection)
+  afterwards = Span { from: painting.collection, to: slots.last_slot }
+
+  <Band class="collected" class.flagged={is_shown} span={afterwards}>
+    if is_shown {
+      <Icon name={icons.flag}/>
+      // The word would run into the caption of a step that's late.
+      if painting.steps.all(step => step.dry_at() < painting.collection) { "Collection" }
+    }
+  </Band>
 }
 
 view Tail(step: Step) {
