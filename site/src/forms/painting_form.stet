@@ -55,7 +55,7 @@ pub view EditPainting(index: Size) {
   var problem: Text? = none
 
   // The steps as Save would leave them, which is where they are if it would refuse.
-  live listed = push.settle(@painting.steps_in(@order), studio.plan.hours) catch _ {
+  live listed = push.settle(@painting.steps_in(@order), @painting.arrival, studio.plan.hours) catch _ {
     @order.map(position => copy @painting.steps[position])
   }
 

@@ -12,7 +12,8 @@ import ./treatments { Course, Treatment }
 pub fn book(edit plan: Plan, painting: Size, step: Step, now: Slot) -> StepRef {
   require painting < plan.paintings.size and now < slots.last_slot
   spec earlier = (old plan).paintings[painting].steps
-  claim succeeds == push.has_room(earlier + [Step { ..step, start: now + 1 }], plan.hours)
+  spec arrival = (old plan).paintings[painting].arrival
+  claim succeeds == push.has_room(earlier + [Step { ..step, start: now + 1 }], arrival, plan.hours)
   claim if fails { plan == old plan }
   claim changes_only_steps(old plan, plan, painting)
   claim earlier.is_prefix_of(plan.paintings[painting].steps)
@@ -87,7 +88,13 @@ pub spec fn is_well_booked(plan: Plan, ref: StepRef, asked: Step, now: Slot) -> 
   is_safe = is_clear_at(plan, ref.painting, asked, start)
   plan.step(ref) == Step { ..asked, start } and start > now and every other: Slot {
     if other > now
-        and push.can_start(plan.paintings[ref.painting].steps, ref.step, other, plan.hours) {
+        and push.can_start(
+          plan.paintings[ref.painting].steps,
+          ref.step,
+          other,
+          plan.paintings[ref.painting].arrival,
+          plan.hours,
+        ) {
       if is_clear_at(plan, ref.painting, asked, other) {
         is_safe and start <= other
       } else {

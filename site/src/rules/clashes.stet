@@ -116,7 +116,7 @@ pub proof fn no_clashes_means_on_time(plan: Plan, ref: StepRef) {
   prove if lateness(plan, last) is some(clash) { is_real(plan, clash) }
 
   // The last step is on time, and all the others are dry before it begins.
-  push.workable_steps_do_no_harm(steps, plan.hours, last.step)
+  push.workable_steps_do_no_harm(steps, plan.paintings[ref.painting].arrival, plan.hours, last.step)
 }
 
 // A clash between two steps is never a false alarm.
@@ -187,7 +187,7 @@ pub proof fn a_coming_lateness_is_listed(plan: Plan, now: Slot, ref: StepRef) {
   last = StepRef { ..ref, step: steps.size - 1 }
 
   // The last step dries last, so it's late too.
-  push.workable_steps_do_no_harm(steps, plan.hours, last.step)
+  push.workable_steps_do_no_harm(steps, plan.paintings[ref.painting].arrival, plan.hours, last.step)
   prove lateness(plan, last) is some(clash) and is_real(plan, clash) and clash.span.to > now
 }
 

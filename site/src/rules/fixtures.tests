@@ -49,6 +49,7 @@ pub data DrawnStep {
 pub data DrawnStudio {
   steps: [DrawnStep; 6],
   collections: [Notches; 3],
+  arrivals: [Notches?; 3],
   has_odd_hours: Bool,
   elapsed: Notches,
 }
@@ -65,7 +66,10 @@ pub fn DrawnStudio.plan(self) -> Plan {
   var plan = Plan(hours)
   for owner, days_early in @collections {
     steps = @steps.filter(step => step.owner == owner).map(step => step.step())
-    plan.add_painting(harbor(steps, collection: at(monday + 20 - days_early, 12)))
+    plan.add_painting(Painting {
+      ..harbor(steps, collection: at(monday + 20 - days_early, 12)),
+      arrival: @arrivals[owner].map(notches => Slot(at(monday, 9) + notches * 7)),
+    })
   }
 
   plan

@@ -21,6 +21,8 @@ pub data Painting {
   // What a sentence calls it, such as "the harbor scene".
   nickname: Text,
   picture: Picture,
+  // A painting with no arrival has been here all along.
+  arrival: Slot? = none,
   collection: Slot,
   steps: List<Step> = [],
 }

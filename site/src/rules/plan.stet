@@ -7,7 +7,7 @@ import ./slots { Day, Slot }
 import ./steps { Step }
 
 pub type Plan { pub readonly hours: Hours, pub readonly paintings: List<Painting> }
-  claim every painting in @paintings { push.is_workable(painting.steps, @hours) }
+  claim every painting in @paintings { push.is_workable(painting.steps, painting.arrival, @hours) }
 
 pub Plan is Json
 
@@ -49,13 +49,14 @@ pub fn Plan.move_step(edit self, ref: StepRef, start: Slot) {
   spec was = old @paintings[ref.painting]
   claim @paintings[ref.painting] == Painting { ..was, steps: @paintings[ref.painting].steps }
   claim if succeeds {
-    push.is_move(was.steps, ref.step, start, @paintings[ref.painting].steps, @hours)
+    push.is_move(was.steps, ref.step, start, @paintings[ref.painting].steps, was.arrival, @hours)
   }
 
   spec asked = was.steps.with_item_at(ref.step, Step { ..was.steps[ref.step], start })
-  claim succeeds == push.has_room(asked, old @hours)
+  claim succeeds == push.has_room(asked, was.arrival, old @hours)
 
-  steps = push.move(@paintings[ref.painting].steps, ref.step, start, @hours)
+  painting = @paintings[ref.painting]
+  steps = push.move(painting.steps, ref.step, start, painting.arrival, @hours)
   @paintings[ref.painting].steps = steps
 }
 
@@ -63,16 +64,18 @@ pub fn Plan.move_step(edit self, ref: StepRef, start: Slot) {
 pub fn Plan.set_painting(edit self, index: Size, painting: Painting) {
   require index < @paintings.size
   claim if fails { self == old self } else { changes_only(old self, self, index) }
-  claim succeeds == push.has_room(painting.steps, @hours)
+  claim succeeds == push.has_room(painting.steps, painting.arrival, @hours)
   claim if succeeds { is_settled(painting, @paintings[index], @hours) }
-  claim if push.is_workable(painting.steps, @hours) { succeeds and @paintings[index] == painting }
+  claim if push.is_workable(painting.steps, painting.arrival, @hours) {
+    succeeds and @paintings[index] == painting
+  }
 
   @paintings[index] = settled(painting, @hours)
 }
 
 pub fn Plan.add_painting(edit self, painting: Painting) {
   spec count = old @paintings.size
-  claim succeeds == push.has_room(painting.steps, @hours)
+  claim succeeds == push.has_room(painting.steps, painting.arrival, @hours)
   claim if fails { self == old self }
   claim if succeeds {
     @hours == old @hours
@@ -103,7 +106,8 @@ pub fn Plan.set_week(edit self, shifts: List<Shift>, now: Slot) {
 
   spec hours = (old self).hours_with(shifts, now)
   spec were = old @paintings
-  claim succeeds == every painting in were { push.has_room(painting.steps, hours) }
+  claim succeeds
+    == every painting in were { push.has_room(painting.steps, painting.arrival, hours) }
   claim if fails { self == old self } else { @hours == hours }
   claim if succeeds {
     @paintings.size == were.size
@@ -117,7 +121,8 @@ pub fn Plan.set_week(edit self, shifts: List<Shift>, now: Slot) {
   } by {
     // The steps before a begun one have begun too, so all of them still fit.
     steps = before.paintings[ref.painting].steps
-    push.workable_steps_do_no_harm(steps, before.hours, ref.step)
+    arrival = before.paintings[ref.painting].arrival
+    push.workable_steps_do_no_harm(steps, arrival, before.hours, ref.step)
     prove every i in 0..=ref.step { @hours.fits(steps[i].start, steps[i].work) } by {
       prove before.step(StepRef { ..ref, step: i }).start <= now
     }
@@ -126,6 +131,7 @@ pub fn Plan.set_week(edit self, shifts: List<Shift>, now: Slot) {
       steps[..ref.step + 1],
       @paintings[ref.painting].steps,
       ref.step + 1,
+      arrival,
       @hours,
     )
   }
@@ -164,7 +170,8 @@ pub fn Plan.hours_with(self, shifts: List<Shift>, now: Slot) -> Hours {
 // Handwork that the new hours leave out is pushed to the next time that it fits.
 fn Plan.set_hours(edit self, hours: Hours) {
   spec were = old @paintings
-  claim succeeds == every painting in were { push.has_room(painting.steps, hours) }
+  claim succeeds
+    == every painting in were { push.has_room(painting.steps, painting.arrival, hours) }
   claim if fails { self == old self } else { @hours == hours }
   claim if succeeds {
     @paintings.size == were.size
@@ -179,9 +186,12 @@ fn Plan.set_hours(edit self, hours: Hours) {
 pub fn Plan.set_step(edit self, ref: StepRef, step: Step) {
   require @has(ref)
   spec asked = (old @paintings)[ref.painting].steps.with_item_at(ref.step, step)
-  claim succeeds == push.has_room(asked, @hours)
+  spec arrival = (old @paintings)[ref.painting].arrival
+  claim succeeds == push.has_room(asked, arrival, @hours)
   claim if fails { self == old self } else { changes_steps(old self, self, ref.painting, asked) }
-  claim if push.is_workable(asked, @hours) { succeeds and @paintings[ref.painting].steps == asked }
+  claim if push.is_workable(asked, arrival, @hours) {
+    succeeds and @paintings[ref.painting].steps == asked
+  }
 
   @change_steps(ref.painting, steps => steps[ref.step] = step)
 }
@@ -189,7 +199,8 @@ pub fn Plan.set_step(edit self, ref: StepRef, step: Step) {
 pub fn Plan.add_step(edit self, painting: Size, step: Step) {
   require painting < @paintings.size
   spec earlier = (old @paintings)[painting].steps
-  claim succeeds == push.has_room(earlier + [step], @hours)
+  spec arrival = (old @paintings)[painting].arrival
+  claim succeeds == push.has_room(earlier + [step], arrival, @hours)
   claim if fails {
     self == old self
   } else {
@@ -199,7 +210,7 @@ pub fn Plan.add_step(edit self, painting: Size, step: Step) {
   claim earlier.is_prefix_of(@paintings[painting].steps)
 
   @change_steps(painting, steps => steps.push(step))
-  proof push.earlier_steps_stay(earlier, @paintings[painting].steps, earlier.size, @hours)
+  proof push.earlier_steps_stay(earlier, @paintings[painting].steps, earlier.size, arrival, @hours)
 }
 
 // This is never refused, and no other step moves.
@@ -219,7 +230,13 @@ fn Plan.change_steps(edit self, index: Size, change: fn(edit List<Step>)) {
 }
 
 fn settled(painting: Painting, hours: Hours) -> Painting {
-  Painting { ..painting, steps: push.settle(painting.steps, hours) }
+  Painting { ..painting, steps: push.settle(painting.steps, painting.arrival, hours) }
+}
+
+// However a plan was come by, she's never asked to work on a painting that isn't here yet.
+pub proof fn no_step_starts_before_its_arrival(plan: Plan, ref: StepRef) {
+  require plan.has(ref)
+  claim if plan.paintings[ref.painting].arrival is some(arrival) { plan.step(ref).start >= arrival }
 }
 
 // What's done, or drying, is where it really is, so the harms that it's open to are still found.
@@ -234,13 +251,18 @@ pub spec fn keeps_begun_work(before: Plan, after: Plan, now: Slot) -> Bool {
 // This is the painting that she asked for, with no change but the pushes that its steps needed.
 pub spec fn is_settled(asked: Painting, painting: Painting, hours: Hours) -> Bool {
   painting == Painting { ..asked, steps: painting.steps }
-    and push.is_settling(asked.steps, painting.steps, hours)
+    and push.is_settling(asked.steps, painting.steps, asked.arrival, hours)
 }
 
 // One painting has the steps that she asked for, pushed as needed, and all else is as it was.
 pub spec fn changes_steps(before: Plan, after: Plan, painting: Size, asked: [Step]) -> Bool {
   changes_only_steps(before, after, painting)
-    and push.is_settling(asked, after.paintings[painting].steps, after.hours)
+    and push.is_settling(
+      asked,
+      after.paintings[painting].steps,
+      before.paintings[painting].arrival,
+      after.hours,
+    )
 }
 
 pub spec fn changes_only_steps(before: Plan, after: Plan, painting: Size) -> Bool {

@@ -95,3 +95,39 @@ test "a saved plan reads back, unless it has been edited to break a rule" {
   expect json.try_decode<Plan>(saved.replace(`"wait":48`, `"wait":49`)) is none
   expect json.try_decode<Plan>(saved.replace(`"opens":18`, `"opens":19`)) is none
 }
+
+fn Plan.set_arrival(edit self, arrival: Slot?) {
+  @set_painting(0, Painting { ..@paintings[0], arrival })
+}
+
+test "a later arrival pushes just as far as needed, and an earlier or cleared one moves nothing" {
+  var plan = two_paintings()
+  arrivals: List<Slot?> = [at(monday, 15, minute: 30), at(monday, 9), none]
+  for arrival in arrivals {
+    plan.set_arrival(arrival)
+    expect starts(plan) == [at(tuesday, 9), at(wednesday, 11), at(tuesday, 11)]
+  }
+}
+
+test "a step that's moved or typed before the arrival stops there" {
+  var plan = two_paintings()
+  plan.set_arrival(at(monday, 10))
+  plan.move_step(first, at(monday - 7, 9))
+  expect plan.step(first).start == at(monday, 10)
+  plan.set_step(first, gluing)
+  expect plan.step(first).start == at(monday, 10)
+}
+
+test "a plan that was saved before there were arrivals has none" {
+  saved = json.encode(two_paintings()).replace(`"arrival":null,`, "")
+  expect not saved.contains("arrival") and json.try_decode<Plan>(saved) == two_paintings()
+}
+
+test "a saved plan keeps its arrivals, and is refused if a step comes before one" {
+  var plan = two_paintings()
+  plan.set_arrival(gluing.start)
+  saved = json.encode(plan)
+  expect json.try_decode<Plan>(saved) == plan
+  edited = saved.replace("\"arrival\":{gluing.start}", "\"arrival\":{gluing.start + 1}")
+  expect json.try_decode<Plan>(edited) is none
+}

@@ -6,67 +6,72 @@ import ./steps { Step, longest_wait }
 // No working day is long enough for this step's handwork, or it was pushed off the calendar's end.
 pub data NoRoom { step: Step }
 
-// A step can't begin until the one before it is dry.
-pub fn earliest_start(steps: [Step], index: Size) -> Int {
+// A step can't begin until its painting has arrived, and the one before it is dry.
+pub fn earliest_start(steps: [Step], index: Size, arrival: Slot?) -> Int {
   require index <= steps.size
 
-  if index == 0 { 0 } else { steps[index - 1].dry_at() }
+  max(arrival else 0, if index == 0 { 0 } else { steps[index - 1].dry_at() })
 }
 
-// Whether all the handwork is in working hours, and every wait runs its full length.
-pub fn is_workable(steps: [Step], hours: Hours) -> Bool {
-  claim result == every i in 0..steps.size { can_start(steps, i, steps[i].start, hours) }
+// Whether all the handwork is in working hours after the arrival, and no wait is cut short.
+pub fn is_workable(steps: [Step], arrival: Slot?, hours: Hours) -> Bool {
+  claim result == every i in 0..steps.size { can_start(steps, i, steps[i].start, arrival, hours) }
 
   for i, step in steps {
-    if not can_start(steps, i, step.start, hours) { return false }
+    if not can_start(steps, i, step.start, arrival, hours) { return false }
   }
 
   true
 }
 
-pub fn can_start(steps: [Step], index: Size, start: Slot, hours: Hours) -> Bool {
+pub fn can_start(steps: [Step], index: Size, start: Slot, arrival: Slot?, hours: Hours) -> Bool {
   require index < steps.size
   claim result
     == (hours.fits(start, steps[index].work)
+      and (if arrival is some(arrives) { start >= arrives })
       and (index == 0
         or start >= steps[index - 1].start + steps[index - 1].work + steps[index - 1].wait))
 
-  start >= earliest_start(steps, index) and hours.fits(start, steps[index].work)
+  start >= earliest_start(steps, index, arrival) and hours.fits(start, steps[index].work)
 }
 
 // Pushes each step to the first time that it can start, and leaves it alone if it already can.
-pub fn settle(steps: [Step], hours: Hours) -> List<Step> {
-  claim if succeeds { result.size == steps.size and is_workable(result, hours) }
+pub fn settle(steps: [Step], arrival: Slot?, hours: Hours) -> List<Step> {
   claim if succeeds {
-    every i in 0..steps.size { is_least_push(steps[i], result, i, hours) }
+    result.size == steps.size and is_workable(result, arrival, hours)
   }
 
-  claim succeeds == has_room(steps, hours)
+  claim if succeeds {
+    every i in 0..steps.size { is_least_push(steps[i], result, i, arrival, hours) }
+  }
+
+  claim succeeds == has_room(steps, arrival, hours)
 
   // She's only turned away for a sitting that's longer than any day, or near the calendar's end.
   spec is_ordinary = every step in steps {
     step.work <= hours.longest_shift()
       and is_far_from_the_end(max(step.start, hours.regular_from()), steps.size)
+      and is_far_from_the_end(arrival else 0, steps.size)
   }
 
   claim if is_ordinary { succeeds }
 
   // Steps that already work are never refused, and stay where they are.
-  claim if is_workable(steps, hours) { succeeds and result == steps }
+  claim if is_workable(steps, arrival, hours) { succeeds and result == steps }
 
   var settled = List<Step>()
   for step in steps {
     invariant every other: List<Step> {
-      if is_delay(steps, other) and is_workable(other, hours) {
+      if is_delay(steps, other) and is_workable(other, arrival, hours) {
         every i in 0..settled.size { settled[i].start <= other[i].start }
       }
     }
 
     invariant if is_ordinary and settled.size > 0 {
-      is_far_from_the_end(earliest_start(settled, settled.size), steps.size - settled.size)
+      is_far_from_the_end(earliest_start(settled, settled.size, arrival), steps.size - settled.size)
     }
 
-    from = max(step.start, earliest_start(settled, settled.size))
+    from = max(step.start, earliest_start(settled, settled.size, arrival))
     proof {
       if is_ordinary {
         fits_every_week(hours, max(from, hours.regular_from()), step.work)
@@ -81,14 +86,16 @@ pub fn settle(steps: [Step], hours: Hours) -> List<Step> {
 }
 
 // These are the steps that she asked for, in order, each pushed just as far as it had to be.
-pub spec fn is_settling(asked: [Step], settled: [Step], hours: Hours) -> Bool {
+pub spec fn is_settling(asked: [Step], settled: [Step], arrival: Slot?, hours: Hours) -> Bool {
   settled.size == asked.size
-    and every i in 0..asked.size { is_least_push(asked[i], settled, i, hours) }
+    and every i in 0..asked.size { is_least_push(asked[i], settled, i, arrival, hours) }
 }
 
 // There's some way to make these steps work by putting them off, before the calendar ends.
-pub spec fn has_room(steps: [Step], hours: Hours) -> Bool {
-  any delayed: List<Step> { is_delay(steps, delayed) and is_workable(delayed, hours) }
+pub spec fn has_room(steps: [Step], arrival: Slot?, hours: Hours) -> Bool {
+  any delayed: List<Step> {
+    is_delay(steps, delayed) and is_workable(delayed, arrival, hours)
+  }
 }
 
 // From here, there's time for this many of the slowest steps, even if each waits eight days to
@@ -105,27 +112,37 @@ pub spec fn is_delay(before: [Step], after: [Step]) -> Bool {
 }
 
 // The step at `index` is `was` with at most a later start, and no smaller push would have done.
-pub spec fn is_least_push(was: Step, steps: [Step], index: Size, hours: Hours) -> Bool {
+pub spec fn is_least_push(
+  was: Step,
+  steps: [Step],
+  index: Size,
+  arrival: Slot?,
+  hours: Hours,
+) -> Bool {
   index < steps.size
     and steps[index] == Step { ..was, start: steps[index].start }
     and steps[index].start >= was.start
     and every sooner: Slot {
-      if was.start <= sooner < steps[index].start { not can_start(steps, index, sooner, hours) }
+      if was.start <= sooner < steps[index].start {
+        not can_start(steps, index, sooner, arrival, hours)
+      }
     }
 }
 
 // Moves one step to `start`, or as soon after that as it can go, and pushes the later ones.
-pub fn move(steps: [Step], index: Size, start: Slot, hours: Hours) -> List<Step> {
+pub fn move(steps: [Step], index: Size, start: Slot, arrival: Slot?, hours: Hours) -> List<Step> {
   require index < steps.size
-  proved require is_workable(steps, hours)
+  proved require is_workable(steps, arrival, hours)
   claim if succeeds {
-    is_workable(result, hours) and is_move(steps, index, start, result, hours)
+    is_workable(result, arrival, hours) and is_move(steps, index, start, result, arrival, hours)
   }
 
-  claim succeeds == has_room(steps.with_item_at(index, Step { ..steps[index], start }), hours)
+  claim succeeds
+    == has_room(steps.with_item_at(index, Step { ..steps[index], start }), arrival, hours)
 
   // Only a day that has kept its old shift can hold a sitting that's too long to move.
   claim if is_far_from_the_end(max(start, hours.regular_from()), steps.size)
+      and is_far_from_the_end(arrival else 0, steps.size)
       and (every step in steps { is_far_from_the_end(step.start, steps.size) })
       and (hours.kept.is_empty() or every step in steps { step.work <= hours.longest_shift() }) {
     succeeds
@@ -133,31 +150,44 @@ pub fn move(steps: [Step], index: Size, start: Slot, hours: Hours) -> List<Step>
 
   var moved: List<Step> = steps
   moved[index].start = start
-  settled = settle(moved, hours)
-  proof earlier_steps_stay(steps, settled, index, hours)
+  settled = settle(moved, arrival, hours)
+  proof earlier_steps_stay(steps, settled, index, arrival, hours)
   settled
 }
 
-pub proof fn earlier_steps_stay(before: [Step], after: [Step], count: Size, hours: Hours) {
-  require is_workable(before, hours) and count <= before.size
-  require every i in 0..count { is_least_push(before[i], after, i, hours) }
+pub proof fn earlier_steps_stay(
+  before: [Step],
+  after: [Step],
+  count: Size,
+  arrival: Slot?,
+  hours: Hours,
+) {
+  require is_workable(before, arrival, hours) and count <= before.size
+  require every i in 0..count { is_least_push(before[i], after, i, arrival, hours) }
   claim every i in 0..count { after[i] == before[i] }
 
-  if count > 0 { earlier_steps_stay(before, after, count - 1, hours) }
+  if count > 0 { earlier_steps_stay(before, after, count - 1, arrival, hours) }
 }
 
-pub spec fn is_move(before: [Step], index: Size, start: Slot, after: [Step], hours: Hours) -> Bool {
+pub spec fn is_move(
+  before: [Step],
+  index: Size,
+  start: Slot,
+  after: [Step],
+  arrival: Slot?,
+  hours: Hours,
+) -> Bool {
   after.size == before.size
     and index < before.size
     and (every i in 0..index { after[i] == before[i] })
-    and is_least_push(Step { ..before[index], start }, after, index, hours)
-    and every i in index + 1..before.size { is_least_push(before[i], after, i, hours) }
+    and is_least_push(Step { ..before[index], start }, after, index, arrival, hours)
+    and every i in index + 1..before.size { is_least_push(before[i], after, i, arrival, hours) }
 }
 
 // The harms that workable steps rule out: being asked to work out of hours, and touching a
 // painting while anything that was done to it is still drying.
-pub proof fn workable_steps_do_no_harm(steps: [Step], hours: Hours, later: Size) {
-  require is_workable(steps, hours) and later < steps.size
+pub proof fn workable_steps_do_no_harm(steps: [Step], arrival: Slot?, hours: Hours, later: Size) {
+  require is_workable(steps, arrival, hours) and later < steps.size
   claim every slot in steps[later].start..steps[later].start + steps[later].work {
     hours.is_working(slot)
   }
@@ -166,5 +196,5 @@ pub proof fn workable_steps_do_no_harm(steps: [Step], hours: Hours, later: Size)
     steps[i].start + steps[i].work + steps[i].wait <= steps[later].start
   }
 
-  if later > 0 { workable_steps_do_no_harm(steps, hours, later - 1) }
+  if later > 0 { workable_steps_do_no_harm(steps, arrival, hours, later - 1) }
 }

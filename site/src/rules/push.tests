@@ -10,7 +10,7 @@ const mending: List<Step> = [
 ]
 
 fn starts_after_moving(index: Size, start: Slot) -> List<Slot> {
-  move(mending, index, start, usual).map(step => step.start)
+  move(mending, index, start, none, usual).map(step => step.start)
 }
 
 test "a move uses up slack before it pushes anything" {
@@ -36,7 +36,7 @@ test "a step that's moved into the last one's wait stops at its end, and pulls n
 
 test "handwork that's longer than any working day is refused" {
   long = Step { name: "Retouching", start: at(monday, 9), work: 17 }
-  expect settle([long], usual) fails NoRoom { step: long }
+  expect settle([long], none, usual) fails NoRoom { step: long }
 }
 
 test "a move is refused only once its push would leave the calendar" {
@@ -55,7 +55,9 @@ fn is_in_usual_hours(slot: Int) -> Bool { (slot / 48 - monday) % 7 < 5 and 18 <=
 
 test "settling agrees with nudging each step half an hour at a time" (
   drawn: List<(InMonth, Sitting, InMonth)>,
+  arrives: InMonth?,
 ) {
+  arrival = arrives.map(offset => Slot(at(monday, 0) + offset))
   steps = drawn.map(((offset, work, wait)) => Step {
     name: "",
     start: at(monday, 0) + offset,
@@ -63,7 +65,7 @@ test "settling agrees with nudging each step half an hour at a time" (
     wait,
   })
 
-  var expected = List<Step>(), dry = 0
+  var expected = List<Step>(), dry: Int = arrival else 0
   for step in steps {
     var start = max(step.start, dry)
     while not (is_in_usual_hours(start) and is_in_usual_hours(start + step.work - 1)) { start += 1 }
@@ -71,5 +73,5 @@ test "settling agrees with nudging each step half an hour at a time" (
     dry = start + step.work + step.wait
   }
 
-  expect settle(steps, usual) == expected
+  expect settle(steps, arrival, usual) == expected
 }

@@ -77,6 +77,7 @@ pub fn Remedy.applied_to(self, take plan: Plan) -> Plan {
       self,
       (old plan).paintings[@step().painting].steps,
       result.paintings[@step().painting].steps,
+      result.paintings[@step().painting].arrival,
       result.hours,
     )
   }
@@ -102,9 +103,10 @@ pub proof fn a_remedy_leaves_the_past_alone(plan: Plan, clash: Clash, now: Slot,
     and keeps_begun_work(after, plan, now)
 
   // Only later steps are pushed, and they start after the remedy's own, which hasn't begun.
-  steps = plan.paintings[remedy.step().painting].steps
+  painting = plan.paintings[remedy.step().painting]
+  steps = painting.steps
   prove every later in remedy.step().step..steps.size { steps[later].start > now } by {
-    push.workable_steps_do_no_harm(steps, plan.hours, later)
+    push.workable_steps_do_no_harm(steps, painting.arrival, plan.hours, later)
   }
 }
 
@@ -121,11 +123,17 @@ pub spec fn is_safe(plan: Plan, remedy: Remedy) -> Bool {
   }
 }
 
-pub spec fn is_carried_out(remedy: Remedy, before: [Step], after: [Step], hours: Hours) -> Bool {
+pub spec fn is_carried_out(
+  remedy: Remedy,
+  before: [Step],
+  after: [Step],
+  arrival: Slot?,
+  hours: Hours,
+) -> Bool {
   index = remedy.step().step
   index < before.size and match remedy {
     :move(_, start) =>
-      push.is_move(before, index, start, after, hours) and after[index].start == start
+      push.is_move(before, index, start, after, arrival, hours) and after[index].start == start
     :relocate(_, place) => after == before.with_item_at(index, Step { ..before[index], place })
   }
 }

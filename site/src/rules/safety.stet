@@ -11,15 +11,22 @@ pub fn is_safe(plan: Plan, ref: StepRef, start: Slot) -> Bool {
   require plan.has(ref)
   spec before = plan.paintings[ref.painting].steps
   claim result
-    == (push.move(before, ref.step, start, plan.hours) returns after
+    == (push.move(
+      before,
+      ref.step,
+      start,
+      plan.paintings[ref.painting].arrival,
+      plan.hours,
+    ) returns after
       and after[ref.step].start == start
       and every i in 0..before.size {
         (i != ref.step and after[i] == before[i]) or is_clear(plan, ref.painting, after[i])
       })
 
-  steps = plan.paintings[ref.painting].steps
-  if not push.can_start(steps, ref.step, start, plan.hours) { return false }
-  moved = push.move(steps, ref.step, start, plan.hours) catch _ { return false }
+  painting = plan.paintings[ref.painting]
+  steps = painting.steps
+  if not push.can_start(steps, ref.step, start, painting.arrival, plan.hours) { return false }
+  moved = push.move(steps, ref.step, start, painting.arrival, plan.hours) catch _ { return false }
   for i, step in moved {
     if (i == ref.step or step != steps[i]) and not is_clear(plan, ref.painting, step) {
       return false
@@ -76,9 +83,9 @@ pub fn nearest_safe_start(plan: Plan, ref: StepRef, now: Slot) -> Slot? {
     }
   }
 
-  // Nothing is safe before the step ahead of it is dry, or after the collection.
+  // Nothing is safe before the painting is here and dry, or after the collection.
   painting = plan.paintings[ref.painting]
-  first = max(push.earliest_start(painting.steps, ref.step), now + 1)
+  first = max(push.earliest_start(painting.steps, ref.step, painting.arrival), now + 1)
   if first >= painting.collection { return none }
   middle = min(max(plan.step(ref).start, now + 1), painting.collection)
   for distance in 0..max(middle - first, painting.collection - middle) + 1 {

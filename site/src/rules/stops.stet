@@ -5,19 +5,20 @@ import ./slots { Slot, Span }
 
 pub type Direction = earlier | later
 
-// Every start that's in working hours and after the wait before it, whether it's safe or not.
+// Every start that's in working hours, and after the arrival and the wait before it, safe or not.
 pub fn all(plan: Plan, ref: StepRef, within: Span) -> List<Slot> {
   require plan.has(ref)
+  spec own = plan.paintings[ref.painting]
   claim every start: Slot {
     result.has(start)
       == (within.has(start)
-        and push.can_start(plan.paintings[ref.painting].steps, ref.step, start, plan.hours))
+        and push.can_start(own.steps, ref.step, start, own.arrival, plan.hours))
   }
 
-  steps = plan.paintings[ref.painting].steps
+  painting = plan.paintings[ref.painting]
   var starts = List<Slot>()
   for slot in within.from..within.to {
-    if Slot.of(slot) is some(start) and push.can_start(steps, ref.step, start, plan.hours) {
+    if Slot.of(slot) is some(start) and push.can_start(painting.steps, ref.step, start, painting.arrival, plan.hours) {
       starts.push(start)
     }
   }
