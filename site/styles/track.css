@@ -60,11 +60,30 @@
   .tail span { visibility: hidden }
 }
 
+.awaited, .collected { background: repeating-linear-gradient(135deg, transparent 0 6px, #8881 6px 8px) }
+
+/* This is level with the blocks, where nothing can come before it. */
+.arrival {
+  left: 0;
+  display: flex;
+  align-items: center;
+  justify-content: safe end;
+  container-type: inline-size;
+  border-right: 2px solid var(--paint);
+  color: var(--faint-ink);
+  font-size: 11px;
+
+  svg { flex: none; margin-right: -4px; color: var(--paint); fill: var(--paint) }
+}
+
+@container (width < 56px) {
+  .arrival span { display: none }
+}
+
 .collected {
   display: flex;
   align-items: start;
   gap: 3px;
-  background: repeating-linear-gradient(135deg, transparent 0 6px, #8881 6px 8px);
   color: var(--faint-ink);
   font-size: 11px;
 

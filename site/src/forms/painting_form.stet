@@ -5,7 +5,7 @@ import ../rules/booking
 import ../rules/paintings { Painting, Picture }
 import ../rules/plan { StepRef }
 import ../rules/push
-import ../rules/slots { TimeOfDay }
+import ../rules/slots { Slot, TimeOfDay }
 import ../rules/steps { Step }
 import ../rules/treatments { Course }
 import ../state/clock
@@ -18,13 +18,22 @@ import ./fields { MomentFields }
 import ./frame { Frame }
 import ../state/viewport
 
+// A date and a time, of which the date may be blank or half typed.
+data When { date: Date? = none, time: TimeOfDay = 12 * slots.per_hour }
+
+fn When.of(slot: Slot) -> When {
+  When { date: slots.date_of(slots.day_of(slot)), time: slots.time_of(slot) }
+}
+
+fn When.slot(self) -> Slot? { slots.at(try @date, @time) }
+
 // What the fields hold, which may not be a whole painting yet.
 data Entries {
   title: Text = "",
   nickname: Text = "",
   picture: Picture,
-  date: Date?,
-  time: TimeOfDay,
+  arrival: When = When {},
+  collection: When,
 }
 
 fn Entries.of(painting: Painting) -> Entries {
@@ -32,8 +41,8 @@ fn Entries.of(painting: Painting) -> Entries {
     title: painting.title,
     nickname: painting.nickname,
     picture: painting.picture,
-    date: slots.date_of(slots.day_of(painting.collection)),
-    time: slots.time_of(painting.collection),
+    arrival: painting.arrival.map(When.of) else When {},
+    collection: When.of(painting.collection),
   }
 }
 
@@ -43,7 +52,8 @@ fn Entries.painting(self, steps: [Step]) -> Painting {
     title,
     nickname: if nickname.is_empty() { title } else { nickname },
     picture: @picture,
-    collection: fields.entered_slot(@date, @time),
+    arrival: @arrival.slot(),
+    collection: fields.entered_slot(@collection.date, @collection.time),
     steps,
   }
 }
@@ -55,7 +65,11 @@ pub view EditPainting(index: Size) {
   var problem: Text? = none
 
   // The steps as Save would leave them, which is where they are if it would refuse.
-  live listed = push.settle(@painting.steps_in(@order), @painting.arrival, studio.plan.hours) catch _ {
+  live listed = push.settle(
+    @painting.steps_in(@order),
+    @entries.arrival.slot(),
+    studio.plan.hours,
+  ) catch _ {
     @order.map(position => copy @painting.steps[position])
   }
 
@@ -137,8 +151,7 @@ fn go_to(ref: StepRef) {
 pub view NewPainting() {
   var entries = Entries {
     picture: paintings.least_used_picture(studio.plan.paintings),
-    date: slots.date_of(clock.today + 21),
-    time: 12 * slots.per_hour,
+    collection: When { date: slots.date_of(clock.today + 21) },
   }
 
   var course = Course.freshen
@@ -193,5 +206,16 @@ view PaintingFields(edit entries: Entries) {
       }
     </div>
   </fieldset>
-  <MomentFields label="Collection" date={edit @entries.date} time={edit @entries.time}/>
+  <MomentFields
+    label="Arrives"
+    time_label="Arrives at"
+    is_required={false}
+    date={edit @entries.arrival.date}
+    time={edit @entries.arrival.time}
+  />
+  <MomentFields
+    label="Collection"
+    date={edit @entries.collection.date}
+    time={edit @entries.collection.time}
+  />
 }

@@ -176,7 +176,12 @@ test "Show saves the form as one change, and follows its step to a new place in 
 }
 
 test "Show leaves a form with a mistake open" {
-  (field, entry) = each(("Title", " "), ("Collection", ""), ("Collection", "2200-01-01"))
+  (field, entry) = each(
+    ("Title", " "),
+    ("Collection", ""),
+    ("Collection", "2200-01-01"),
+    ("Arrives", "2200-01-01"),
+  )
   tab = open_tab("/")
   tab.click("Edit Fox in Winter")
   tab.type(field, entry)
@@ -213,4 +218,63 @@ test "Enter in a field saves, and shows no step" {
   tab.type("Title", "Vixen")
   tab.press("enter")
   expect tab.is_focused("Edit Vixen")
+}
+
+fn with_fox_arriving_on_saturday() -> BrowserTab {
+  tab = open_tab("/")
+  tab.click("Edit Fox in Winter")
+  tab.type("Arrives", "2027-03-06")
+  tab.type("Arrives at", "noon")
+  tab
+}
+
+test "a later arrival pushes only the steps that it has to, as the form's list says" {
+  var expected = copy sample.studio(monday).paintings
+  expected[5].arrival = at(monday + 5, 12)
+  expected[5].steps[0].start = at(monday + 7, 9)
+  expected[5].steps[1].start = at(monday + 7, 10)
+  tab = with_fox_arriving_on_saturday()
+  expect tab.texts(css(".step-row small"))[..3]
+    == ["Mon Mar 8, 9 am", "Mon Mar 8, 10 am", "Tue Mar 9, 9 am"]
+  tab.click("Save")
+  expect saved_plan(tab).paintings == expected
+  expect clash_sentences(tab) == [
+    dust_clash,
+    table_clash,
+    late_clash,
+    "Examining the fox needs your hands while you’re still retouching the portrait.",
+    "Cleaning the fox needs your hands while you’re still retouching the portrait.",
+  ]
+}
+
+test "no drag, key or step's form gets a step before the arrival" {
+  tab = with_fox_arriving_on_saturday()
+  for target in ["Save", "Fortnight"] { tab.click(target) }
+  arrived = saved_plan(tab)
+  tab.drag("Examining the fox", "Cleaning the nocturne")
+  expect saved_plan(tab) == arrived
+  tab.click("Examining the fox")
+  for key in ["left", "shift+left"] { tab.press(key) }
+  tab.click("Put down")
+  expect saved_plan(tab) == arrived
+  retype_start(tab, "Examining the fox", "2027-03-04")
+  expect saved_plan(tab) == arrived
+
+  // Clearing the arrival moves nothing, and frees the same drag.
+  tab.click("Edit Fox in Winter")
+  expect tab.value("Arrives") == "2027-03-06"
+  tab.type("Arrives", "")
+  tab.click("Save")
+  expect saved_plan(tab).paintings[5] == Painting { ..arrived.paintings[5], arrival: none }
+  tab.drag("Examining the fox", "Cleaning the nocturne")
+  expect handwork_of(tab, 5)[0] == "Wed Mar 3, 3:30 pm to 4:30 pm"
+}
+
+test "an arrival pushes even a step that has begun" {
+  tab = open_with(plan_of([harbor([Treatment.framing.step(at(monday - 7, 9))])]))
+  tab.click("Edit Harbor")
+  tab.type("Arrives", "2027-03-02")
+  tab.type("Arrives at", "2:30 pm")
+  tab.click("Save")
+  expect handwork_of(tab, 0) == ["Tue Mar 2, 2:30 pm to 3:30 pm"]
 }

@@ -2,6 +2,7 @@ import test_tabs { css, open_blank_tab, open_tab, wait }
 import ../helpers { clock_at, drawn_at, open_with, retype_start }
 import ../rules/fixtures { at, harbor, monday, plan_of, tuesday }
 import ../rules/hours { Hours }
+import ../rules/paintings { Painting }
 import ../rules/plan { Plan }
 import ../rules/sample
 import ../rules/steps { Step }
@@ -152,4 +153,22 @@ test "a caption and a flag need only the first half hour that's shown" {
   gluing = Step { name: "Gluing", start, work: 1, wait: last_half_hour - start }
   tab = open_with(plan_of([harbor([gluing], collection: last_half_hour)]))
   expect tab.count(css(".caption")) == count and tab.count(css(".collected svg")) == count
+}
+
+test "a row is shaded until its arrival, which has a flag only in the days that are shown" {
+  whole_row = 20 * 224 + 8 * 48
+  (arrival, shaded_width, flags) = each(
+    (at(monday, 0) - 1, 0, 0),
+    (at(monday, 0), 0, 1),
+    (at(tuesday, 12), 224 + 18 + 3 * 24, 1),
+    (at(monday + 28, 0) - 1, whole_row - 1, 1),
+    (at(monday + 28, 0), whole_row, 0),
+  )
+  tab = open_with(plan_of([Painting { ..harbor([]), arrival }]))
+  expect tab.count(css(".arrival svg")) == flags
+  if shaded_width == 0 {
+    expect tab.count(css(".awaited")) == 0
+  } else {
+    expect drawn_at(tab, ".awaited") == (0, shaded_width)
+  }
 }

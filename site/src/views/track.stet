@@ -2,7 +2,7 @@
 import icons { Icon }
 import ../rules/paintings { Painting }
 import ../rules/plan { StepRef }
-import ../rules/slots { Span }
+import ../rules/slots { Slot, Span }
 import ../rules/steps { Step }
 import ../state/clock
 import ../state/editing
@@ -22,6 +22,7 @@ pub view Track(index: Size, painting: Painting) {
     role="group"
     aria-label={painting.title}
   >
+    if painting.arrival is some(arrival) { <Arrival arrival={arrival}/> }
     <Collection painting={painting}/>
     if hand.held is some(held) and held.painting == index { <Lights held={held}/> }
     for position, step in painting.steps key position {
@@ -47,6 +48,16 @@ pub view Track(index: Size, painting: Painting) {
       }
     }
   </div>
+}
+
+view Arrival(arrival: Slot) {
+  <Band class="awaited" span={Span { from: 0, to: arrival }}/>
+  // This isn't a Band, since it has no width if the painting comes at the very start of these days.
+  if viewport.axis.span.has(arrival) {
+    <div class="band arrival" style.width="{viewport.axis.x_of(arrival)}px">
+      <span>"Arrives"</span><Icon name={icons.flag_triangle_left}/>
+    </div>
+  }
 }
 
 view Collection(painting: Painting) {
