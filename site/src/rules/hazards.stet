@@ -49,6 +49,19 @@ pub fn get_along(one: Step, other: Step) -> Bool {
   )
 }
 
+// How far a step has to be put off, at the least, to get past one that's in its way.
+pub fn clear_from(step: Step, other: Step) -> Int {
+  require not get_along(step, other)
+  claim result > step.start
+  claim every start: Slot {
+    if step.start <= start < result { not get_along(Step { ..step, start }, other) }
+  }
+
+  needs_its_table = step.place == :flat_table and other.place == :flat_table
+  would_spoil_it = step.air != :clean and other.is_tacky and step.place.room == other.place.room
+  if needs_its_table or would_spoil_it { other.dry_at() } else { other.work_ends() }
+}
+
 // What she would find wrong on walking into the studio in this half hour. It's spelled out from the
 // steps' own fields, so that it shares no mistake with the code above.
 pub spec fn is_harmed(slot: Int, cause: Step, victim: Step) -> Bool {

@@ -1,0 +1,86 @@
+// How one painting's steps are laid out around the work on all the others.
+import ./hazards
+import ./hours { Hours }
+import ./push { NoRoom }
+import ./slots { Slot }
+import ./steps { Step }
+
+// What a fit has to work around. `now` is the half hour that's passing, which counts as begun.
+pub data Setting { others: List<Step>, arrival: Slot?, hours: Hours, now: Slot }
+
+// Steps that have begun stay. Each other one, in order, gets the first start at which it's free.
+pub fn fit(steps: [Step], setting: Setting) -> List<Step> {
+  proved require push.is_workable(steps, setting.arrival, setting.hours)
+  claim if succeeds { is_fit(steps, result, setting) }
+
+  // It's only refused if there's no way to do it.
+  claim succeeds == any layout: List<Step> { is_layout(steps, layout, setting) }
+
+  var fitted = List<Step>()
+  for step in steps {
+    fitted.push(if step.start <= setting.now { step } else { place_after(fitted, step, setting) })
+  }
+
+  fitted
+}
+
+// Gives a step the first start after the `earlier` ones at which it's free.
+pub fn place_after(earlier: [Step], step: Step, setting: Setting) -> Step {
+  claim if succeeds { is_first_free(earlier, step, result, setting) }
+  claim succeeds == any start: Slot { is_free_at(earlier, step, start, setting) }
+
+  var from = max(push.earliest_start(earlier, earlier.size, setting.arrival), setting.now + 1)
+  loop {
+    start = setting.hours.next_start(from, step.work) else fail NoRoom { step }
+    placed = Step { ..step, start }
+    blocker = setting.others.first_where(other => is_in_the_way(other, placed)) else return placed
+    from = hazards.clear_from(placed, blocker)
+  }
+}
+
+// Most steps are nowhere near each other in time, which is quicker to see than a hazard.
+fn is_in_the_way(other: Step, step: Step) -> Bool {
+  claim result == not hazards.get_along(step, other)
+
+  other.start < step.dry_at() and step.start < other.dry_at() and not hazards.get_along(step, other)
+}
+
+// The start is possible and still to come, and the step would clash with no other painting there.
+pub spec fn is_free_at(earlier: [Step], step: Step, start: Slot, setting: Setting) -> Bool {
+  start > setting.now
+    and start >= push.earliest_start(earlier, earlier.size, setting.arrival)
+    and setting.hours.fits(start, step.work)
+    and every other in setting.others { hazards.get_along(Step { ..step, start }, other) }
+}
+
+pub spec fn is_first_free(earlier: [Step], asked: Step, placed: Step, setting: Setting) -> Bool {
+  placed == Step { ..asked, start: placed.start }
+    and is_free_at(earlier, asked, placed.start, setting)
+    and every start: Slot {
+      if is_free_at(earlier, asked, start, setting) { placed.start <= start }
+    }
+}
+
+// Only the starts of steps that hadn't begun have changed, and those steps clash with nothing.
+pub spec fn is_layout(before: [Step], after: [Step], setting: Setting) -> Bool {
+  after.size == before.size
+    and push.is_workable(after, setting.arrival, setting.hours)
+    and every i in 0..before.size {
+      if before[i].start <= setting.now {
+        after[i] == before[i]
+      } else {
+        after[i] == Step { ..before[i], start: after[i].start }
+          and after[i].start > setting.now
+          and every other in setting.others { hazards.get_along(after[i], other) }
+      }
+    }
+}
+
+// No other layout would have any step dry sooner, so each has the first start that it could.
+pub spec fn is_fit(before: [Step], after: [Step], setting: Setting) -> Bool {
+  is_layout(before, after, setting) and every rival: List<Step> {
+    if is_layout(before, rival, setting) {
+      every i in 0..after.size { after[i].dry_at() <= rival[i].dry_at() }
+    }
+  }
+}
