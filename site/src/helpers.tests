@@ -3,6 +3,7 @@ import clock { FakeClock }
 import json
 import test_tabs { BrowserTab, css, open_blank_tab }
 import ./rules/plan { Plan }
+import ./rules/slots { Slot }
 
 pub const dust_clash = "Sanding the portrait raises dust while the harbor scene is tacky."
 
@@ -23,6 +24,10 @@ pub fn open_with(plan: Plan) -> BrowserTab {
 pub fn saved_plan(tab: BrowserTab) -> Plan {
   saved = tab.stored(:local, "plan") else panic("nothing is saved")
   json.try_decode<Plan>(saved) else panic("what's saved isn't a plan")
+}
+
+pub fn saved_starts(tab: BrowserTab, track: Int) -> List<Slot> {
+  saved_plan(tab).paintings[track].steps.map(step => step.start)
 }
 
 pub fn retype_start(tab: BrowserTab, step: Str, date: Str) {

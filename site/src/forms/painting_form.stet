@@ -176,7 +176,7 @@ pub view NewPainting() {
         for choice in Course.all { <option value={choice.name}>{choice.label}</option> }
       </select>
     </label>
-    <small>"Each step goes in the first safe place, if there is one."</small>
+    <small>"Each step gets the first time that clashes with no other painting."</small>
   </Frame>
 }
 

@@ -2,7 +2,7 @@ import json
 import test_tabs { BrowserTab, css, open_tab, role }
 import ../helpers {
   clash_sentences, dust_clash, handwork_of, late_clash, ledge_says, open_with, retype_start,
-  saved_plan, table_clash,
+  saved_plan, saved_starts, table_clash,
 }
 import ../rules/fixtures { at, harbor, monday, plan_of }
 import ../rules/hours { Hours }
@@ -277,4 +277,31 @@ test "an arrival pushes even a step that has begun" {
   tab.type("Arrives at", "2:30 pm")
   tab.click("Save")
   expect handwork_of(tab, 0) == ["Tue Mar 2, 2:30 pm to 3:30 pm"]
+}
+
+fn describe_torn_peonies(tab: BrowserTab, due: Str = "2027-03-12") {
+  tab.click("Add painting")
+  tab.type("Title", "Peonies")
+  tab.type("What you call it", "the peonies")
+  tab.type("Treatment", "Mend a tear")
+  tab.type("Collection", due)
+}
+
+test "a new painting is fitted even if that makes it late" {
+  tab = open_tab("/")
+  describe_torn_peonies(tab)
+  tab.click("Save")
+  expect saved_starts(tab, 6) == [
+    at(monday + 4, 12),
+    at(monday + 7, 15),
+    at(monday + 9, 11),
+    at(monday + 10, 13),
+    at(monday + 14, 9),
+  ]
+  expect clash_sentences(tab) == [
+    dust_clash,
+    table_clash,
+    late_clash,
+    "The peonies won’t be ready until 4 days 23 hours after its owner comes for it.",
+  ]
 }

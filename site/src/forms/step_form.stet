@@ -84,7 +84,9 @@ pub view NewStep(painting: Size) {
       </select>
     </label>
     <StepFields step={edit @step} key={@treatment}/>
-    <small>"It goes after the last step, in the first safe place if there is one."</small>
+    <small>
+      "It goes after the last step, at the first time that clashes with no other painting."
+    </small>
   </Frame>
 }
 

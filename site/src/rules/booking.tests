@@ -17,15 +17,17 @@ test "a new step waits for a safe place, even one that's more than four weeks of
   expect plan.step(ref).start == at(monday + 35, 11) and clashes.find(plan).is_empty()
 }
 
-test "with no safe place before the collection, it goes as soon as it can" {
-  (collection, expected) = each(
-    (at(monday + 37, 13), at(monday + 35, 11)),
-    (at(monday + 37, 12, minute: 30), at(monday, 9, minute: 30)),
-    (at(monday - 7, 12), at(monday, 9, minute: 30)),
-  )
+test "it waits for that place whatever the collection" {
+  collection = each(at(monday + 37, 13), at(monday + 37, 12, minute: 30), at(monday - 7, 12))
   var plan = with_table_taken(collection)
   ref = book(edit plan, 1, Treatment.gluing.step(0), at(monday, 9))
-  expect plan.step(ref).start == expected
+  expect plan.step(ref).start == at(monday + 35, 11)
+}
+
+test "a first step waits for its painting to arrive" {
+  var plan = plan_of([Painting { ..harbor([]), arrival: at(monday + 5, 12) }])
+  ref = book(edit plan, 0, Treatment.gluing.step(0), at(monday, 9))
+  expect plan.step(ref).start == at(monday + 7, 9)
 }
 
 test "a whole course waits for the table too, however far off its collection is" {

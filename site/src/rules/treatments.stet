@@ -44,3 +44,8 @@ pub fn Course.treatments(self) -> List<Treatment> {
     :undecided => []
   }
 }
+
+// They all have the same start, so they still need to be laid out.
+pub fn Course.steps(self, start: Slot) -> List<Step> {
+  @treatments().map(treatment => treatment.step(start))
+}
