@@ -4,6 +4,7 @@ import unicode
 import ./rules/clashes { Clash }
 import ./rules/hazards { Hazard }
 import ./rules/hours { Hours }
+import ./rules/paintings { Painting }
 import ./rules/plan { Plan, StepRef }
 import ./rules/push { NoRoom }
 import ./rules/remedies { Remedy }
@@ -130,6 +131,13 @@ pub fn push_note(before: Plan, after: Plan, ref: StepRef) -> Text {
 
 pub fn booked(plan: Plan, ref: StepRef, today: Int) -> Text {
   "{job(plan, ref)} is booked for {period(plan.step(ref).handwork(), today)}."
+}
+
+pub fn taken_in(painting: Painting, today: Int) -> Text {
+  welcome = "“{painting.title}” has come into the studio."
+  if painting.steps.is_empty() { return welcome }
+  ready = moment(paintings.ready_at(painting.steps), today)
+  "{welcome} It will be ready by {ready}, with {painting.steps.size.with_noun("step", "steps")} fitted in."
 }
 
 pub fn hours_changed(before: Plan, after: Plan) -> Text {

@@ -35,6 +35,22 @@ dialog.editor {
   small { display: block; color: var(--faint-ink); font-size: 11.5px; text-wrap: balance }
 }
 
+#forecast {
+  display: flex;
+  flex-wrap: wrap;
+  align-items: center;
+  gap: 6px 10px;
+  padding: 10px 12px;
+  border-radius: 8px;
+  outline: none;
+  background: color-mix(in srgb, var(--lamp) 25%, var(--paper));
+
+  &:not(:has(p)) { display: none }
+  p { margin: 0; font: 16px / 1.25 var(--font-heading) }
+  p:first-child { flex-basis: 100% }
+  .danger { color: var(--alarm) }
+}
+
 .shifts {
   display: grid;
   gap: 6px;

@@ -2,6 +2,7 @@ import time { Date }
 import unicode
 import extra/sortable { Sortable }
 import ../rules/booking
+import ../rules/fitting
 import ../rules/paintings { Painting, Picture }
 import ../rules/plan { StepRef }
 import ../rules/push
@@ -127,6 +128,7 @@ pub view EditPainting(index: Size) {
         </Sortable>
       </fieldset>
     }
+    <Forecast index={index} steps={@painting.steps_in(@order)} entries={edit @entries}/>
   </Frame>
 }
 
@@ -154,6 +156,7 @@ pub view NewPainting() {
     collection: When { date: slots.date_of(clock.today + 21) },
   }
 
+  live index: Size = studio.plan.paintings.size
   var course = Course.freshen
   var problem: Text? = none
 
@@ -165,7 +168,7 @@ pub view NewPainting() {
       return
     }
 
-    editing.save(changed, "“{painting.title}” has come into the studio.")
+    editing.save(changed, wording.taken_in(changed.paintings[@index], clock.today))
   }
 
   <Frame title="A new painting" problem={@problem} on.save={save()}>
@@ -177,7 +180,45 @@ pub view NewPainting() {
       </select>
     </label>
     <small>"Each step gets the first time that clashes with no other painting."</small>
+    <Forecast index={@index} steps={@course.steps(clock.now + 1)} entries={edit @entries}/>
   </Frame>
+}
+
+// When a fit would have the painting ready, as the fields now stand.
+view Forecast(index: Size, steps: List<Step>, edit entries: Entries) {
+  live arrival = @entries.arrival.slot()
+  live forecast = booking.forecast(studio.plan, index, steps, @arrival, clock.now)
+
+  <div id="forecast" role="status" tabindex="-1">
+    // An arrival that's off the calendar mustn't be taken for no arrival.
+    if @arrival is not none or @entries.arrival.date is none {
+      match @forecast {
+        :ready_by(ready) => <Readiness ready={ready} collection={edit @entries.collection}/>
+        :no_room(refusal) => <p>
+          "It can’t be fitted in. {wording.no_room(refusal, studio.plan.hours)}"
+        </p>
+        :nothing_to_place => {}
+      }
+    }
+  </div>
+}
+
+view Readiness(ready: Int, edit collection: When) {
+  // The button goes once it's pressed, so the focus has to be put somewhere.
+  fn use(promise: Slot) {
+    @collection = When.of(promise)
+    Window.focus("forecast")
+  }
+
+  <p>"Around your other work, it can be ready by {wording.moment(ready, clock.today)}."</p>
+  if @collection.slot() is some(due) and ready > due {
+    <p class="danger">"That’s {wording.length(ready - due)} late."</p>
+    if fitting.promise(ready, studio.plan.hours, clock.now) is some(promise) {
+      <button type="button" class="small" on.click={use(promise)}>
+        "Use {wording.moment(promise, clock.today)}"
+      </button>
+    }
+  }
 }
 
 view PaintingFields(edit entries: Entries) {

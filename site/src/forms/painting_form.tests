@@ -1,5 +1,5 @@
 import json
-import test_tabs { BrowserTab, css, open_tab, role }
+import test_tabs { BrowserTab, css, open_tab, role, wait }
 import ../helpers {
   clash_sentences, dust_clash, handwork_of, late_clash, ledge_says, open_with, retype_start,
   saved_plan, saved_starts, table_clash,
@@ -99,6 +99,9 @@ test "a course that's refused partway leaves none of its steps behind" {
   tab.click("Add painting")
   tab.type("Title", "Peonies")
   tab.type("Treatment", "Mend a tear")
+  expect forecast_of(tab) == [
+    "It can’t be fitted in. Retouching takes 4 hours in one sitting, and no working day is that long.",
+  ]
   tab.click("Save")
   expect tab.has_text(role(:alert), "Retouching takes 4 hours in one sitting")
   expect saved_plan(tab) == Plan(mornings)
@@ -287,10 +290,24 @@ fn describe_torn_peonies(tab: BrowserTab, due: Str = "2027-03-12") {
   tab.type("Collection", due)
 }
 
-test "a new painting is fitted even if that makes it late" {
+// The sentences and buttons about a fit.
+fn forecast_of(tab: BrowserTab) -> List<Text> { tab.texts(css("#forecast > *")) }
+
+fn ready_by(moment: Str) -> Text { "Around your other work, it can be ready by {moment}." }
+
+test "a new painting is fitted as the form said, even if that makes it late" {
   tab = open_tab("/")
   describe_torn_peonies(tab)
+  expect forecast_of(tab)
+    == [ready_by("Wed Mar 17, 11 am"), "That’s 4 days 23 hours late.", "Use Wed Mar 17, 11 am"]
+  tab.type("Treatment", "Clean and varnish")
+  expect forecast_of(tab) == [ready_by("Fri Mar 5, 3 pm")]
+  tab.type("Treatment", "No steps yet")
+  expect forecast_of(tab) == []
+  tab.type("Treatment", "Mend a tear")
   tab.click("Save")
+  expect ledge_says(tab)
+    == "“Peonies” has come into the studio. It will be ready by Wed Mar 17, 11 am, with 5 steps fitted in."
   expect saved_starts(tab, 6) == [
     at(monday + 4, 12),
     at(monday + 7, 15),
@@ -304,4 +321,68 @@ test "a new painting is fitted even if that makes it late" {
     late_clash,
     "The peonies won’t be ready until 4 days 23 hours after its owner comes for it.",
   ]
+}
+
+test "Use puts the promise into the fields, and saves nothing" {
+  tab = open_tab("/")
+  describe_torn_peonies(tab)
+  tab.type("Arrives", "2027-03-13")
+  tab.click("Use Wed Mar 24, 11 am")
+  expect forecast_of(tab) == [ready_by("Wed Mar 24, 11 am")] and tab.is_focused(css("#forecast"))
+  expect tab.value("Collection") == "2027-03-24" and tab.stored(:local, "plan") is none
+  tab.click("Save")
+  starts = saved_starts(tab, 6)
+  expect starts[0] == at(monday + 15, 12) and starts[4] == at(monday + 21, 9)
+  expect tab.texts(css(".name small"))[6] == "Due Wed Mar 24, 11 am"
+  expect clash_sentences(tab) == [dust_clash, table_clash, late_clash]
+}
+
+test "a painting that's ready as her day ends, a year on, is promised for the next working day" {
+  tab = open_tab("/")
+  tab.double_click("Gluing the still life")
+  tab.type("Hours of drying", "8760")
+  tab.click("Save")
+  describe_torn_peonies(tab, due: "2027-03-22")
+  expect forecast_of(tab) == [
+    ready_by("Fri Mar 10, 2028, 5 pm"),
+    "That’s 354 days 5 hours late.",
+    "Use Mon Mar 13, 2028, 9 am",
+  ]
+}
+
+test "the ready time follows the clock, and needs a real arrival but no collection" {
+  tab = open_with(plan_of([]))
+  tab.click("Add painting")
+  tab.type("Treatment", "Line a weak canvas")
+  expect forecast_of(tab) == [ready_by("Fri Mar 5, 4 pm")]
+  wait(2h)
+  for due in ["", "0002-03-01", "2200-01-01"] {
+    tab.type("Collection", due)
+    expect forecast_of(tab) == [ready_by("Fri Mar 5, 4:30 pm")]
+  }
+
+  tab.type("Arrives", "2200-01-01")
+  expect forecast_of(tab) == []
+}
+
+test "the ready time follows the order of the steps" {
+  tab = open_with(plan_of([
+    harbor([Treatment.framing.step(at(monday + 1, 9)), Treatment.gluing.step(at(monday + 2, 9))]),
+  ]))
+  tab.click("Edit Harbor")
+  expect forecast_of(tab)[0] == ready_by("Wed Mar 3, 12:30 pm")
+  tab.type("Arrives", "2027-03-04")
+  expect forecast_of(tab)[0] == ready_by("Sat Mar 6, 3 pm")
+  swap_first_two(tab)
+  expect forecast_of(tab)[0] == ready_by("Mon Mar 8, 10 am")
+}
+
+test "with every step begun there's nothing to say, until an arrival puts one off" {
+  tab = open_with(plan_of([
+    harbor([Treatment.gluing.step(at(monday, 9))], collection: at(monday, 12)),
+  ]))
+  tab.click("Edit Harbor")
+  expect forecast_of(tab) == []
+  tab.type("Arrives", "2027-03-02")
+  expect forecast_of(tab)[0] == ready_by("Thu Mar 4, 2 pm")
 }

@@ -2,7 +2,7 @@
 import ./fitting { Setting }
 import ./paintings { Painting }
 import ./plan { Plan, StepRef, changes_only_steps }
-import ./push
+import ./push { NoRoom }
 import ./slots { Slot }
 import ./steps { Step }
 import ./treatments { Course }
@@ -60,6 +60,18 @@ pub fn take_in(edit plan: Plan, painting: Painting, course: Course, now: Slot) {
 // Steps in any state are first pushed until they work, as Save would push them, and then fitted.
 pub fn fitted(steps: [Step], setting: Setting) -> List<Step> {
   fitting.fit(push.settle(steps, setting.arrival, setting.hours), setting)
+}
+
+pub type Forecast = ready_by(Int) | nothing_to_place | no_room(NoRoom)
+
+// What would come of fitting these steps.
+pub fn forecast(plan: Plan, index: Size, steps: [Step], arrival: Slot?, now: Slot) -> Forecast {
+  placed = fitted(steps, setting_for(plan, index, arrival, now)) catch refusal {
+    return :no_room(refusal)
+  }
+
+  if placed.all(step => step.start <= now) { return :nothing_to_place }
+  :ready_by(paintings.ready_at(placed))
 }
 
 // The plan has this painting at its end, with whatever steps, and is otherwise as it was.

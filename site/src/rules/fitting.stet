@@ -45,6 +45,18 @@ fn is_in_the_way(other: Step, step: Step) -> Bool {
   other.start < step.dry_at() and step.start < other.dry_at() and not hazards.get_along(step, other)
 }
 
+// The first working half hour still to come that begins with the painting ready.
+pub fn promise(ready: Int, hours: Hours, now: Slot) -> Slot? {
+  claim if result is some(slot) { slot >= ready and slot > now and hours.is_working(slot) }
+  claim every other: Slot {
+    if other >= ready and other > now and hours.is_working(other) {
+      result is some(slot) and slot <= other
+    }
+  }
+
+  hours.next_start(max(ready, now + 1), 1)
+}
+
 // The start is possible and still to come, and the step would clash with no other painting there.
 pub spec fn is_free_at(earlier: [Step], step: Step, start: Slot, setting: Setting) -> Bool {
   start > setting.now

@@ -32,6 +32,16 @@ test "a step fits nowhere if no day is long enough, or the table is never free a
   expect fit([gluing], around([gluing], now: last_morning - 1)) fails NoRoom { step: gluing }
 }
 
+test "a promise is the first working half hour still to come that begins with it ready" {
+  (ready, expected) = each<(Int, Slot?)>(
+    (at(monday, 16, minute: 30), at(monday, 16, minute: 30)),
+    (at(monday, 17), at(tuesday, 9)),
+    (at(monday, 9), at(monday, 9, minute: 30)),
+    (slots.last_slot, none),
+  )
+  expect promise(ready, Hours.nine_to_five(), at(monday, 9)) == expected
+}
+
 // This looks into the studio every half hour, and shares nothing with the code that it checks.
 fn clashes_with(step: Step, other: Step) -> Bool {
   for slot in max(step.start, other.start)..step.start + step.work + step.wait {

@@ -29,6 +29,13 @@ pub data Painting {
 
 pub Painting is Json
 
+// A painting is ready when its last step is dry. One with no steps always has been.
+pub fn ready_at(steps: [Step]) -> Int {
+  claim if steps.last() is some(last) { result == last.start + last.work + last.wait }
+
+  steps.last()?.dry_at() else 0
+}
+
 pub fn Painting.is_late(self) -> Bool {
   claim result == any step in @steps { step.start + step.work + step.wait > @collection }
 
