@@ -140,6 +140,18 @@ pub fn taken_in(painting: Painting, today: Int) -> Text {
   "{welcome} It will be ready by {ready}, with {painting.steps.size.with_noun("step", "steps")} fitted in."
 }
 
+// `were` has the painting's steps in the order that they now have, with the starts that they had.
+pub fn fit_made(were: [Step], painting: Painting, today: Int) -> Text {
+  var moved = 0
+  for i, step in painting.steps {
+    if step.start != were[i].start { moved += 1 }
+  }
+
+  ready = moment(paintings.ready_at(painting.steps), today)
+  count = if moved == 0 { "no steps" } else { moved.with_noun("step", "steps") }
+  "{capitalized(painting.nickname)} will be ready by {ready}, and {count} moved."
+}
+
 pub fn hours_changed(before: Plan, after: Plan) -> Text {
   moved = before.refs().count(ref => after.step(ref) != before.step(ref))
   if moved == 0 { return "Your hours are changed, and nothing had to move." }

@@ -49,6 +49,7 @@ dialog.editor {
   p { margin: 0; font: 16px / 1.25 var(--font-heading) }
   p:first-child { flex-basis: 100% }
   .danger { color: var(--alarm) }
+  .fit { margin-left: auto }
 }
 
 .shifts {

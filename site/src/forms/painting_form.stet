@@ -91,6 +91,16 @@ pub view EditPainting(index: Size) {
     studio.plan == changed
   }
 
+  fn fit() {
+    if not frame.check_fields() { return }
+    edited = @entries.painting(@painting.steps_in(@order))
+    var changed = copy studio.plan
+    booking.fit_in(edit changed, index, edited, clock.now)
+    were = @order.map(position => copy @painting.steps[position])
+    editing.close()
+    studio.apply_and_report(changed, wording.fit_made(were, changed.paintings[index], clock.today))
+  }
+
   fn show(position: Size) {
     ref = StepRef { painting: index, step: new_position(position) }
     if frame.check_fields() and save() { go_to(ref) }
@@ -128,7 +138,12 @@ pub view EditPainting(index: Size) {
         </Sortable>
       </fieldset>
     }
-    <Forecast index={index} steps={@painting.steps_in(@order)} entries={edit @entries}/>
+    <Forecast index={index} steps={@painting.steps_in(@order)} entries={edit @entries}>
+      // The second half of a double click on Use could land here.
+      <button type="button" class="small fit" on.click={if event.click_count < 2 { fit() }}>
+        "Fit it in"
+      </button>
+    </Forecast>
   </Frame>
 }
 
@@ -184,8 +199,8 @@ pub view NewPainting() {
   </Frame>
 }
 
-// When a fit would have the painting ready, as the fields now stand.
-view Forecast(index: Size, steps: List<Step>, edit entries: Entries) {
+// When a fit would have the painting ready, as the fields now stand. `children` offer that fit.
+view Forecast(index: Size, steps: List<Step>, edit entries: Entries, children: view()) {
   live arrival = @entries.arrival.slot()
   live forecast = booking.forecast(studio.plan, index, steps, @arrival, clock.now)
 
@@ -193,7 +208,10 @@ view Forecast(index: Size, steps: List<Step>, edit entries: Entries) {
     // An arrival that's off the calendar mustn't be taken for no arrival.
     if @arrival is not none or @entries.arrival.date is none {
       match @forecast {
-        :ready_by(ready) => <Readiness ready={ready} collection={edit @entries.collection}/>
+        :ready_by(ready) => {
+          <Readiness ready={ready} collection={edit @entries.collection}/>
+          children()
+        }
         :no_room(refusal) => <p>
           "It can’t be fitted in. {wording.no_room(refusal, studio.plan.hours)}"
         </p>

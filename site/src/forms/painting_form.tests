@@ -4,7 +4,7 @@ import ../helpers {
   clash_sentences, dust_clash, handwork_of, late_clash, ledge_says, open_with, retype_start,
   saved_plan, saved_starts, table_clash,
 }
-import ../rules/fixtures { at, harbor, monday, plan_of }
+import ../rules/fixtures { at, harbor, monday, plan_of, portrait }
 import ../rules/hours { Hours }
 import ../rules/plan { Plan }
 import ../rules/sample
@@ -375,6 +375,8 @@ test "the ready time follows the order of the steps" {
   expect forecast_of(tab)[0] == ready_by("Sat Mar 6, 3 pm")
   swap_first_two(tab)
   expect forecast_of(tab)[0] == ready_by("Mon Mar 8, 10 am")
+  tab.click("Fit it in")
+  expect handwork_of(tab, 0) == ["Thu Mar 4, noon to 2 pm", "Mon Mar 8, 9 am to 10 am"]
 }
 
 test "with every step begun there's nothing to say, until an arrival puts one off" {
@@ -385,4 +387,69 @@ test "with every step begun there's nothing to say, until an arrival puts one of
   expect forecast_of(tab) == []
   tab.type("Arrives", "2027-03-02")
   expect forecast_of(tab)[0] == ready_by("Thu Mar 4, 2 pm")
+}
+
+test "Fit it in saves the form and fits as it said, and one undo takes back both" {
+  tab = with_fox_arriving_on_saturday()
+  expect forecast_of(tab) == [ready_by("Wed Mar 17, 3 pm"), "Fit it in"]
+  tab.click("Fit it in")
+  expect saved_starts(tab, 5) == [
+    at(monday + 7, 15),
+    at(monday + 8, 9),
+    at(monday + 9, 11),
+    at(monday + 14, 9),
+    at(monday + 15, 11),
+  ]
+  expect saved_plan(tab).paintings[5].arrival == at(monday + 5, 12) and not tab.is_visible("Save")
+  expect ledge_says(tab) == "The fox will be ready by Wed Mar 17, 3 pm, and 5 steps moved."
+  expect clash_sentences(tab) == [dust_clash, table_clash, late_clash]
+  tab.click("Undo")
+  expect saved_plan(tab) == sample.studio(monday) and tab.is_disabled("Undo")
+}
+
+// The harbor scene's form, with its two steps already as early as they can be.
+fn editing_a_tight_fit() -> BrowserTab {
+  soonest = at(monday, 9, minute: 30)
+  tab = open_with(plan_of([
+    harbor([Treatment.examining.step(soonest), Treatment.framing.step(soonest)]),
+  ]))
+  tab.click("Edit Harbor")
+  tab
+}
+
+test "a fit that changes nothing says so, and leaves nothing to undo" {
+  tab = editing_a_tight_fit()
+  tab.click("Fit it in")
+  expect ledge_says(tab)
+    == "The harbor scene will be ready by Mon Mar 1, 11:30 am, and no steps moved."
+  expect tab.is_disabled("Undo") and not tab.is_visible("Save")
+}
+
+test "steps that only trade starts are counted as moved" {
+  tab = editing_a_tight_fit()
+  swap_first_two(tab)
+  tab.click("Fit it in")
+  expect ledge_says(tab).ends_with("and 2 steps moved.")
+}
+
+test "Fit it in is stopped by a mistake or by another tab, even if it would change nothing" {
+  tab = editing_a_tight_fit()
+  tab.type("Collection", "")
+  tab.click("Fit it in")
+  expect tab.is_focused("Collection")
+  tab.type("Collection", "2027-03-22")
+  tab.store(:local, "plan", json.encode(plan_of([])), is_heard: false)
+  tab.click("Fit it in")
+  expect ledge_says(tab).contains("so that wasn’t done") and saved_plan(tab) == plan_of([])
+}
+
+test "a step that fits nowhere is offered no fit, though its form can still be saved" {
+  gluing = Treatment.gluing.step(at(slots.day_of(slots.last_slot), 9))
+  tab = open_with(plan_of([harbor([gluing]), portrait([gluing])]))
+  tab.click("Edit Harbor")
+  tab.type("Arrives", "2199-12-31")
+  expect forecast_of(tab)
+    == ["It can’t be fitted in. Gluing would run off the end of the calendar."]
+  tab.click("Save")
+  expect saved_starts(tab, 0) == [gluing.start + 6]
 }

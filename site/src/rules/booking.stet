@@ -1,7 +1,7 @@
 // Fits a step, or a whole painting, into the plan.
 import ./fitting { Setting }
 import ./paintings { Painting }
-import ./plan { Plan, StepRef, changes_only_steps }
+import ./plan { Plan, StepRef, changes_only, changes_only_steps }
 import ./push { NoRoom }
 import ./slots { Slot }
 import ./steps { Step }
@@ -55,6 +55,21 @@ pub fn take_in(edit plan: Plan, painting: Painting, course: Course, now: Slot) {
 
   setting = setting_for(plan, plan.paintings.size, painting.arrival, now)
   plan.add_painting(Painting { ..painting, steps: fitted(course.steps(now + 1), setting) })
+}
+
+// Replaces a painting, and fits it in.
+pub fn fit_in(edit plan: Plan, index: Size, painting: Painting, now: Slot) {
+  require index < plan.paintings.size
+  spec around = setting_for(old plan, index, painting.arrival, now)
+  claim succeeds == (fitted(painting.steps, around) returns _)
+  claim if fails { plan == old plan } else { changes_only(old plan, plan, index) }
+  claim if succeeds {
+    fitted(painting.steps, around) returns placed
+      and plan.paintings[index] == Painting { ..painting, steps: placed }
+  }
+
+  setting = setting_for(plan, index, painting.arrival, now)
+  plan.set_painting(index, Painting { ..painting, steps: fitted(painting.steps, setting) })
 }
 
 // Steps in any state are first pushed until they work, as Save would push them, and then fitted.

@@ -68,6 +68,13 @@ pub fn redo() {
   save(@history.redo(@plan) else return, "Redone.")
 }
 
+// She's told what came of this even if it changed nothing, and so left nothing to undo.
+pub fn apply_and_report(changed: Plan, description: Str) {
+  if changed != @plan { return apply(changed, description) }
+  @is_behind = stored_text() != @seen_text
+  if not @is_behind { @news = description }
+}
+
 fn save(saved: Plan, description: Str) {
   @is_behind = stored_text() != @seen_text
   if @is_behind { return }
