@@ -1,6 +1,7 @@
 import test_tabs { BrowserTab, css, open_tab, wait }
 import ./helpers { clock_at, ledge_says, open_with }
 import ./rules/fixtures { at, harbor, monday, plan_of, portrait }
+import ./rules/paintings { Painting }
 import ./rules/steps { Step }
 import ./rules/treatments { Treatment }
 
@@ -44,15 +45,17 @@ fn expect_year(tab: BrowserTab, month: Str, year: Int?) {
   }
 }
 
-// The table is taken from this day for forty more, so the portrait's lining has to wait.
+// The table is taken from this day for forty more, so the portrait's lining has to wait. Its
+// arrival keeps even a fit of it from beginning before this day.
 fn open_with_table_taken(day: Int) -> BrowserTab {
   pressing = Step { ..Treatment.gluing.step(at(day, 9)), wait: 40 * 48 }
   open_with(plan_of([
     harbor([pressing], collection: at(day + 41, 12)),
-    portrait(
-      [Treatment.examining.step(at(day, 11)), Treatment.lining.step(at(day, 12))],
+    Painting {
+      ..portrait([Treatment.examining.step(at(day, 11)), Treatment.lining.step(at(day, 12))]),
+      arrival: at(day, 9),
       collection: at(day + 50, 12),
-    ),
+    },
   ]))
 }
 

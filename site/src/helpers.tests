@@ -38,6 +38,9 @@ pub fn retype_start(tab: BrowserTab, step: Str, date: Str) {
 
 pub fn clash_sentences(tab: BrowserTab) -> List<Text> { tab.texts(css(".clashes li p")) }
 
+// The clash list's buttons, and what's said under them.
+pub fn offers(tab: BrowserTab) -> List<Text> { tab.texts(css(".remedies > *")) }
+
 pub fn ledge_says(tab: BrowserTab) -> Text { tab.texts(css(".ledge p")).join(" ") }
 
 // When each step of a painting is worked on, according to its block's tooltip.

@@ -7,6 +7,7 @@ import ./rules/hours { Hours }
 import ./rules/paintings { Painting }
 import ./rules/plan { Plan, StepRef }
 import ./rules/push { NoRoom }
+import ./rules/refits { Refit }
 import ./rules/remedies { Remedy }
 import ./rules/slots { Span }
 import ./rules/steps { Step }
@@ -104,6 +105,12 @@ pub fn offer(plan: Plan, clash: Clash, remedy: Remedy, today: Int) -> Text {
     :move(ref, start) => "Move {name_in(plan, clash, ref)} to {moment(start, today)}"
     :relocate(ref, place) => "Do the {name_in(plan, clash, ref)} in the {place.room.label}"
   }
+}
+
+pub fn refit_offer(plan: Plan, refit: Refit, today: Int) -> Text {
+  painting = plan.paintings[refit.painting].nickname
+  promise = refit.promise else return "Refit {painting}"
+  "Promise {painting} for {moment(promise, today)}"
 }
 
 // A step's name, with its painting's if the clash's other step is called the same.

@@ -45,6 +45,7 @@
 }
 
 .remedies { display: flex; flex-direction: column; gap: 3px; margin-left: auto }
+.remedies .hint { color: var(--faint-ink); font-size: 12px; text-align: center }
 
 .pair {
   display: flex;

@@ -13,10 +13,22 @@ pub view TimeSelect(
   </select>
 }
 
-pub view MomentFields(label: Str, edit date: Date?, edit time: TimeOfDay, time_label: Str = "At", is_required: Bool = true) {
+pub view MomentFields(
+  label: Str,
+  edit date: Date?,
+  edit time: TimeOfDay,
+  time_label: Str = "At",
+  is_required: Bool = true,
+) {
   <div class="two">
     <label>
-      {label} <input type="date" required={is_required} min="2000-01-01" max="2199-12-31" value={edit @date}/>
+      {label} <input
+        type="date"
+        required={is_required}
+        min="2000-01-01"
+        max="2199-12-31"
+        value={edit @date}
+      />
     </label>
     <label>"At" <TimeSelect label={time_label} time={edit @time}/></label>
   </div>

@@ -321,6 +321,8 @@ test "a new painting is fitted as the form said, even if that makes it late" {
     late_clash,
     "The peonies won’t be ready until 4 days 23 hours after its owner comes for it.",
   ]
+  expect tab.texts(css(".clashes li:last-child .remedies > *"))
+    == ["Promise the peonies for Wed Mar 17, 11 am", "It could be in time if other work made way."]
 }
 
 test "Use puts the promise into the fields, and saves nothing" {

@@ -11,14 +11,14 @@ pub fn all(plan: Plan, ref: StepRef, within: Span) -> List<Slot> {
   spec own = plan.paintings[ref.painting]
   claim every start: Slot {
     result.has(start)
-      == (within.has(start)
-        and push.can_start(own.steps, ref.step, start, own.arrival, plan.hours))
+      == (within.has(start) and push.can_start(own.steps, ref.step, start, own.arrival, plan.hours))
   }
 
   painting = plan.paintings[ref.painting]
   var starts = List<Slot>()
   for slot in within.from..within.to {
-    if Slot.of(slot) is some(start) and push.can_start(painting.steps, ref.step, start, painting.arrival, plan.hours) {
+    if Slot.of(slot) is some(start)
+        and push.can_start(painting.steps, ref.step, start, painting.arrival, plan.hours) {
       starts.push(start)
     }
   }

@@ -1,13 +1,12 @@
 import test_tabs { BrowserTab, css, wait }
 import ../helpers {
-  clash_sentences, clock_at, drawn_at, dust_clash, late_clash, ledge_says, open_with, table_clash,
+  clash_sentences, clock_at, drawn_at, dust_clash, late_clash, ledge_says, offers, open_with,
+  table_clash,
 }
 import ../rules/fixtures { friday, monday, tuesday }
 import ../rules/sample
 
 with test_tabs
-
-fn offers(tab: BrowserTab) -> List<Text> { tab.texts(css(".remedies button")) }
 
 const for_the_dust: List<Text> = [
   "Do the sanding in the front room",
@@ -39,7 +38,8 @@ test "the passing half hour isn't offered, lit or called safe, though she can pu
   tab.click("Put back")
 
   wait(30m)
-  expect clash_sentences(tab) == [late_clash] and offers(tab) == []
+  expect clash_sentences(tab) == [late_clash]
+  expect offers(tab) == ["Promise the nocturne for Fri Mar 5, 2:30 pm"]
   tab.click("Framing the nocturne")
   expect tab.count(css(".dot, .glow")) == 0 and tab.is_disabled("Earlier safe place")
   expect ledge_says(tab)

@@ -1,5 +1,6 @@
 import icons { Icon }
 import ../rules/clashes { Clash }
+import ../rules/refits { Refit }
 import ../rules/remedies { Remedy }
 import ../state/clock
 import ../state/hand
@@ -9,6 +10,10 @@ import ../state/studio
 import ../state/viewport
 import ../wording
 import ./parts { Thumbnail }
+
+// A painting may be in many clashes, so its refit is worked out once, and never during a drag.
+live refit_of: List<Refit?> =
+  List.filled_by(studio.plan.paintings.size, index => refits.suggest(studio.plan, index, clock.now))
 
 pub view ClashList() {
   count = shown.open_clashes.size
@@ -68,7 +73,22 @@ view Remedies(clash: Clash) {
         {wording.offer(shown.plan, clash, remedy, clock.today)}
       </button>
     }
+    if @offered.is_empty() { <Refits clash={clash}/> }
   </div>
+}
+
+view Refits(clash: Clash) {
+  for index in refits.candidates(studio.plan, clash, clock.now) {
+    refit = @refit_of[index] else continue
+    <button class="small" on.click={if event.click_count < 2 { accept_refit(refit) }}>
+      {wording.refit_offer(studio.plan, refit, clock.today)}
+    </button>
+    if clash.trouble is :late
+        and refit.promise is not none
+        and refits.could_be_in_time(studio.plan, index, clock.now) {
+      <span class="hint">"It could be in time if other work made way."</span>
+    }
+  }
 }
 
 fn accept(remedy: Remedy) {
@@ -77,4 +97,15 @@ fn accept(remedy: Remedy) {
     :move(ref, _) => wording.move_made(studio.plan, changed, ref, clock.today)
     :relocate(ref, place) => "{wording.job(changed, ref)} is now in the {place.room.label}."
   })
+}
+
+fn accept_refit(refit: Refit) {
+  changed = refit.applied_to(studio.plan, clock.now)
+  were = studio.plan.paintings[refit.painting].steps
+  var news = wording.fit_made(were, changed.paintings[refit.painting], clock.today)
+  if refit.promise is some(due) {
+    news.add(" It’s now due {wording.moment(due, clock.today)}.")
+  }
+
+  studio.apply(changed, news)
 }

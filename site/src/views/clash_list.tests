@@ -1,8 +1,12 @@
-import test_tabs { css, open_tab, wait }
+import test_tabs { BrowserTab, css, open_tab, wait }
 import ../helpers {
-  clash_sentences, drawn_at, dust_clash, late_clash, ledge_says, open_with, table_clash,
+  clash_sentences, clock_at, drawn_at, dust_clash, late_clash, ledge_says, offers, open_with,
+  saved_plan, saved_starts, table_clash,
 }
-import ../rules/fixtures { at, harbor, monday, plan_of, portrait, tuesday }
+import ../rules/fixtures {
+  at, friday, harbor, monday, plan_of, portrait, thursday, tuesday, wednesday,
+}
+import ../rules/sample
 import ../rules/steps { Step }
 import ../rules/treatments { Treatment }
 
@@ -68,7 +72,7 @@ test "last week's clash doesn't disturb the calm, or hide one that's still to co
   expect tab.texts(css(".clashes h2")) == ["All is calm"]
 }
 
-test "work that has begun is offered no remedy" {
+test "late work that has all begun is offered only a promise" {
   last_friday = monday - 3
   tab = open_with(plan_of([
     harbor(
@@ -78,7 +82,7 @@ test "work that has begun is offered no remedy" {
   ]))
   expect clash_sentences(tab)
     == ["The harbor scene won’t be ready until 23 hours after its owner comes for it."]
-  expect tab.count(css(".remedies")) == 1 and tab.count(css(".remedies button")) == 0
+  expect offers(tab) == ["Promise the harbor scene for Wed Mar 3, 11 am"]
 }
 
 test "when two paintings are to be glued, the remedy says which one it moves" {
@@ -109,4 +113,69 @@ test "behind a long wait, she's offered the safe place, and isn't told that ther
   tab.click("Lining the portrait")
   expect ledge_says(tab).ends_with("Nowhere in these weeks is safe, but Wed Apr 7, 11 am is.")
   expect offered == ["Move lining to Wed Apr 7, 11 am"]
+}
+
+const could_make_way = "It could be in time if other work made way."
+
+fn with_only_the_nocturne_late() -> BrowserTab {
+  var paintings = copy sample.studio(monday).paintings
+  paintings[1].steps[1].place = :front_easel
+  paintings[3].steps[1].start = at(friday, 13)
+  open_with(plan_of(paintings))
+}
+
+test "a lateness with no remedy offers a refit, and fitting again leaves nothing more to undo" {
+  tab = open_tab("/")
+  tab.click("Do the sanding in the front room")
+  tab.click("Move flattening to Fri Mar 5, 1 pm")
+  before = saved_plan(tab)
+  expect offers(tab) == ["Refit the nocturne"]
+  tab.click("Refit the nocturne")
+  expect saved_starts(tab, 4) == [at(tuesday, 15), at(wednesday, 11), at(thursday, 15)]
+  expect ledge_says(tab) == "The nocturne will be ready by Thu Mar 4, 4 pm, and 3 steps moved."
+  expect tab.is_visible("All is calm")
+  for target in ["Edit Moon over the Weir", "Fit it in", "Undo"] { tab.click(target) }
+  expect saved_plan(tab) == before
+}
+
+test "a promise moves the collection too, and one undo puts both back"
+    with Clock = clock_at(thursday, 9h) {
+  tab = with_only_the_nocturne_late()
+  before = saved_plan(tab)
+  expect offers(tab) == ["Promise the nocturne for Fri Mar 5, 4 pm", could_make_way]
+  tab.click("Promise the nocturne for Fri Mar 5, 4 pm")
+  var expected = copy before.paintings
+  expected[4].steps[2].start = at(friday, 15)
+  expected[4].collection = at(friday, 16)
+  expect saved_plan(tab).paintings == expected
+  expect ledge_says(tab)
+    == "The nocturne will be ready by Fri Mar 5, 4 pm, and 1 step moved. It’s now due Fri Mar 5, 4 pm."
+  tab.click("Undo")
+  expect saved_plan(tab) == before
+}
+
+test "a promise follows the clock, until it has no step left to move"
+    with Clock = clock_at(friday, 12h + 59m) {
+  tab = with_only_the_nocturne_late()
+  starts = saved_starts(tab, 4)
+  expect offers(tab) == ["Promise the nocturne for Fri Mar 5, 4 pm", could_make_way]
+  wait(2m)
+  expect offers(tab) == ["Promise the nocturne for Fri Mar 5, 4 pm"]
+  wait(3h)
+  tab.click("Promise the nocturne for Mon Mar 8, 9 am")
+  expect saved_starts(tab, 4) == starts and tab.is_visible("All is calm")
+}
+
+test "a clash with no remedy offers each painting's fit in turn, and the others keep their buttons" {
+  tab = open_tab("/")
+  had = offers(tab)
+  tab.double_click("Flattening the orchard")
+  tab.type("Hours of drying", "144")
+  tab.click("Save")
+  expect offers(tab)
+    == had[..2] + ["Refit the orchard", "Promise the still life for Wed Mar 24, 11 am"] + had[3..]
+  tab.double_click("Refit the orchard")
+  expect saved_starts(tab, 3)
+    == [at(monday, 12), at(friday, 13), at(friday + 7, 11), at(monday + 14, 9)]
+  expect clash_sentences(tab) == [dust_clash, late_clash]
 }

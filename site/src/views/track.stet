@@ -52,6 +52,7 @@ pub view Track(index: Size, painting: Painting) {
 
 view Arrival(arrival: Slot) {
   <Band class="awaited" span={Span { from: 0, to: arrival }}/>
+
   // This isn't a Band, since it has no width if the painting comes at the very start of these days.
   if viewport.axis.span.has(arrival) {
     <div class="band arrival" style.width="{viewport.axis.x_of(arrival)}px">
