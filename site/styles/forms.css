@@ -9,6 +9,15 @@ dialog.editor {
   .two { display: grid; grid-template-columns: repeat(2, minmax(0, 1fr)); align-items: start; gap: 14px }
 }
 
+/* A form may be taller than the window, but Save and any refusal stay in sight. */
+dialog:has(#editor) {
+  padding-bottom: 0;
+  scroll-padding-bottom: 80px;
+
+  footer { position: sticky; bottom: 0; flex-wrap: wrap; padding-bottom: 20px; background: var(--paper) }
+  footer .alert { flex-basis: 100%; margin: 0 0 8px }
+}
+
 .pictures {
   display: grid;
   grid-template-columns: repeat(8, 1fr);

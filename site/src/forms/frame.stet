@@ -15,8 +15,8 @@ pub view Frame(
     <form id="editor" on.submit={on.save()}>
       <h2>{title}</h2>
       children()
-      if problem is some(message) { <p class="alert danger" role="alert">{message}</p> }
       <footer>
+        if problem is some(message) { <p class="alert danger" role="alert">{message}</p> }
         if remove_label is some(label) {
           <button type="button" class="ghost danger" on.click={on.remove()}>{label}</button>
         }

@@ -120,6 +120,9 @@ pub view EditPainting(index: Size) {
     on.remove={remove()}
   >
     <PaintingFields entries={edit @entries}/>
+    <Forecast index={index} steps={@painting.steps_in(@order)} entries={edit @entries}>
+      <button type="button" class="small fit" on.click={fit()}>"Fit it in"</button>
+    </Forecast>
     if not @order.is_empty() {
       <fieldset>
         <legend>"Its steps, in order"</legend>
@@ -138,12 +141,6 @@ pub view EditPainting(index: Size) {
         </Sortable>
       </fieldset>
     }
-    <Forecast index={index} steps={@painting.steps_in(@order)} entries={edit @entries}>
-      // The second half of a double click on Use could land here.
-      <button type="button" class="small fit" on.click={if event.click_count < 2 { fit() }}>
-        "Fit it in"
-      </button>
-    </Forecast>
   </Frame>
 }
 

@@ -455,3 +455,14 @@ test "a step that fits nowhere is offered no fit, though its form can still be s
   tab.click("Save")
   expect saved_starts(tab, 0) == [gluing.start + 6]
 }
+
+test "in a short window Save stays in sight, and a double click on Use saves nothing" {
+  tab = open_tab("/")
+  tab.resize(each(1280, 320), 640)
+  tab.click("Edit Lemons and a Jug")
+  tab.type("Arrives", "2028-03-03")
+  save = tab.bounding_box("Save")
+  expect save.y + save.height <= 640.0 and not tab.overflows_horizontally(css("dialog"))
+  tab.double_click("Use Mon Mar 13, 2028, 9 am")
+  expect tab.value("Collection") == "2028-03-13" and tab.stored(:local, "plan") is none
+}
