@@ -1,7 +1,8 @@
 // Fits a step, or a whole painting, into the plan.
 import ./fitting { Setting }
+import ./hazards
 import ./paintings { Painting }
-import ./plan { Plan, StepRef, changes_only, changes_only_steps }
+import ./plan { Plan, StepRef, changes_only, changes_only_steps, keeps_begun_work }
 import ./push { NoRoom }
 import ./slots { Slot }
 import ./steps { Step }
@@ -53,6 +54,14 @@ pub fn take_in(edit plan: Plan, painting: Painting, course: Course, now: Slot) {
     fitted(course.steps(now + 1), around) returns placed and plan.paintings[count].steps == placed
   }
 
+  claim if succeeds { is_harmless(plan, count, now) }
+
+  // The ready time that she's shown is the one that she gets.
+  spec shown = forecast(old plan, count, course.steps(now + 1), painting.arrival, now)
+  claim if shown is :ready_by(ready) {
+    succeeds and paintings.ready_at(plan.paintings[count].steps) == ready
+  }
+
   setting = setting_for(plan, plan.paintings.size, painting.arrival, now)
   plan.add_painting(Painting { ..painting, steps: fitted(course.steps(now + 1), setting) })
 }
@@ -68,6 +77,18 @@ pub fn fit_in(edit plan: Plan, index: Size, painting: Painting, now: Slot) {
       and plan.paintings[index] == Painting { ..painting, steps: placed }
   }
 
+  claim if succeeds { is_harmless(plan, index, now) }
+
+  // Only a new order or a new arrival can disturb work that has begun.
+  spec was = (old plan).paintings[index]
+  claim if painting.steps == was.steps and painting.arrival == was.arrival {
+    keeps_begun_work(old plan, plan, now)
+  }
+
+  claim if forecast(old plan, index, painting.steps, painting.arrival, now) is :ready_by(ready) {
+    succeeds and paintings.ready_at(plan.paintings[index].steps) == ready
+  }
+
   setting = setting_for(plan, index, painting.arrival, now)
   plan.set_painting(index, Painting { ..painting, steps: fitted(painting.steps, setting) })
 }
@@ -81,12 +102,45 @@ pub type Forecast = ready_by(Int) | nothing_to_place | no_room(NoRoom)
 
 // What would come of fitting these steps.
 pub fn forecast(plan: Plan, index: Size, steps: [Step], arrival: Slot?, now: Slot) -> Forecast {
+  // Some layout is ready then, and none is ready sooner.
+  spec around = setting_for(plan, index, arrival, now)
+  claim if push.settle(steps, arrival, plan.hours) returns saved {
+    match result {
+      :ready_by(ready) => (any step in saved { step.start > now })
+        and (any layout: List<Step> {
+          fitting.is_layout(saved, layout, around) and paintings.ready_at(layout) == ready
+        })
+        and every layout: List<Step> {
+          if fitting.is_layout(saved, layout, around) { ready <= paintings.ready_at(layout) }
+        }
+      :nothing_to_place => every step in saved { step.start <= now }
+      :no_room(_) => every layout: List<Step> { not fitting.is_layout(saved, layout, around) }
+    }
+  } else {
+    result is :no_room(_)
+  }
+
   placed = fitted(steps, setting_for(plan, index, arrival, now)) catch refusal {
     return :no_room(refusal)
   }
 
   if placed.all(step => step.start <= now) { return :nothing_to_place }
   :ready_by(paintings.ready_at(placed))
+}
+
+// Nothing that's still to be done to this painting harms another, or is harmed by work on one.
+pub spec fn is_harmless(plan: Plan, painting: Size, now: Slot) -> Bool {
+  every own: StepRef {
+    every other: StepRef {
+      if plan.has(own)
+          and own.painting == painting
+          and plan.step(own).start > now
+          and plan.has(other)
+          and other.painting != painting {
+        hazards.get_along(plan.step(own), plan.step(other))
+      }
+    }
+  }
 }
 
 // The plan has this painting at its end, with whatever steps, and is otherwise as it was.

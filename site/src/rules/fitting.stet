@@ -8,6 +8,10 @@ import ./steps { Step }
 // What a fit has to work around. `now` is the half hour that's passing, which counts as begun.
 pub data Setting { others: List<Step>, arrival: Slot?, hours: Hours, now: Slot }
 
+pub fn Setting.with_only_begun_work(self) -> Setting {
+  Setting { ..self, others: @others.filter(other => other.start <= @now) }
+}
+
 // Steps that have begun stay. Each other one, in order, gets the first start at which it's free.
 pub fn fit(steps: [Step], setting: Setting) -> List<Step> {
   proved require push.is_workable(steps, setting.arrival, setting.hours)
@@ -18,6 +22,16 @@ pub fn fit(steps: [Step], setting: Setting) -> List<Step> {
 
   var fitted = List<Step>()
   for step in steps {
+    invariant push.is_workable(fitted, setting.arrival, setting.hours)
+    invariant every i in 0..fitted.size { is_laid_out(steps[i], fitted[i], setting) }
+
+    // No other layout has got ahead, so whatever start it gives this step is free here too.
+    invariant every rival: List<Step> {
+      if is_layout(steps, rival, setting) {
+        every i in 0..fitted.size { fitted[i].dry_at() <= rival[i].dry_at() }
+      }
+    }
+
     fitted.push(if step.start <= setting.now { step } else { place_after(fitted, step, setting) })
   }
 
@@ -77,15 +91,14 @@ pub spec fn is_first_free(earlier: [Step], asked: Step, placed: Step, setting: S
 pub spec fn is_layout(before: [Step], after: [Step], setting: Setting) -> Bool {
   after.size == before.size
     and push.is_workable(after, setting.arrival, setting.hours)
-    and every i in 0..before.size {
-      if before[i].start <= setting.now {
-        after[i] == before[i]
-      } else {
-        after[i] == Step { ..before[i], start: after[i].start }
-          and after[i].start > setting.now
-          and every other in setting.others { hazards.get_along(after[i], other) }
-      }
-    }
+    and every i in 0..before.size { is_laid_out(before[i], after[i], setting) }
+}
+
+pub spec fn is_laid_out(was: Step, step: Step, setting: Setting) -> Bool {
+  if was.start <= setting.now { return step == was }
+  step == Step { ..was, start: step.start }
+    and step.start > setting.now
+    and every other in setting.others { hazards.get_along(step, other) }
 }
 
 // No other layout would have any step dry sooner, so each has the first start that it could.
