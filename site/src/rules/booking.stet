@@ -95,6 +95,11 @@ pub fn fit_in(edit plan: Plan, index: Size, painting: Painting, now: Slot) {
 
 // Steps in any state are first pushed until they work, as Save would push them, and then fitted.
 pub fn fitted(steps: [Step], setting: Setting) -> List<Step> {
+  claim if succeeds {
+    push.settle(steps, setting.arrival, setting.hours) returns saved
+      and fitting.is_fit(saved, result, setting)
+  }
+
   fitting.fit(push.settle(steps, setting.arrival, setting.hours), setting)
 }
 

@@ -40,3 +40,10 @@ test "a whole course waits for the table too, however far off its collection is"
     ("Framing", at(monday + 39, 15)),
   ]
 }
+
+test "a course waits behind a century and a half of bookings for the table" {
+  pressing = Step { ..Treatment.gluing.step(at(monday, 9)), wait: 364 * 48 - 4 }
+  var plan = plan_of([harbor(List.filled(150, pressing))])
+  take_in(edit plan, portrait([]), :mend, at(monday, 9))
+  expect plan.paintings[1].steps[0].start == at(monday + 150 * 364, 9)
+}

@@ -9,6 +9,12 @@ import ./steps { Step }
 pub data Setting { others: List<Step>, arrival: Slot?, hours: Hours, now: Slot }
 
 pub fn Setting.with_only_begun_work(self) -> Setting {
+  claim every step: Step {
+    result.others.has(step) == (@others.has(step) and step.start <= @now)
+  }
+
+  claim result == Setting { ..self, others: result.others }
+
   Setting { ..self, others: @others.filter(other => other.start <= @now) }
 }
 

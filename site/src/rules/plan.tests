@@ -119,7 +119,7 @@ test "a step that's moved or typed before the arrival stops there" {
 }
 
 test "a plan that was saved before there were arrivals has none" {
-  saved = json.encode(two_paintings()).replace(`"arrival":null,`, "")
+  saved = json.encode(two_paintings())
   expect not saved.contains("arrival") and json.try_decode<Plan>(saved) == two_paintings()
 }
 

@@ -26,8 +26,12 @@ test "a downloaded copy opens on another device, and any other file is refused" 
   expect clash_sentences(laptop) == [table_clash, late_clash]
 }
 
-test "a copy that was edited to cut a wait short, or to work out of hours, is refused" {
-  (found, edited) = each((`"wait":96`, `"wait":960`), (`"opens":18`, `"opens":19`))
+test "a copy that was edited to cut a wait short, or to work out of hours or too soon, is refused" {
+  (found, edited) = each(
+    (`"wait":96`, `"wait":960`),
+    (`"opens":18`, `"opens":19`),
+    (`"collection":`, `"arrival":2000000,"collection":`),
+  )
   tab = open_tab("/")
   tab.add_file(
     "edited.json",
