@@ -17,7 +17,7 @@ A first visit has six invented paintings, and three clashes to sort out.
 - **Drag a block,** and every place where it could safely go lights up. Or click it, and then click a lit place. On a touch screen, tap it or rest a finger on it.
 - **By keyboard,** Enter picks a step up and puts it down, the arrows move it, Shift and an arrow go to the next safe start, and Escape puts it back. Ctrl+Z or ⌘Z undoes any change.
 - **A step in her hand** is put down where it is if she picks up another, opens a form or chooses "Download a copy". Undo puts it back.
-- **Each clash** has a sentence, and usually a button that settles it by a change of room or time.
+- **Each clash** has a sentence, and a button that settles it by a change of room or time, or else by a fit. There's none if both its steps have begun, or no fit or promise can be found.
 - **Point at the calendar** to see what's in the two rooms at that moment.
 - **Double-click a step,** or click a painting's name, to change it. The + beside a name adds a step, Hours sets the working week, and the ⋯ menu downloads a copy or empties the studio.
 - **A painting's form lists its steps,** with the starts that Save would give them. Show saves the form and goes to that step, however far off it is. If Save would refuse the form, it stays open.
@@ -42,12 +42,12 @@ These hold for every plan. Each group ends with where its proofs stop.
 **Moves and other changes** (rules/push.stet, plan.stet)
 
 - Handwork is always within the working hours of its day.
-- No step begins until every earlier step of its painting is dry. Drying counts nights and weekends.
+- No step begins until its painting has arrived, and every earlier step of it is dry. Drying counts nights and weekends.
 - A move changes nothing but the starts of that step and its painting's later steps. So it never shortens a wait, and never moves another painting.
 - A later step is only ever pushed forward, and no smaller push would have done.
 - New hours, or a new or changed step or painting, give her just what she asked for, with those smallest pushes. Removing a step or a painting moves nothing, and reordering keeps every step and its wait.
 - New hours never move work that has begun. A day on which such work wouldn't fit keeps its old hours, and every day after today has the new ones.
-- A change is refused just when no pushes could fit its steps on the calendar, and it then changes nothing. That takes a sitting longer than any working day, or a date near the calendar's end in 2199, where near is 374 days for each of the painting's steps.
+- A change is refused just when no pushes could fit its steps on the calendar, and it then changes nothing. That takes a sitting longer than any working day, or a start or arrival near the calendar's end in 2199, where near is 374 days for each of the painting's steps.
 - Which date and weekday a half hour falls on, and that the Hours form passes on the right "now", are only tested.
 
 **Undo** (rules/history.stet, state/studio.stet, app.stet)
@@ -63,13 +63,23 @@ These hold for every plan. Each group ends with where its proofs stop.
 - Each clash on it is real, names the right hazard, and covers exactly the half hours of that harm. A late painting's runs from the collection until its last step is dry.
 - That no clash is listed twice, and that the page says "All is calm" only of an empty list, are only tested.
 
-**Safe places, remedies and new work** (rules/safety.stet, stops.stet, remedies.stet, booking.stet)
+**Safe places, and remedies by a change of room or time** (rules/safety.stet, stops.stet, remedies.stet)
 
 - The passing half hour counts as begun, so no light or remedy points to it, or to an earlier one.
 - The starts that are found safe are exactly those still to come that the step can move to with neither it, nor any step that it pushes, in a clash or late for the collection. Joining them into lit places adds none and loses none.
 - A remedy is never refused. It takes one of the clash's steps out of every clash, makes no new clash, and changes neither the time nor the room of any work that has begun, even by a push.
 - A new time is offered whenever a step of the clash that hasn't begun has a safe start still to come, however far off. The search for it finds the nearest.
 - That a change of room is offered when one would help, that the strip never calls a begun half hour safe, and which weeks and which "now" the page asks about, are only tested.
+
+**Fits and promises** (rules/fitting.stet, booking.stet, refits.stet)
+
+- A fit moves no other painting and no begun work, and changes nothing of a step but its start. Each step that it places is still to come, and clashes with no other painting.
+- No other clash-free starts would have any of those steps dry sooner, and a fit is refused just when there are none.
+- The ready time that's worked out for a form is the one that fitting those steps gives, for a new painting or an old one.
+- A promise is the first working half hour still to come that begins with the painting ready.
+- A step added by + gets the first possible start still to come that clashes with no other painting. Nothing else moves.
+- A Refit or a Promise is never refused, and leaves its painting in time. It's a Refit just when some clash-free starts would be in time. Whether it could be in time around only the others' begun steps is answered exactly too.
+- Which clashes offer a fit and of which paintings, that pressing one takes that clash off the list and adds none, and that a form fits the same steps and arrival that it showed a time for, are only tested.
 
 ### Checked as it runs
 
@@ -83,7 +93,7 @@ These hold for every plan. Each group ends with where its proofs stop.
 - A date outside the present year always gives its year. Every row has its title and its whole due date, even on a phone.
 - Turning a drag, a tap or a key into a move, and giving it up when it's interrupted. The calendar keeps its place while clashes come and go, so a dragged step lands where she holds it.
 - The page notices a new half hour as it begins, and reads the clock again when she comes back to it.
-- Turning a form's fields into a change, and dropping a new painting whose course is refused partway.
+- Turning a form's fields into a change, and counting the steps that a fit moved.
 - Saving, and sharing a plan between tabs. A tab that has missed another's save refuses her change, says so, and shows the newer plan.
 - Downloading an unreadable plan, which changes nothing.
 
@@ -96,6 +106,9 @@ These hold for every plan. Each group ends with where its proofs stop.
 - She has one working week, with no holidays. If today keeps its old hours for work that has begun, it keeps them all day.
 - The passing half hour counts as begun from its first minute, for new work and new hours too. The line on the calendar marks its start.
 - A day off is headed by its weekday alone, with no date or year. The strip forgets its last sentence at New Year.
+- A fit that changes nothing still gives its ready time in the strip. After "Fit it in", the steps that moved are counted from the calendar that she saw, so they include any that a new arrival or order moved.
+- An arrival is at noon unless she says otherwise, and may be out of hours or after the collection. Work that it pushes to a time that's still in the past counts as begun.
+- A form gives its ready time even while the title or the collection is blank, but not while the arrival is off the calendar.
 - Undo goes back a thousand changes. A reload ends its history. So does a change in another tab.
 
 ## Limits
@@ -106,7 +119,7 @@ These hold for every plan. Each group ends with where its proofs stop.
 
 ## The code
 
-In site/src, rules/ has the plain functions and their claims, state/ has what the page remembers, and views/ and forms/ draw it. Begin with rules/push.stet and rules/hazards.stet.
+In site/src, rules/ has the plain functions and their claims, state/ has what the page remembers, and views/ and forms/ draw it. Begin with rules/push.stet, rules/hazards.stet and rules/fitting.stet.
 
 It uses Stet's look, icons, dialogs, menus, tooltips, shortcuts and extra/undo. extra/sortable reorders a painting's steps, and its `dragging` follows the pointer on the calendar, where a block has a time and not a place in a list. These parts were left:
 
