@@ -10,6 +10,10 @@ It's written in Stet, whose pages are experimental, and has only been tried in C
     stet prove          # proves the claims
     stet release        # writes the site to site/dist
 
+## Open question
+
+- **Should she be able to take off the rest of a day on which she has already worked?** For now, Save refuses a day off on which handwork has begun, today or in the past, and names the step. New hours never move begun work, and handwork is never on a day off, so nothing else keeps both rules. She can begin her days off tomorrow, or first move a step that didn't really happen.
+
 ## Using it
 
 A first visit has six invented paintings, and three clashes to sort out.
@@ -19,7 +23,7 @@ A first visit has six invented paintings, and three clashes to sort out.
 - **A step in her hand** is put down where it is if she picks up another, opens a form or chooses "Download a copy". Undo puts it back.
 - **Each clash** has a sentence, and a button that settles it by a change of room or time, or else by a fit. There's none if both its steps have begun, or no fit or promise can be found.
 - **Point at the calendar** to see what's in the two rooms at that moment.
-- **Double-click a step,** or click a painting's name, to change it. The + beside a name adds a step, Hours sets the working week, and the ⋯ menu downloads a copy or empties the studio.
+- **Double-click a step,** or click a painting's name, to change it. The + beside a name adds a step, Hours sets the working week and her days off, and the ⋯ menu downloads a copy or empties the studio.
 - **A painting's form lists its steps,** with the starts that Save would give them. Show saves the form and goes to that step, however far off it is. If Save would refuse the form, it stays open.
 - **If the saved plan can't be read,** the page shows the sample, and offers to download the plan exactly as it was stored. So does the ⋯ menu, for as long as the browser keeps it. If that has happened more than once, the menu has an item for each.
 
@@ -32,6 +36,13 @@ A first visit has six invented paintings, and three clashes to sort out.
 - **A clash with no other button** offers a fit for each painting whose step in it hasn't begun, and a lateness offers one even if it has. It reads Refit if it's in time. Otherwise it reads Promise, and moves the collection too. A lateness then says if a fit around only the others' begun steps would be in time.
 - **After a fit,** the strip says when the painting will be ready, and how many steps moved. One undo puts everything back.
 - **An arrival** is optional, and no step starts before it. A later one pushes the steps just as far as needed, even begun ones. An earlier or cleared one moves nothing.
+
+## Days off
+
+- **The Hours form lists them** in date order, below the week. Add takes a first day and an optional last day, and includes both. Stretches that overlap or touch become one. Nothing changes until Save, which also takes dates that she didn't add. Both refuse a last day that's before the first, or that has no first.
+- **A day off is like a Sunday that she doesn't work.** Its handwork is pushed just as far as needed, with that painting's later steps. Collections and arrivals stay. A new week and new days off in one Save are one change, with one push and one undo.
+- **Removing one** gives that day its usual hours, and pulls nothing back.
+- **A day off stays off until she removes it,** even once it's past. It outlasts a new week, "Empty the studio" and "Bring back the sample", which is laid out on the days that are left. An opened copy is a whole plan, and has its own days off. One from before there were any has none.
 
 ## Its rules
 
@@ -103,7 +114,7 @@ These hold for every plan. Each group ends with where its proofs stop.
 - A painting dries where it was worked on, and takes up no place between steps. Dust and damp last only as long as the handwork.
 - A step may be put down in a clash. It can't be put into the wait before it, and moving it earlier pulls nothing along.
 - The calendar shows four weeks at a time, and lights the safe places in those. If a clashing step has none there, the page names the nearest elsewhere. The past is never lit, and a clash that's over isn't listed, but a step may be put there to record what happened.
-- She has one working week, with no holidays. If today keeps its old hours for work that has begun, it keeps them all day.
+- She has one working week, and a day off is a whole day. If today keeps its old hours for work that has begun, it keeps them all day. Taking or removing other days off doesn't end that.
 - The passing half hour counts as begun from its first minute, for new work and new hours too. The line on the calendar marks its start.
 - A day off is headed by its weekday alone, with no date or year. The strip forgets its last sentence at New Year.
 - A fit that changes nothing still gives its ready time in the strip. After "Fit it in", the steps that moved are counted from the calendar that she saw, so they include any that a new arrival or order moved.
