@@ -1,4 +1,5 @@
 // What the tests of the rules share.
+import ./days_off { DaysOff, Stretch }
 import ./hours { Hours, Shift }
 import ./paintings { Painting }
 import ./plan { Plan }
@@ -15,6 +16,16 @@ pub const saturday = monday + 5
 pub const next_monday = monday + 7
 
 pub fn at(day: Int, hour: Int, minute: Int = 0) -> Slot { day * 48 + hour * 2 + minute / 30 }
+
+// Each pair is a first and a last date in March 2027.
+pub fn off_in_march(dates: [(Int, Int)]) -> DaysOff {
+  var days_off = DaysOff()
+  for (first, last) in dates {
+    days_off.add(Stretch { first: monday + first - 1, last: monday + last - 1 })
+  }
+
+  days_off
+}
 
 pub fn harbor(steps: List<Step>, collection: Slot = at(monday + 21, 12)) -> Painting {
   Painting { title: "Harbor", nickname: "the harbor scene", picture: :harbor, collection, steps }
@@ -45,19 +56,28 @@ pub data DrawnStep {
   is_tacky: Bool,
 }
 
+pub data DrawnDaysOff { stretches: [(Notches, Notches)?; 2] }
+
+pub fn DrawnDaysOff.days_off(self) -> DaysOff {
+  off_in_march(
+    @stretches.filter_map(drawn => drawn.map(((day, extra)) => (day + 1, day + 1 + extra / 2)))
+  )
+}
+
 // A crowded studio of three paintings, for a test to generate.
 pub data DrawnStudio {
   steps: [DrawnStep; 6],
   collections: [Notches; 3],
   arrivals: [Notches?; 3],
   has_odd_hours: Bool,
+  days_off: DrawnDaysOff,
   elapsed: Notches,
 }
 
 pub fn DrawnStudio.now(self) -> Slot { at(monday, 9) + @elapsed * 5 }
 
 pub fn DrawnStudio.plan(self) -> Plan {
-  var hours = Hours.nine_to_five()
+  var hours = Hours { ..Hours.nine_to_five(), days_off: @days_off.days_off() }
   if @has_odd_hours {
     hours.shifts[1] = Shift { is_worked: true, opens: 40, closes: 48 }
     hours.shifts[2] = Shift { is_worked: true, opens: 0, closes: 5 }

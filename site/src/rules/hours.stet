@@ -1,5 +1,6 @@
-// The conservator's working week, and where a piece of handwork fits into it.
+// The conservator's working week and days off, and where a piece of handwork fits among them.
 import json { Json }
+import ./days_off { DaysOff }
 import ./slots { Day, Slot, TimeOfDay }
 import ./steps { Work }
 
@@ -12,6 +13,7 @@ pub data Hours {
   shifts: List<Shift>,
   // Days that she worked before her week changed, with the shift that each had.
   kept: Map<Day, Shift> = Map(),
+  days_off: DaysOff = DaysOff(),
 } where shifts.size == 7
 
 pub Hours is Json
@@ -20,13 +22,34 @@ pub fn Hours.nine_to_five() -> Hours {
   Hours { shifts: List.filled_by(7, day => Shift { is_worked: day < 5, opens: 18, closes: 34 }) }
 }
 
+pub fn Shift.fits(self, begins: TimeOfDay, length: Work) -> Bool {
+  @is_worked and @opens <= begins and begins + length <= @closes
+}
+
 pub fn Hours.shift_on(self, day: Int) -> Shift {
+  // A day off is off whatever her week is, and changes no other day.
+  claim if @days_off.has(day) { not result.is_worked } else { result == @usual_shift_on(day) }
+
+  usual = @usual_shift_on(day)
+  if @days_off.has(day) { Shift { ..usual, is_worked: false } } else { usual }
+}
+
+// The shift that a day has unless she takes it off.
+pub fn Hours.usual_shift_on(self, day: Int) -> Shift {
   if Day.of(day) is some(known) and @kept.get(known) is some(shift) { return shift }
   @shifts[slots.weekday_of(day)]
 }
 
 // The slot from which every week is like the last.
-pub fn Hours.regular_from(self) -> Int {
+pub spec fn Hours.regular_from(self) -> Int {
+  max(
+    @kept_until(),
+    if @days_off.stretches.last() is some(last) { (last.last + 1) * slots.per_day } else { 0 },
+  )
+}
+
+// The end of the last day that has kept an old shift.
+pub fn Hours.kept_until(self) -> Int {
   claim result >= 0 and every day, _ in @kept { (day + 1) * slots.per_day <= result }
   claim result == 0 or any day, _ in @kept { (day + 1) * slots.per_day == result }
 
@@ -59,13 +82,14 @@ pub fn Hours.fits(self, start: Slot, length: Work) -> Bool {
     result == (@is_working(start) and @is_working(start + length - 1))
   }
 
-  shift = @shift_on(slots.day_of(start))
-  begins = slots.time_of(start)
-  shift.is_worked and shift.opens <= begins and begins + length <= shift.closes
+  @shift_on(slots.day_of(start)).fits(slots.time_of(start), length)
 }
 
-// The first start from `from` on at which the handwork fits. The search gives up after one
-// regular week.
+fn Hours.usually_fits(self, start: Slot, length: Work) -> Bool {
+  @usual_shift_on(slots.day_of(start)).fits(slots.time_of(start), length)
+}
+
+// The first start from `from` on at which the handwork fits.
 pub fn Hours.next_start(self, from: Int, length: Work) -> Slot? {
   claim if result is some(start) {
     start >= from and @fits(start, length) and every sooner: Slot {
@@ -75,24 +99,41 @@ pub fn Hours.next_start(self, from: Int, length: Work) -> Slot? {
 
   claim if result is none {
     every start: Slot {
-      if from <= start < from + slots.per_week { not @fits(start, length) }
-    }
-  }
-
-  // Giving up then misses nothing.
-  claim if result is none and from >= 0 {
-    every start: Slot {
       if start >= from { not @fits(start, length) }
     }
   }
 
-  regular = max(from, @regular_from())
+  // A stretch of days off is crossed in one hop, however long it is.
+  var earliest = from
+  loop {
+    start = try @next_usual_start(earliest, length)
+    away = @days_off.stretches.first_where(it => it.has(slots.day_of(start))) else return start
+    earliest = (away.last + 1) * slots.per_day
+  }
+}
+
+// The same, as if she had no days off. The search gives up after one regular week.
+fn Hours.next_usual_start(self, from: Int, length: Work) -> Slot? {
+  claim if result is some(start) {
+    start >= from and @usually_fits(start, length) and every sooner: Slot {
+      if from <= sooner < start { not @usually_fits(sooner, length) }
+    }
+  }
+
+  // Giving up then misses nothing.
+  claim if result is none {
+    every start: Slot {
+      if start >= from { not @usually_fits(start, length) }
+    }
+  }
+
+  regular = max(from, @kept_until())
   for slot in from..regular + slots.per_week {
-    if Slot.of(slot) is some(start) and @fits(start, length) { return start }
+    if Slot.of(slot) is some(start) and @usually_fits(start, length) { return start }
   }
 
   prove every start: Slot {
-    if 0 <= from <= start { not @fits(start, length) }
+    if from <= start { not @usually_fits(start, length) }
   } by {
     if start >= regular {
       weeks_are_alike(self, start, regular + (start - regular) % slots.per_week, length)
@@ -103,8 +144,8 @@ pub fn Hours.next_start(self, from: Int, length: Work) -> Slot? {
 }
 
 proof fn weeks_are_alike(hours: Hours, one: Slot, other: Slot, length: Work) {
-  require (one - other) % slots.per_week == 0 and min(one, other) >= hours.regular_from()
-  claim hours.fits(one, length) == hours.fits(other, length)
+  require (one - other) % slots.per_week == 0 and min(one, other) >= hours.kept_until()
+  claim hours.usually_fits(one, length) == hours.usually_fits(other, length)
 }
 
 // Handwork that's no longer than her longest day fits somewhere in every regular week.

@@ -1,4 +1,5 @@
-import ./fixtures { at, friday, monday, next_monday, saturday, tuesday }
+import ./days_off { Stretch }
+import ./fixtures { at, friday, monday, next_monday, off_in_march, saturday, tuesday }
 
 const usual = Hours.nine_to_five()
 
@@ -26,4 +27,26 @@ test "with one working day, a missed start waits almost a week" {
 test "nothing fits if it's longer than every day, or past the end of the calendar" {
   expect usual.next_start(at(monday, 9), 17) is none
   expect usual.next_start(slots.last_slot, 1) is none
+}
+
+test "a day off isn't worked, even if it has kept an old shift" {
+  var hours = Hours { ..usual, days_off: off_in_march([(2, 2)]) }
+  hours.kept[tuesday] = usual.shifts[1]
+  expect [monday, tuesday, tuesday + 1].map(day => hours.is_working(at(day, 9)))
+    == [true, false, true]
+  expect hours.next_start(at(monday, 16), 4) == at(tuesday + 1, 9)
+}
+
+test "handwork waits out days off, however many weeks they take" {
+  fortnights = Hours { ..usual, days_off: off_in_march([(1, 12), (15, 26)]) }
+  expect fortnights.next_start(at(monday, 9), 4) == at(monday + 28, 9)
+  expect fortnights.next_start(at(monday, 9), 17) is none
+
+  // The calendar's last day is a Tuesday.
+  last_day = slots.day_of(slots.last_slot)
+  var retired = copy usual
+  retired.days_off.add(Stretch { first: monday, last: last_day - 1 })
+  expect retired.next_start(at(monday, 9), 4) == at(last_day, 9)
+  retired.days_off.add(Stretch { first: last_day, last: last_day })
+  expect retired.next_start(at(monday, 9), 4) is none
 }

@@ -1,5 +1,5 @@
 import ./fixtures {
-  DrawnStudio, at, harbor, monday, plan_of, portrait, thursday, tuesday, wednesday,
+  DrawnStudio, at, harbor, monday, off_in_march, plan_of, portrait, thursday, tuesday, wednesday,
 }
 
 const gluing = Step { name: "Gluing", start: at(monday, 9), work: 4, wait: 48 }
@@ -129,5 +129,19 @@ test "a saved plan keeps its arrivals, and is refused if a step comes before one
   saved = json.encode(plan)
   expect json.try_decode<Plan>(saved) == plan
   edited = saved.replace("\"arrival\":{gluing.start}", "\"arrival\":{gluing.start + 1}")
+  expect json.try_decode<Plan>(edited) is none
+}
+
+test "a plan that was saved before there were days off has none" {
+  saved = json.encode(two_paintings()).replace(`,"days_off":{"stretches":[]}`, "")
+  expect not saved.contains("days_off") and json.try_decode<Plan>(saved) == two_paintings()
+}
+
+test "a saved plan keeps its days off, and is refused if it has handwork on one" {
+  var plan = two_paintings()
+  plan.set_hours(Hours { ..plan.hours, days_off: off_in_march([(3, 4)]) })
+  saved = json.encode(plan)
+  expect json.try_decode<Plan>(saved) == plan
+  edited = saved.replace("\"first\":{wednesday}", "\"first\":{tuesday}")
   expect json.try_decode<Plan>(edited) is none
 }

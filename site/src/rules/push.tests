@@ -1,4 +1,4 @@
-import ./fixtures { at, friday, monday, next_monday, thursday, tuesday, wednesday }
+import ./fixtures { DrawnDaysOff, at, friday, monday, next_monday, thursday, tuesday, wednesday }
 
 const usual = Hours.nine_to_five()
 
@@ -56,7 +56,9 @@ fn is_in_usual_hours(slot: Int) -> Bool { (slot / 48 - monday) % 7 < 5 and 18 <=
 test "settling agrees with nudging each step half an hour at a time" (
   drawn: List<(InMonth, Sitting, InMonth)>,
   arrives: InMonth?,
+  away: DrawnDaysOff,
 ) {
+  days_off = away.days_off()
   arrival = arrives.map(offset => Slot(at(monday, 0) + offset))
   steps = drawn.map(((offset, work, wait)) => Step {
     name: "",
@@ -68,10 +70,14 @@ test "settling agrees with nudging each step half an hour at a time" (
   var expected = List<Step>(), dry: Int = arrival else 0
   for step in steps {
     var start = max(step.start, dry)
-    while not (is_in_usual_hours(start) and is_in_usual_hours(start + step.work - 1)) { start += 1 }
+    while not (is_in_usual_hours(start) and is_in_usual_hours(start + step.work - 1))
+        or days_off.stretches.any(it => it.first * 48 <= start < it.last * 48 + 48) {
+      start += 1
+    }
+
     expected.push(Step { ..step, start })
     dry = start + step.work + step.wait
   }
 
-  expect settle(steps, arrival, usual) == expected
+  expect settle(steps, arrival, Hours { ..usual, days_off }) == expected
 }
