@@ -35,12 +35,14 @@ pub fn other_year(day: Int, today: Int) -> Int? {
   if year == slots.date_of(today).year { none } else { year }
 }
 
-// Such as "Tue Mar 2, 9 am" or "Sun Mar 5, 2028, 2 pm".
-pub fn moment(slot: Int, today: Int) -> Text {
-  day = slots.day_of(slot)
+// Such as "Tue Mar 2" or "Sun Mar 5, 2028".
+fn date(day: Int, today: Int) -> Text {
   year = if other_year(day, today) is some(other) { ", {other}" } else { "" }
-  "{weekday(day)} {month_and_day(day)}{year}, {time(slot)}"
+  "{weekday(day)} {month_and_day(day)}{year}"
 }
+
+// Such as "Tue Mar 2, 9 am" or "Sun Mar 5, 2028, 2 pm".
+pub fn moment(slot: Int, today: Int) -> Text { "{date(slots.day_of(slot), today)}, {time(slot)}" }
 
 pub fn period(span: Span, today: Int) -> Text {
   is_one_day = slots.day_of(span.from) == slots.day_of(span.to - 1)
@@ -172,6 +174,11 @@ pub fn no_room(refusal: NoRoom, week: Hours) -> Text {
   } else {
     "{name} would run off the end of the calendar."
   }
+}
+
+pub fn already_begun(plan: Plan, ref: StepRef, today: Int) -> Text {
+  day = date(slots.day_of(plan.step(ref).start), today)
+  "{job(plan, ref)} has already begun on {day}, so that can’t be a day off."
 }
 
 pub fn capitalized(text: Str) -> Text {

@@ -1,5 +1,7 @@
 import locale
 import ../rules/hours { Hours, Shift }
+import ../rules/plan { AlreadyBegun }
+import ../rules/push { NoRoom }
 import ../rules/slots { TimeOfDay }
 import ../state/clock
 import ../state/editing
@@ -31,8 +33,12 @@ pub view EditHours() {
 
     hours = Hours { shifts: @days.map(day => day.shift()) }
     var changed = copy studio.plan
-    changed.set_week(hours.shifts, clock.now) catch refusal {
-      @problem = wording.no_room(refusal, hours)
+    changed.set_week(hours.shifts, studio.plan.hours.days_off, clock.now) catch refusal {
+      @problem = match refusal {
+        NoRoom(no_room) => wording.no_room(no_room, hours)
+        AlreadyBegun(begun) => wording.already_begun(changed, begun.ref, clock.today)
+      }
+
       return
     }
 

@@ -1,5 +1,6 @@
 // The whole calendar, and every way to change it. A change that fails leaves it as it was.
 import json { Json }
+import ./days_off { DaysOff }
 import ./hours { Hours, Shift }
 import ./paintings { Painting }
 import ./push
@@ -13,6 +14,9 @@ pub Plan is Json
 
 // The position of a painting in the plan, and of a step in that painting.
 pub data StepRef { painting: Size, step: Size }
+
+// This step has begun, on a day that she asked to take off.
+pub data AlreadyBegun { ref: StepRef }
 
 pub fn Plan.new(hours: Hours) -> Plan { Plan { hours, paintings: [] } }
 
@@ -94,28 +98,44 @@ pub fn Plan.remove_painting(edit self, index: Size) {
   _ = @paintings.remove(index)
 }
 
-// Gives her a new shift for each day of the week, and pushes only work that's still to come.
-pub fn Plan.set_week(edit self, shifts: List<Shift>, now: Slot) {
+// Gives her a new shift for each day of the week, and these days off, and pushes only work that's
+// still to come. Changing one and then the other could push a step further than both together need.
+pub fn Plan.set_week(edit self, shifts: List<Shift>, days_off: DaysOff, now: Slot) {
   require shifts.size == 7
   claim keeps_begun_work(old self, self, now)
   claim every day: Day {
-    if succeeds and day > slots.day_of(now) {
+    if succeeds and day > slots.day_of(now) and not days_off.has(day) {
       @hours.shift_on(day) == shifts[slots.weekday_of(day)]
     }
   }
 
-  spec hours = (old self).hours_with(shifts, now)
+  claim if succeeds { @hours.days_off == days_off }
+
+  spec hours = (old self).hours_with(shifts, days_off, now)
   spec were = old @paintings
+  spec is_too_late = any ref: StepRef {
+    (old self).has(ref)
+      and (old self).step(ref).start <= now
+      and days_off.has(slots.day_of((old self).step(ref).start))
+  }
+
   claim succeeds
-    == every painting in were { push.has_room(painting.steps, painting.arrival, hours) }
+    == (not is_too_late
+      and every painting in were { push.has_room(painting.steps, painting.arrival, hours) })
   claim if fails { self == old self } else { @hours == hours }
   claim if succeeds {
     @paintings.size == were.size
       and every i in 0..were.size { is_settled(were[i], @paintings[i], hours) }
   }
 
+  // Begun work can't be moved, and a day off can't keep its hours for it.
+  for ref in @refs() {
+    start = @step(ref).start
+    if start <= now and days_off.has(slots.day_of(start)) { fail AlreadyBegun { ref } }
+  }
+
   spec before = self
-  @set_hours(@hours_with(shifts, now))
+  @set_hours(@hours_with(shifts, days_off, now))
   prove every ref: StepRef {
     if before.has(ref) and before.step(ref).start <= now { @step(ref) == before.step(ref) }
   } by {
@@ -137,25 +157,38 @@ pub fn Plan.set_week(edit self, shifts: List<Shift>, now: Slot) {
   }
 }
 
-// A new week, with the old shift kept on just those days where begun work wouldn't fit it.
-pub fn Plan.hours_with(self, shifts: List<Shift>, now: Slot) -> Hours {
+// A new week, with the old shift kept on just those days where begun work wouldn't fit it. If only
+// her days off change, a day that has kept its shift goes on keeping it, unless she takes it off.
+pub fn Plan.hours_with(self, shifts: List<Shift>, days_off: DaysOff, now: Slot) -> Hours {
   require shifts.size == 7
-  claim result.shifts == shifts
+  claim result.shifts == shifts and result.days_off == days_off
+  spec is_carried_over = shifts == @hours.shifts and days_off != @hours.days_off
   claim every day, shift in result.kept {
-    shift == @hours.shift_on(day) and any ref: StepRef {
-      @has(ref)
-        and slots.day_of(@step(ref).start) == day
-        and @step(ref).start <= now
-        and not Hours { shifts }.fits(@step(ref).start, @step(ref).work)
-    }
+    shift == @hours.usual_shift_on(day)
+      and day <= slots.day_of(now)
+      and ((is_carried_over and @hours.kept.has(day) and not days_off.has(day))
+        or any ref: StepRef {
+          @has(ref)
+            and slots.day_of(@step(ref).start) == day
+            and @step(ref).start <= now
+            and not Hours { shifts }.fits(@step(ref).start, @step(ref).work)
+        })
   }
 
   claim every ref: StepRef {
-    if @has(ref) and @step(ref).start <= now { result.fits(@step(ref).start, @step(ref).work) }
+    if @has(ref) and @step(ref).start <= now and not days_off.has(slots.day_of(@step(ref).start)) {
+      result.fits(@step(ref).start, @step(ref).work)
+    }
   }
 
   week = Hours { shifts }
   var kept = Map<Day, Shift>()
+  if shifts == @hours.shifts and days_off != @hours.days_off {
+    for day, shift in @hours.kept {
+      if day <= slots.day_of(now) and not days_off.has(day) { kept[day] = shift }
+    }
+  }
+
   for ref in @refs() {
     step = @step(ref)
     day = slots.day_of(step.start)
@@ -164,7 +197,7 @@ pub fn Plan.hours_with(self, shifts: List<Shift>, now: Slot) -> Hours {
     }
   }
 
-  Hours { shifts, kept }
+  Hours { shifts, kept, days_off }
 }
 
 // Handwork that the new hours leave out is pushed to the next time that it fits.
