@@ -2,6 +2,7 @@
 import locale
 import unicode
 import ./rules/clashes { Clash }
+import ./rules/days_off { Stretch }
 import ./rules/hazards { Hazard }
 import ./rules/hours { Hours }
 import ./rules/paintings { Painting }
@@ -43,6 +44,12 @@ fn date(day: Int, today: Int) -> Text {
 
 // Such as "Tue Mar 2, 9 am" or "Sun Mar 5, 2028, 2 pm".
 pub fn moment(slot: Int, today: Int) -> Text { "{date(slots.day_of(slot), today)}, {time(slot)}" }
+
+// Such as "Thu Mar 11" or "Mon Mar 15 to Fri Mar 26".
+pub fn dates(stretch: Stretch, today: Int) -> Text {
+  first = date(stretch.first, today)
+  if stretch.last == stretch.first { first } else { "{first} to {date(stretch.last, today)}" }
+}
 
 pub fn period(span: Span, today: Int) -> Text {
   is_one_day = slots.day_of(span.from) == slots.day_of(span.to - 1)

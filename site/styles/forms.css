@@ -69,3 +69,13 @@ dialog:has(#editor) {
   select { min-width: 0 }
   .day-off select { opacity: .45 }
 }
+
+#days-off {
+  outline: none;
+
+  legend { font: 600 1.15rem var(--font-heading) }
+  .dates { display: grid; grid-template-columns: repeat(2, minmax(0, 1fr)) auto; align-items: end; gap: 8px }
+  > small { color: var(--faint-ink) }
+  ul { margin: 0; padding: 0 }
+  li { display: flex; align-items: center; justify-content: space-between; gap: 8px; padding: 5px 0; border-top: 1px solid var(--rule) }
+}

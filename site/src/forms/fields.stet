@@ -13,6 +13,12 @@ pub view TimeSelect(
   </select>
 }
 
+pub view DateField(label: Str, edit date: Date?, is_required: Bool = false) {
+  <label>
+    {label} <input type="date" required={is_required} min="2000-01-01" max="2199-12-31" value={edit @date}/>
+  </label>
+}
+
 pub view MomentFields(
   label: Str,
   edit date: Date?,
@@ -21,15 +27,7 @@ pub view MomentFields(
   is_required: Bool = true,
 ) {
   <div class="two">
-    <label>
-      {label} <input
-        type="date"
-        required={is_required}
-        min="2000-01-01"
-        max="2199-12-31"
-        value={edit @date}
-      />
-    </label>
+    <DateField label={label} date={edit @date} is_required={is_required}/>
     <label>"At" <TimeSelect label={time_label} time={edit @time}/></label>
   </div>
 }

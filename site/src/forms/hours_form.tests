@@ -1,6 +1,9 @@
-import test_tabs { BrowserTab, open_tab, role, wait }
-import ../helpers { clash_sentences, drawn_at, dust_clash, handwork_of, ledge_says, open_with }
-import ../rules/fixtures { at, friday, harbor, monday, plan_of, portrait }
+import test_tabs { BrowserTab, css, open_tab, role, wait }
+import ../helpers {
+  clash_sentences, drawn_at, dust_clash, handwork_of, ledge_says, open_with, saved_plan,
+}
+import ../rules/fixtures { at, friday, harbor, monday, off_in_march, plan_of, portrait }
+import ../rules/sample
 import ../rules/steps { Step }
 import ../rules/treatments { Treatment }
 
@@ -76,4 +79,141 @@ test "a long sitting that's over doesn't stop her from working shorter days" {
   for target in ["Tuesday", "Wednesday", "Thursday", "Friday", "Save"] { tab.click(target) }
   expect not tab.is_visible("Save")
   expect ledge_says(tab) == "Your hours are changed, and nothing had to move."
+}
+
+fn fill_in(tab: BrowserTab, first: Str, last: Str = "") {
+  tab.type("First day", first)
+  tab.type("Last day", last)
+}
+
+fn add_days_off(tab: BrowserTab, first: Str, last: Str = "") {
+  fill_in(tab, first, last: last)
+  tab.click("Add")
+}
+
+fn without_march_11() -> BrowserTab {
+  tab = editing_hours()
+  add_days_off(tab, "2027-03-11")
+  tab.click("Save")
+  tab
+}
+
+fn listed(tab: BrowserTab) -> List<Text> { tab.texts(css("#days-off li span")) }
+
+// A day that she doesn't work is headed by its weekday alone.
+fn heading(tab: BrowserTab, date_in_march: Int) -> Text {
+  tab.texts(css(".day"))[date_in_march - 1]
+}
+
+test "a day off pushes its handwork, lets drying carry on, and is one undo" {
+  tab = without_march_11()
+  expect ledge_says(tab) == "Your hours are changed, and 1 step moved to fit them."
+  expect handwork_of(tab, 3)[2] == "Fri Mar 12, 9 am to 1 pm"
+  expect tab.attribute(css("#step-1-3"), "data-tip")?.ends_with("Dry by Thu Mar 11, 4 pm") == true
+  expect clash_sentences(tab)[3..]
+    == ["Lining the orchard needs your hands while you’re still varnishing the still life."]
+  expect tab.is_visible("Fri Mar 12, 9 am to 11 am")
+  expect heading(tab, 11) == "Thu" and tab.count(css(".day.off")) == 9
+  expect drawn_at(tab, ".block:has(#step-3-2)") == (8 * 224 + 3 * 48 + 18, 96)
+  tab.click("Undo")
+  expect saved_plan(tab) == sample.studio(monday) and tab.is_disabled("Undo")
+  expect heading(tab, 11) == "Thu Mar 11"
+}
+
+test "stretches that touch are listed as one, and move only the steps in them" {
+  tab = editing_hours()
+  add_days_off(tab, "2027-03-15", last: "2027-03-21")
+  add_days_off(tab, "2027-03-22", last: "2027-03-26")
+  expect listed(tab) == ["Mon Mar 15 to Fri Mar 26"] and tab.stored(:local, "plan") is none
+  tab.click("Save")
+  var expected = copy sample.studio(monday).paintings
+  expected[3].steps[3].start = at(monday + 28, 9)
+  expected[5].steps[3].start = at(monday + 28, 9)
+  expected[5].steps[4].start = at(monday + 29, 9)
+  expect saved_plan(tab).paintings == expected
+  expect ledge_says(tab) == "Your hours are changed, and 3 steps moved to fit them."
+  expect clash_sentences(tab)[3..] == [
+    "The orchard won’t be ready until 11 days 23 hours after its owner comes for it.",
+    "The fox won’t be ready until 9 days 1 hour after its owner comes for it.",
+    "Consolidating the fox needs your hands while you’re still varnishing the orchard.",
+  ]
+}
+
+test "days off are listed in date order, and Remove takes out just its own" {
+  tab = editing_hours()
+  expect listed(tab) == []
+  add_days_off(tab, "2027-12-27", last: "2028-01-03")
+  add_days_off(tab, "2027-03-11", last: "2027-03-11")
+  add_days_off(tab, "2027-04-02")
+  expect listed(tab) == ["Thu Mar 11", "Fri Apr 2", "Mon Dec 27 to Mon Jan 3, 2028"]
+  expect tab.value("First day") == ""
+  tab.click("Remove Fri Apr 2")
+  expect tab.is_focused(css("#days-off"))
+  for target in ["Save", "Hours"] { tab.click(target) }
+  expect listed(tab) == ["Thu Mar 11", "Mon Dec 27 to Mon Jan 3, 2028"]
+}
+
+test "dates that make no stretch are refused by Add and by Save, and Cancel changes nothing" {
+  set_time_limit(120s)
+  (first, reason) = each(
+    ("2027-03-12", "The last day off can’t be before the first."),
+    ("", "Days off need a first day."),
+  )
+  tab = editing_hours()
+  fill_in(tab, first, last: "2027-03-10")
+  tab.click(each("Add", "Save"))
+  expect tab.texts(role(:alert)) == [reason] and listed(tab) == []
+  add_days_off(tab, "2027-03-11")
+  expect tab.count(role(:alert)) == 0 and listed(tab) == ["Thu Mar 11"]
+  tab.click("Cancel")
+  expect tab.stored(:local, "plan") is none and tab.is_disabled("Undo")
+  tab.click("Hours")
+  expect listed(tab) == []
+}
+
+test "a last day that's off the calendar isn't taken for a blank one" {
+  tab = editing_hours()
+  fill_in(tab, "2027-03-11", last: "2200-01-01")
+  tab.click(each("Add", "Save"))
+  expect listed(tab) == [] and tab.is_visible("Save") and tab.stored(:local, "plan") is none
+}
+
+test "days off that can't be taken are refused with a reason, and so is the week beside them" {
+  (first, last, reason) = each(
+    (
+      "2027-02-27",
+      "2027-03-05",
+      "Cleaning the harbor scene has already begun on Mon Mar 1, so that can’t be a day off.",
+    ),
+    ("2027-03-16", "2199-12-31", "Varnishing would run off the end of the calendar."),
+  )
+  tab = open_tab("/")
+  wait(1h)
+  for target in ["Hours", "Saturday"] { tab.click(target) }
+  fill_in(tab, first, last: last)
+  tab.click("Save")
+  expect tab.texts(role(:alert)) == [reason] and listed(tab) == []
+  expect tab.stored(:local, "plan") is none
+}
+
+test "a Saturday off stays off when she begins to work on Saturdays" {
+  tab = editing_hours()
+  add_days_off(tab, "2027-03-06")
+  tab.click("Save")
+  expect ledge_says(tab) == "Your hours are changed, and nothing had to move."
+  tab.click("Hours")
+  expect listed(tab) == ["Sat Mar 6"]
+  for target in ["Saturday", "Save"] { tab.click(target) }
+  expect heading(tab, 6) == "Sat" and heading(tab, 13) == "Sat Mar 13"
+  expect saved_plan(tab).hours.days_off == off_in_march([(6, 6)])
+}
+
+test "a stretch that's added comes into sight, even in a short window or on a phone" {
+  tab = editing_hours()
+  (width, height) = each((1280, 600), (360, 640))
+  tab.resize(width, height)
+  for date in ["2027-03-11", "2027-04-02", "2027-05-03"] { add_days_off(tab, date) }
+  row = tab.bounding_box("Remove Mon May 3")
+  expect row.y + row.height <= tab.bounding_box(css("#editor footer")).y
+  expect not tab.overflows_horizontally(css("dialog.editor"))
 }
