@@ -36,6 +36,14 @@ pub fn retype_start(tab: BrowserTab, step: Str, date: Str) {
   tab.click("Save")
 }
 
+// Fills in the dates and saves, without pressing Add.
+pub fn take_off(tab: BrowserTab, first: Str, last: Str = "") {
+  tab.click("Hours")
+  tab.type("First day", first)
+  tab.type("Last day", last)
+  tab.click("Save")
+}
+
 pub fn clash_sentences(tab: BrowserTab) -> List<Text> { tab.texts(css(".clashes li p")) }
 
 // The clash list's buttons, and what's said under them.

@@ -1,6 +1,6 @@
 import test_tabs { BrowserTab, css, open_tab, role, wait }
 import ../helpers {
-  clash_sentences, drawn_at, dust_clash, handwork_of, ledge_says, open_with, saved_plan,
+  clash_sentences, drawn_at, dust_clash, handwork_of, ledge_says, open_with, saved_plan, take_off,
 }
 import ../rules/fixtures { at, friday, harbor, monday, off_in_march, plan_of, portrait }
 import ../rules/sample
@@ -91,13 +91,6 @@ fn add_days_off(tab: BrowserTab, first: Str, last: Str = "") {
   tab.click("Add")
 }
 
-fn without_march_11() -> BrowserTab {
-  tab = editing_hours()
-  add_days_off(tab, "2027-03-11")
-  tab.click("Save")
-  tab
-}
-
 fn listed(tab: BrowserTab) -> List<Text> { tab.texts(css("#days-off li span")) }
 
 // A day that she doesn't work is headed by its weekday alone.
@@ -106,7 +99,9 @@ fn heading(tab: BrowserTab, date_in_march: Int) -> Text {
 }
 
 test "a day off pushes its handwork, lets drying carry on, and is one undo" {
-  tab = without_march_11()
+  tab = editing_hours()
+  add_days_off(tab, "2027-03-11")
+  tab.click("Save")
   expect ledge_says(tab) == "Your hours are changed, and 1 step moved to fit them."
   expect handwork_of(tab, 3)[2] == "Fri Mar 12, 9 am to 1 pm"
   expect tab.attribute(css("#step-1-3"), "data-tip")?.ends_with("Dry by Thu Mar 11, 4 pm") == true
@@ -216,4 +211,25 @@ test "a stretch that's added comes into sight, even in a short window or on a ph
   row = tab.bounding_box("Remove Mon May 3")
   expect row.y + row.height <= tab.bounding_box(css("#editor footer")).y
   expect not tab.overflows_horizontally(css("dialog.editor"))
+}
+
+test "a day off outlasts a new week, a reload and a copy, and removing it pulls nothing back" {
+  tab = open_tab("/")
+  take_off(tab, "2027-03-11")
+  for target in ["Hours", "Saturday", "Save"] { tab.click(target) }
+  tab.reload()
+  expect heading(tab, 11) == "Thu" and heading(tab, 13) == "Sat Mar 13"
+  for target in ["More", "Download a copy"] { tab.click(target) }
+
+  laptop = open_tab("/", browser: "laptop")
+  laptop.add_file("copy.json", "application/json", tab.downloads()[0].body)
+  for target in ["More", "Open a copy…"] { laptop.click(target) }
+  laptop.type("A copy that you downloaded", "copy.json")
+  expect heading(laptop, 11) == "Thu"
+  for target in ["Hours", "Remove Thu Mar 11", "Save"] { laptop.click(target) }
+  expect heading(laptop, 11) == "Thu Mar 11"
+    and ledge_says(laptop) == "Your hours are changed, and nothing had to move."
+  expect saved_plan(laptop).hours.shift_on(monday + 10)
+    == Shift { is_worked: true, opens: 18, closes: 34 }
+  expect handwork_of(laptop, 3)[2] == "Fri Mar 12, 9 am to 1 pm"
 }

@@ -2,7 +2,7 @@ import json
 import test_tabs { BrowserTab, css, open_tab, role, wait }
 import ../helpers {
   clash_sentences, dust_clash, handwork_of, late_clash, ledge_says, open_with, retype_start,
-  saved_plan, saved_starts, table_clash,
+  saved_plan, saved_starts, take_off, table_clash,
 }
 import ../rules/fixtures { at, harbor, monday, plan_of, portrait }
 import ../rules/hours { Hours }
@@ -465,4 +465,13 @@ test "in a short window Save stays in sight, and a double click on Use saves not
   expect save.y + save.height <= 640.0 and not tab.overflows_horizontally(css("dialog"))
   tab.double_click("Use Mon Mar 13, 2028, 9 am")
   expect tab.value("Collection") == "2028-03-13" and tab.stored(:local, "plan") is none
+}
+
+test "a ready time may fall on a day off, but its promise waits until she's back" {
+  tab = open_tab("/")
+  take_off(tab, "2027-03-17", last: "2027-03-19")
+  expect saved_starts(tab, 5)[4] == at(monday + 21, 9)
+  describe_torn_peonies(tab)
+  expect forecast_of(tab)
+    == [ready_by("Wed Mar 17, 11 am"), "That’s 4 days 23 hours late.", "Use Mon Mar 22, 9 am"]
 }

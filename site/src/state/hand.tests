@@ -2,7 +2,7 @@ import json
 import test_tabs { BrowserTab, css, open_tab }
 import ../helpers {
   clash_sentences, drawn_at, dust_clash, handwork_of, late_clash, ledge_says, open_with, saved_plan,
-  table_clash,
+  table_clash, take_off,
 }
 import ../rules/fixtures { at, friday, monday, plan_of }
 import ../rules/sample
@@ -210,4 +210,17 @@ test "a place that's unsafe only for a pushed step says what that step runs into
   for _ in 0..19 { tab.press("right") }
   expect handwork_of(tab, 3)[..2] == ["Wed Mar 3, 1 pm to 2 pm", "Wed Mar 3, 2 pm to 4 pm"]
   expect ledge_says(tab) == table_clash
+}
+
+test "nothing is lit on a day off, and an arrow hops over it" {
+  tab = open_tab("/")
+  on_that_day = css(`.glow [aria-label^="Safe: Thu Mar 11"]`)
+  tab.click("Filling the fox")
+  expect tab.attribute(on_that_day, "aria-label") == "Safe: Thu Mar 11, 1 pm to 5 pm"
+  take_off(tab, "2027-03-11")
+  tab.click("Filling the fox")
+  expect tab.count(on_that_day) == 0 and tab.count(css(".glow")) > 0
+  for target in ["Put back", "Lining the orchard"] { tab.click(target) }
+  tab.press("left")
+  expect handwork_of(tab, 3)[2] == "Wed Mar 10, 1 pm to 5 pm"
 }
