@@ -1,10 +1,12 @@
 // The six paintings of a first visit. Their dates are counted in working days from today, and both
 // sides of each clash fall on one day, so there are the same three to sort out on any day of the
 // week.
+import ./days_off { DaysOff }
 import ./hours { Hours }
 import ./paintings { Painting, Picture }
 import ./plan { Plan }
 import ./slots { Slot }
+import ./steps { Step }
 import ./treatments { Treatment }
 
 // A number of working days from today, and an hour of that day.
@@ -74,16 +76,24 @@ const sketches: List<Sketch> = [
 ]
 
 pub fn studio(today: Int) -> Plan {
-  var plan = Plan(Hours.nine_to_five())
+  around(DaysOff(), today) else panic("the sample doesn't fit its hours")
+}
+
+// The sample with her own days off, or none if they leave too little of the calendar.
+pub fn around(days_off: DaysOff, today: Int) -> Plan? {
+  claim if result is some(plan) { plan.hours.days_off == days_off }
+
+  var plan = Plan(Hours { ..Hours.nine_to_five(), days_off })
   for sketch in sketches {
-    plan.add_painting(sketch.painting(today)) catch _ { panic("the sample doesn't fit its hours") }
+    plan.add_painting(try sketch.painting(plan.hours, today)) catch _ { return none }
   }
 
   plan
 }
 
-fn Sketch.painting(self, today: Int) -> Painting {
-  var steps = @steps.map(((treatment, when)) => treatment.step(slot_of(when, today)))
+fn Sketch.painting(self, hours: Hours, today: Int) -> Painting? {
+  var steps = List<Step>()
+  for (treatment, when) in @steps { steps.push(treatment.step(try slot_of(when, hours, today))) }
 
   // The portrait is to be sanded in the room where she varnishes, which is the first clash.
   if @picture == :portrait { steps[1].place = :back_easel }
@@ -91,13 +101,17 @@ fn Sketch.painting(self, today: Int) -> Painting {
     title: @title,
     nickname: @nickname,
     picture: @picture,
-    collection: slot_of(@collection, today),
+    collection: try slot_of(@collection, hours, today),
     steps,
   }
 }
 
-fn slot_of(when: When, today: Int) -> Slot {
+fn slot_of(when: When, hours: Hours, today: Int) -> Slot? {
   (working_days, hour) = when
-  weekdays = List.filled_by(28, i => today + i).filter(day => slots.weekday_of(day) < 5)
-  weekdays[working_days] * slots.per_day + hour * slots.per_hour
+  var day = today - 1
+  for _ in 0..=working_days {
+    day = slots.day_of(try hours.next_start((day + 1) * slots.per_day, 1))
+  }
+
+  day * slots.per_day + hour * slots.per_hour
 }

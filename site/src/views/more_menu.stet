@@ -26,9 +26,7 @@ pub view MoreMenu() {
     <MenuItem on.click={start_over(Plan(studio.plan.hours), "The studio is empty.")}>
       "Empty the studio"
     </MenuItem>
-    <MenuItem on.click={start_over(sample.studio(clock.today), "This is the sample studio.")}>
-      "Bring back the sample"
-    </MenuItem>
+    <MenuItem on.click={bring_back_sample()}>"Bring back the sample"</MenuItem>
     <MenuItem on.click={@shows_keys = true}>"Keyboard shortcuts"</MenuItem>
   </Menu>
   if @is_opening { <OpenCopy on.close={@is_opening = false}/> }
@@ -44,6 +42,15 @@ fn start_over(fresh: Plan, description: Str) {
   hand.put_down()
   studio.apply(fresh, "{description} Undo brings back what you had.")
   viewport.go_to_today()
+}
+
+fn bring_back_sample() {
+  fresh = sample.around(studio.plan.hours.days_off, clock.today) else {
+    studio.apply_and_report(hand.finish_move(), "Your days off leave no room for the sample.")
+    return
+  }
+
+  start_over(fresh, "This is the sample studio.")
 }
 
 view OpenCopy(on.close) {

@@ -1,6 +1,9 @@
 import test_tabs { BrowserTab, css, open_tab, role }
-import ../helpers { clash_sentences, late_clash, table_clash }
-import ../rules/fixtures { monday }
+import ../helpers {
+  clash_sentences, dust_clash, late_clash, ledge_says, saved_plan, saved_starts, table_clash,
+  take_off,
+}
+import ../rules/fixtures { at, monday, off_in_march }
 
 with test_tabs
 
@@ -53,6 +56,28 @@ test "an emptied studio stays empty until the sample is brought back" {
     and tab.is_visible("The easels are empty. Add a painting to begin.")
   choose(tab, "Bring back the sample")
   expect tab.count(css(".name")) == 6
+}
+
+test "her days off outlast an emptied studio, and the sample is laid out around them" {
+  tab = open_tab("/")
+  take_off(tab, "2027-03-02", last: "2027-03-03")
+  for item in ["Empty the studio", "Bring back the sample"] {
+    choose(tab, item)
+    expect saved_plan(tab).hours.days_off == off_in_march([(2, 3)])
+  }
+
+  expect saved_starts(tab, 0) == [at(monday, 10), at(monday + 3, 9), at(monday + 8, 9)]
+  expect clash_sentences(tab) == [dust_clash, table_clash, late_clash]
+}
+
+test "the sample isn't brought back if her days off leave it no room" {
+  tab = open_tab("/")
+  choose(tab, "Empty the studio")
+  take_off(tab, "2027-03-08", last: "2199-12-31")
+  before = saved_plan(tab)
+  choose(tab, "Bring back the sample")
+  expect ledge_says(tab) == "Your days off leave no room for the sample."
+    and saved_plan(tab) == before
 }
 
 test "the keys are listed" {
