@@ -9,8 +9,14 @@ pub var first_day = clock.today
 pub var zoom = Zoom.week
 pub live axis = Scale(@first_day, studio.plan.hours, @zoom)
 
-// Every week is as wide as the next, so the sheet needn't be scrolled.
-pub fn turn(weeks: Int) { start_at(@first_day + 7 * weeks) }
+// The sheet needs scrolling only if days off make one week narrower than another.
+pub fn turn(weeks: Int) {
+  leftmost = in_sight().from
+  was_at = @axis.x_of(leftmost)
+  start_at(@first_day + 7 * weeks)
+  turned = leftmost + weeks * slots.per_week
+  if @axis.x_of(turned) != was_at { scroll_to(turned) }
+}
 
 pub fn go_to_today() {
   start_at(clock.today)

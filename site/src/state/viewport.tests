@@ -1,5 +1,5 @@
 import test_tabs { BrowserTab, css, open_tab }
-import ../helpers { drawn_at, ledge_says }
+import ../helpers { drawn_at, ledge_says, take_off }
 
 with test_tabs
 
@@ -23,6 +23,17 @@ test "a clash's time scrolls to it, and zooming keeps that day in sight" {
   tab.click("Fortnight")
   expect scrolled_by(tab) == 4.0 * 112.0
   expect drawn_at(tab, ".block:has(#step-0-1)") == (112 + 9, 24)
+}
+
+test "turning the weeks shows the same weekday, even where days off make a week narrow" {
+  tab = open_tab("/")
+  take_off(tab, "2027-03-08", last: "2027-03-10")
+  for target in ["Days", "Fri Mar 5, 2 pm to 5 pm"] { tab.click(target) }
+  expect scrolled_by(tab) == 4.0 * 448.0
+  tab.click("A week later")
+  expect scrolled_by(tab) == 3.0 * 96.0 + 448.0
+  tab.click("A week earlier")
+  expect scrolled_by(tab) == 4.0 * 448.0
 }
 
 test "the past is never lit, though she can record work there" {
