@@ -15,7 +15,13 @@ pub view TimeSelect(
 
 pub view DateField(label: Str, edit date: Date?, is_required: Bool = false) {
   <label>
-    {label} <input type="date" required={is_required} min="2000-01-01" max="2199-12-31" value={edit @date}/>
+    {label} <input
+      type="date"
+      required={is_required}
+      min="2000-01-01"
+      max="2199-12-31"
+      value={edit @date}
+    />
   </label>
 }
 

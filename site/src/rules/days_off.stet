@@ -19,11 +19,7 @@ pub DaysOff is Json
 
 pub fn DaysOff.new() -> DaysOff { DaysOff { stretches: [] } }
 
-pub fn DaysOff.has(self, day: Int) -> Bool {
-  claim result == any stretch in @stretches { stretch.first <= day <= stretch.last }
-
-  @stretches.any(stretch => stretch.has(day))
-}
+pub fn DaysOff.has(self, day: Int) -> Bool { @stretches.any(stretch => stretch.has(day)) }
 
 // Any stretches that this one overlaps or touches become one with it.
 pub fn DaysOff.add(edit self, added: Stretch) {
@@ -32,7 +28,13 @@ pub fn DaysOff.add(edit self, added: Stretch) {
   }
 
   var earlier = List<Stretch>(), joined = added, later = List<Stretch>()
-  for stretch in @stretches {
+  for at, stretch in @stretches {
+    invariant joined.first <= added.first and added.last <= joined.last
+    invariant every day: Int {
+      (earlier.any(it => it.has(day)) or joined.has(day) or later.any(it => it.has(day)))
+        == (@stretches[..at].any(it => it.has(day)) or added.has(day))
+    }
+
     if stretch.last + 1 < added.first {
       earlier.push(stretch)
     } else if added.last + 1 < stretch.first {

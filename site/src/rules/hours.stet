@@ -22,10 +22,6 @@ pub fn Hours.nine_to_five() -> Hours {
   Hours { shifts: List.filled_by(7, day => Shift { is_worked: day < 5, opens: 18, closes: 34 }) }
 }
 
-pub fn Shift.fits(self, begins: TimeOfDay, length: Work) -> Bool {
-  @is_worked and @opens <= begins and begins + length <= @closes
-}
-
 pub fn Hours.shift_on(self, day: Int) -> Shift {
   // A day off is off whatever her week is, and changes no other day.
   claim if @days_off.has(day) { not result.is_worked } else { result == @usual_shift_on(day) }
@@ -65,6 +61,8 @@ pub fn Hours.longest_shift(self) -> Int {
 }
 
 pub fn Hours.is_working(self, slot: Int) -> Bool {
+  claim if @days_off.has(slots.day_of(slot)) { not result }
+
   shift = @shift_on(slots.day_of(slot))
   shift.is_worked and shift.opens <= slots.time_of(slot) < shift.closes
 }
@@ -82,11 +80,13 @@ pub fn Hours.fits(self, start: Slot, length: Work) -> Bool {
     result == (@is_working(start) and @is_working(start + length - 1))
   }
 
-  @shift_on(slots.day_of(start)).fits(slots.time_of(start), length)
+  @usually_fits(start, length) and not @days_off.has(slots.day_of(start))
 }
 
 fn Hours.usually_fits(self, start: Slot, length: Work) -> Bool {
-  @usual_shift_on(slots.day_of(start)).fits(slots.time_of(start), length)
+  shift = @usual_shift_on(slots.day_of(start))
+  begins = slots.time_of(start)
+  shift.is_worked and shift.opens <= begins and begins + length <= shift.closes
 }
 
 // The first start from `from` on at which the handwork fits.
@@ -106,6 +106,10 @@ pub fn Hours.next_start(self, from: Int, length: Work) -> Slot? {
   // A stretch of days off is crossed in one hop, however long it is.
   var earliest = from
   loop {
+    invariant earliest >= from and every sooner: Slot {
+      if from <= sooner < earliest { not @fits(sooner, length) }
+    }
+
     start = try @next_usual_start(earliest, length)
     away = @days_off.stretches.first_where(it => it.has(slots.day_of(start))) else return start
     earliest = (away.last + 1) * slots.per_day

@@ -111,6 +111,11 @@ pub fn Plan.set_week(edit self, shifts: List<Shift>, days_off: DaysOff, now: Slo
 
   claim if succeeds { @hours.days_off == days_off }
 
+  // No wait is shortened, and nothing is pulled back.
+  claim every i in 0..@paintings.size {
+    push.is_delay((old @paintings)[i].steps, @paintings[i].steps)
+  }
+
   spec hours = (old self).hours_with(shifts, days_off, now)
   spec were = old @paintings
   spec is_too_late = any ref: StepRef {
@@ -134,6 +139,7 @@ pub fn Plan.set_week(edit self, shifts: List<Shift>, days_off: DaysOff, now: Slo
     if start <= now and days_off.has(slots.day_of(start)) { fail AlreadyBegun { ref } }
   }
 
+  prove not is_too_late
   spec before = self
   @set_hours(@hours_with(shifts, days_off, now))
   prove every ref: StepRef {
@@ -145,6 +151,13 @@ pub fn Plan.set_week(edit self, shifts: List<Shift>, days_off: DaysOff, now: Slo
     push.workable_steps_do_no_harm(steps, arrival, before.hours, ref.step)
     prove every i in 0..=ref.step { @hours.fits(steps[i].start, steps[i].work) } by {
       prove before.step(StepRef { ..ref, step: i }).start <= now
+      prove not days_off.has(slots.day_of(steps[i].start))
+      prove hours.fits(steps[i].start, steps[i].work)
+    }
+
+    prove push.is_workable(steps[..ref.step + 1], arrival, @hours)
+    prove every i in 0..=ref.step {
+      push.is_least_push(steps[i], @paintings[ref.painting].steps, i, arrival, @hours)
     }
 
     push.earlier_steps_stay(
@@ -175,6 +188,12 @@ pub fn Plan.hours_with(self, shifts: List<Shift>, days_off: DaysOff, now: Slot) 
         })
   }
 
+  claim every day, _ in @hours.kept {
+    if is_carried_over and day <= slots.day_of(now) and not days_off.has(day) {
+      result.kept.has(day)
+    }
+  }
+
   claim every ref: StepRef {
     if @has(ref) and @step(ref).start <= now and not days_off.has(slots.day_of(@step(ref).start)) {
       result.fits(@step(ref).start, @step(ref).work)
@@ -184,16 +203,22 @@ pub fn Plan.hours_with(self, shifts: List<Shift>, days_off: DaysOff, now: Slot) 
   week = Hours { shifts }
   var kept = Map<Day, Shift>()
   if shifts == @hours.shifts and days_off != @hours.days_off {
-    for day, shift in @hours.kept {
-      if day <= slots.day_of(now) and not days_off.has(day) { kept[day] = shift }
-    }
+    kept = @hours.kept.filter((day, _) => day <= slots.day_of(now) and not days_off.has(day))
   }
 
-  for ref in @refs() {
+  refs = @refs()
+  for at, ref in refs {
+    invariant every day, shift in kept { shift == @hours.usual_shift_on(day) }
+    invariant every done in refs[..at] {
+      @step(done).start > now
+        or week.fits(@step(done).start, @step(done).work)
+        or kept.has(slots.day_of(@step(done).start))
+    }
+
     step = @step(ref)
     day = slots.day_of(step.start)
     if step.start <= now and not week.fits(step.start, step.work) {
-      kept[day] = @hours.shift_on(day)
+      kept[day] = @hours.usual_shift_on(day)
     }
   }
 
@@ -270,6 +295,41 @@ fn settled(painting: Painting, hours: Hours) -> Painting {
 pub proof fn no_step_starts_before_its_arrival(plan: Plan, ref: StepRef) {
   require plan.has(ref)
   claim if plan.paintings[ref.painting].arrival is some(arrival) { plan.step(ref).start >= arrival }
+}
+
+// Nor is she ever asked to work on a day off.
+pub proof fn no_handwork_is_on_a_day_off(plan: Plan, ref: StepRef) {
+  require plan.has(ref)
+  claim every slot in plan.step(ref).start..plan.step(ref).start + plan.step(ref).work {
+    not plan.hours.days_off.has(slots.day_of(slot))
+  }
+}
+
+// Changing only her days off moves no painting that has no handwork on one, so removing a day off
+// moves nothing. A day after today has an old shift only if her clock has gone back.
+pub fn days_off_move_nothing_else(plan: Plan, days_off: DaysOff, now: Slot, index: Size) -> Bool {
+  require index < plan.paintings.size and days_off != plan.hours.days_off
+  require every day, _ in plan.hours.kept { day <= slots.day_of(now) }
+  require every step in plan.paintings[index].steps { not days_off.has(slots.day_of(step.start)) }
+  claim result
+
+  var changed = copy plan
+  changed.set_week(plan.hours.shifts, days_off, now) catch _ { return changed == plan }
+  spec was = plan.paintings[index]
+  spec hours = plan.hours_with(plan.hours.shifts, days_off, now)
+  prove every step in was.steps { hours.fits(step.start, step.work) } by {
+    prove hours.usual_shift_on(slots.day_of(step.start))
+      == plan.hours.usual_shift_on(slots.day_of(step.start))
+  }
+
+  proof push.earlier_steps_stay(
+    was.steps,
+    changed.paintings[index].steps,
+    was.steps.size,
+    was.arrival,
+    hours,
+  )
+  changed.paintings[index] == plan.paintings[index]
 }
 
 // What's done, or drying, is where it really is, so the harms that it's open to are still found.
