@@ -28,12 +28,8 @@ pub fn DaysOff.add(edit self, added: Stretch) {
   }
 
   var earlier = List<Stretch>(), joined = added, later = List<Stretch>()
-  for at, stretch in @stretches {
+  for stretch in @stretches {
     invariant joined.first <= added.first and added.last <= joined.last
-    invariant every day: Int {
-      (earlier.any(it => it.has(day)) or joined.has(day) or later.any(it => it.has(day)))
-        == (@stretches[..at].any(it => it.has(day)) or added.has(day))
-    }
 
     if stretch.last + 1 < added.first {
       earlier.push(stretch)

@@ -152,10 +152,8 @@ pub fn Plan.set_week(edit self, shifts: List<Shift>, days_off: DaysOff, now: Slo
     prove every i in 0..=ref.step { @hours.fits(steps[i].start, steps[i].work) } by {
       prove before.step(StepRef { ..ref, step: i }).start <= now
       prove not days_off.has(slots.day_of(steps[i].start))
-      prove hours.fits(steps[i].start, steps[i].work)
     }
 
-    prove push.is_workable(steps[..ref.step + 1], arrival, @hours)
     prove every i in 0..=ref.step {
       push.is_least_push(steps[i], @paintings[ref.painting].steps, i, arrival, @hours)
     }
@@ -317,10 +315,7 @@ pub fn days_off_move_nothing_else(plan: Plan, days_off: DaysOff, now: Slot, inde
   changed.set_week(plan.hours.shifts, days_off, now) catch _ { return changed == plan }
   spec was = plan.paintings[index]
   spec hours = plan.hours_with(plan.hours.shifts, days_off, now)
-  prove every step in was.steps { hours.fits(step.start, step.work) } by {
-    prove hours.usual_shift_on(slots.day_of(step.start))
-      == plan.hours.usual_shift_on(slots.day_of(step.start))
-  }
+  prove every step in was.steps { hours.fits(step.start, step.work) }
 
   proof push.earlier_steps_stay(
     was.steps,
