@@ -42,7 +42,7 @@ A first visit has six invented paintings, and three clashes to sort out.
 - **The Hours form lists them** in date order, below the week. Add takes a first day and an optional last day, and includes both. Stretches that overlap or touch become one. Nothing changes until Save, which also takes dates that she didn't add. Both refuse a last day that's before the first, or that has no first.
 - **A day off is like a Sunday that she doesn't work.** Its handwork is pushed just as far as needed, with that painting's later steps. Collections and arrivals stay. A new week and new days off in one Save are one change, with one push and one undo.
 - **Removing one** gives that day its usual hours, and pulls nothing back.
-- **A day off stays off until she removes it,** even once it's past. It outlasts a new week, "Empty the studio" and "Bring back the sample", which is laid out on the days that are left. An opened copy is a whole plan, and has its own days off. One from before there were any has none.
+- **A day off stays off until she removes it,** even once it's past. It outlasts a new week, "Empty the studio" and "Bring back the sample", which is laid out on the days that are left, or refused if too few are. An opened copy is a whole plan, and has its own days off. One from before there were any has none.
 
 ## Its rules
 
@@ -57,9 +57,18 @@ These hold for every plan. Each group ends with where its proofs stop.
 - A move changes nothing but the starts of that step and its painting's later steps. So it never shortens a wait, and never moves another painting.
 - A later step is only ever pushed forward, and no smaller push would have done.
 - New hours, or a new or changed step or painting, give her just what she asked for, with those smallest pushes. Removing a step or a painting moves nothing, and reordering keeps every step and its wait.
-- New hours never move work that has begun. A day on which such work wouldn't fit keeps its old hours, and every day after today has the new ones.
-- A change is refused just when no pushes could fit its steps on the calendar, and it then changes nothing. That takes a sitting longer than any working day, or a start or arrival near the calendar's end in 2199, where near is 374 days for each of the painting's steps.
+- New hours never move work that has begun. A day on which such work wouldn't fit keeps its old hours, and every day after today has the new ones, unless it's a day off.
+- A change is refused just when it takes off a day on which handwork has begun, or no pushes could fit its steps on the calendar, and it then changes nothing. The second takes a sitting longer than any working day, or a start, an arrival or a day off near the calendar's end in 2199, where near is 374 days for each of the painting's steps.
 - Which date and weekday a half hour falls on, and that the Hours form passes on the right "now", are only tested.
+
+**Days off** (rules/days_off.stet, hours.stet, plan.stet)
+
+- No handwork is ever on a day off, and none of its half hours is a working one. So no move, light, remedy, fit or promise lands on it.
+- Adding or removing a stretch changes just its own days. The stretches are always in date order, and none overlaps or touches another.
+- New hours have just the days off that they're given, whatever the week. No move, remedy, fit, or change to a step or a painting alters them, and nor does laying out the sample.
+- Taking days off shortens no wait, pulls nothing back, and moves no collection or arrival. No smaller push would have done for any step.
+- If only her days off change, a painting with no handwork on one stays as it is, so removing a day off moves nothing. This assumes that her clock hasn't gone back to before a day that has kept its old hours.
+- That the Hours form, "Empty the studio" and "Bring back the sample" pass on the right days off, and that a reload or a copy keeps them, are only tested.
 
 **Undo** (rules/history.stet, state/studio.stet, app.stet)
 
@@ -94,7 +103,7 @@ These hold for every plan. Each group ends with where its proofs stop.
 
 ### Checked as it runs
 
-- A saved plan or an opened copy is refused if it has handwork out of hours, a wait cut short, or a step before its painting's arrival.
+- A saved plan or an opened copy is refused if it has handwork out of hours or on a day off, a wait cut short, a step before its painting's arrival, or stretches of days off that are out of order or touch.
 - A new order of steps has to name each step once.
 
 ### Only tested
@@ -102,9 +111,9 @@ These hold for every plan. Each group ends with where its proofs stop.
 - All that's drawn and said: where the blocks, tails and lights are, the sentences, the lanes and the rooms.
 - A step that's dry before the first day shown has no caption. A collection or an arrival outside the days shown has no flag, only shading.
 - A date outside the present year always gives its year. Every row has its title and its whole due date, even on a phone.
-- Turning a drag, a tap or a key into a move, and giving it up when it's interrupted. The calendar keeps its place while clashes come and go, so a dragged step lands where she holds it.
+- Turning a drag, a tap or a key into a move, and giving it up when it's interrupted. The calendar keeps its place while clashes come and go, so a dragged step lands where she holds it. Turning a week shows the same weekday, even past days off.
 - The page notices a new half hour as it begins, and reads the clock again when she comes back to it.
-- Turning a form's fields into a change, and counting the steps that a fit moved.
+- Turning a form's fields into a change, and counting the steps that a fit or new hours moved.
 - Saving, and sharing a plan between tabs. A tab that has missed another's save refuses her change, says so, and shows the newer plan.
 - Downloading an unreadable plan, which changes nothing.
 
@@ -116,7 +125,7 @@ These hold for every plan. Each group ends with where its proofs stop.
 - The calendar shows four weeks at a time, and lights the safe places in those. If a clashing step has none there, the page names the nearest elsewhere. The past is never lit, and a clash that's over isn't listed, but a step may be put there to record what happened.
 - She has one working week, and a day off is a whole day. If today keeps its old hours for work that has begun, it keeps them all day. Taking or removing other days off doesn't end that.
 - The passing half hour counts as begun from its first minute, for new work and new hours too. The line on the calendar marks its start.
-- A day off is headed by its weekday alone, with no date or year. The strip forgets its last sentence at New Year.
+- A day that she doesn't work is headed by its weekday alone, with no date or year. The strip forgets its last sentence at New Year.
 - A fit that changes nothing still gives its ready time in the strip. After "Fit it in", the steps that moved are counted from the calendar that she saw, so they include any that a new arrival or order moved.
 - An arrival is at noon unless she says otherwise, and may be out of hours or after the collection. Work that it pushes to a time that's still in the past counts as begun.
 - A form gives its ready time even while the title or the collection is blank, but not while the arrival is off the calendar.

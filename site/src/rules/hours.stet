@@ -4,7 +4,7 @@ import ./days_off { DaysOff }
 import ./slots { Day, Slot, TimeOfDay }
 import ./steps { Work }
 
-// A day off keeps its times, so that they're still there if she goes back to working on it.
+// A shift that isn't worked keeps its times, so that they're still there if she goes back to it.
 pub data Shift { is_worked: Bool, opens: TimeOfDay, closes: TimeOfDay } where opens < closes
 pub Shift is Json
 
