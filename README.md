@@ -48,7 +48,9 @@ A first visit has six invented paintings, and three clashes to sort out.
 
 ### Proved
 
-These hold for every plan. Each group ends with where its proofs stop.
+These hold for every plan. Work has "begun" once the calendar says so, whether or not she really did it, and the passing half hour counts as begun.
+
+The proofs are about the rules. That the page gives them the right time, the right weeks and what she entered is only tested, and so is which date and weekday a half hour falls on. Each group below ends with where its own proofs stop.
 
 **Moves and other changes** (rules/push.stet, plan.stet)
 
@@ -56,10 +58,12 @@ These hold for every plan. Each group ends with where its proofs stop.
 - No step begins until its painting has arrived, and every earlier step of it is dry. Drying counts nights and weekends.
 - A move changes nothing but the starts of that step and its painting's later steps. So it never shortens a wait, and never moves another painting.
 - A later step is only ever pushed forward, and no smaller push would have done.
-- New hours, or a new or changed step or painting, give her just what she asked for, with those smallest pushes. Removing a step or a painting moves nothing, and reordering keeps every step and its wait.
+- New hours, or a new or changed step or painting, give her just what she asked for, with those smallest pushes. Removing a step or a painting moves nothing.
+- Reordering keeps every step and its wait. The steps trade starts, even if they've begun, and are then pushed as needed.
 - New hours never move work that has begun. A day on which such work wouldn't fit keeps its old hours, and every day after today has the new ones, unless it's a day off.
-- A change is refused just when it takes off a day on which handwork has begun, or no pushes could fit its steps on the calendar, and it then changes nothing. The second takes a sitting longer than any working day, or a start, an arrival or a day off near the calendar's end in 2199, where near is 374 days for each of the painting's steps.
-- Which date and weekday a half hour falls on, and that the Hours form passes on the right "now", are only tested.
+- A refused change leaves the plan as it was. There are just two reasons for one: it takes off a day on which handwork has begun, or no pushes could fit its steps on the calendar.
+- Steps fail to fit only if a sitting is longer than any working day, or a start, an arrival or a day off is near the calendar's end in 2199. Near means within 374 days for each of the painting's steps.
+- It isn't proved that today keeps its old hours all day. If the work that it kept them for is removed, saving the Hours form can end them and push steps, even with nothing changed (REVIEWS.md, bug 1).
 
 **Days off** (rules/days_off.stet, hours.stet, plan.stet)
 
@@ -67,14 +71,14 @@ These hold for every plan. Each group ends with where its proofs stop.
 - Adding or removing a stretch changes just its own days. The stretches are always in date order, and none overlaps or touches another.
 - New hours have just the days off that they're given, whatever the week. No move, remedy, fit, or change to a step or a painting alters them, and nor does laying out the sample.
 - Taking days off shortens no wait, pulls nothing back, and moves no collection or arrival. No smaller push would have done for any step.
-- If only her days off change, a painting with no handwork on one stays as it is, so removing a day off moves nothing. This assumes that her clock hasn't gone back to before a day that has kept its old hours.
-- That the Hours form, "Empty the studio" and "Bring back the sample" pass on the right days off, and that a reload or a copy keeps them, are only tested.
+- If she changes her days off and not her week, only paintings with handwork on a day off move. So removing one moves nothing. This assumes that her computer's date hasn't been set back.
+- That her days off outlast "Empty the studio", "Bring back the sample" and a reload, and go into a downloaded copy, is only tested. Opening a copy replaces them with its own.
 
 **Undo** (rules/history.stet, state/studio.stet, app.stet)
 
 - One undo puts the whole push back. After any change, it gives back exactly the plan from before, and one redo gives back the change.
-- No handler saves a plan unless the history has just recorded it or given it back. Aiming a step applies no change, and putting it down applies at most one. These rest on Stet's experimental model of a page.
-- That the page hands the history its present plan, undoing several changes in a row, and undoing a move that's still in her hand, are only tested.
+- Every plan that's saved goes through the undo history. Moving a step in her hand saves nothing, and putting it down is at most one change. These rest on Stet's experimental model of a page.
+- Undoing several changes in a row, or a move that's still in her hand, is only tested. So is that the plan which the page keeps for Undo is the one that she had.
 
 **Clashes** (rules/hazards.stet, clashes.stet)
 
@@ -85,20 +89,23 @@ These hold for every plan. Each group ends with where its proofs stop.
 
 **Safe places, and remedies by a change of room or time** (rules/safety.stet, stops.stet, remedies.stet)
 
-- The passing half hour counts as begun, so no light or remedy points to it, or to an earlier one.
-- The starts that are found safe are exactly those still to come that the step can move to with neither it, nor any step that it pushes, in a clash or late for the collection. Joining them into lit places adds none and loses none.
+- No light or remedy points to a half hour that has begun.
+- A start is safe if the step can move there, and neither it nor any step that it pushes would be in a clash or late. A step that it doesn't push may still be.
+- The lit places hold every safe start still to come in the weeks shown, and no other.
 - A remedy is never refused. It takes one of the clash's steps out of every clash, makes no new clash, and changes neither the time nor the room of any work that has begun, even by a push.
-- A new time is offered whenever a step of the clash that hasn't begun has a safe start still to come, however far off. The search for it finds the nearest.
-- That a change of room is offered when one would help, that the strip never calls a begun half hour safe, and which weeks and which "now" the page asks about, are only tested.
+- A new time is offered whenever a step of the clash that hasn't begun has a safe start still to come, however far off.
+- The search for a step's safe start finds the nearest. That the button offers that one, that a change of room is offered when it would help, and that the strip never calls a begun half hour safe, are only tested.
 
 **Fits and promises** (rules/fitting.stet, booking.stet, refits.stet)
 
 - A fit moves no other painting and no begun work, and changes nothing of a step but its start. Each step that it places is still to come, and clashes with no other painting.
+- "Fit it in" first does what Save does. A new order or arrival there can move begun work, and the fit doesn't place a step that this leaves in the past.
 - No other clash-free starts would have any of those steps dry sooner, and a fit is refused just when there are none.
 - The ready time that's worked out for a form is the one that fitting those steps gives, for a new painting or an old one.
 - A promise is the first working half hour still to come that begins with the painting ready.
 - A step added by + gets the first possible start still to come that clashes with no other painting. Nothing else moves.
-- A Refit or a Promise is never refused, and leaves its painting in time. It's a Refit just when some clash-free starts would be in time. Whether it could be in time around only the others' begun steps is answered exactly too.
+- A Refit or a Promise is never refused, and leaves its painting in time. It's a Refit just when some clash-free starts would meet the collection that it has.
+- Whether a late painting could be in time if other work made way is worked out exactly. Only work that hasn't begun would make way.
 - Which clashes offer a fit and of which paintings, that pressing one takes that clash off the list and adds none, and that a form fits the same steps and arrival that it showed a time for, are only tested.
 
 ### Checked as it runs
