@@ -36,6 +36,14 @@ pub fn retype_start(tab: BrowserTab, step: Str, date: Str) {
   tab.click("Save")
 }
 
+// In a painting's form, puts the step in this row after the next. The first row is 1.
+pub fn swap_with_next(tab: BrowserTab, row: Int) {
+  tab.press_in(css(".step-order li:nth-child({row}) [aria-label^=Move]"), "space")
+  for key in ["right", "space"] { tab.press(key) }
+}
+
+pub fn show_button(row: Int) -> Text { css(".step-order li:nth-child({row}) .step-row button") }
+
 // Fills in the dates and saves, without pressing Add.
 pub fn take_off(tab: BrowserTab, first: Str, last: Str = "") {
   tab.click("Hours")
@@ -50,6 +58,9 @@ pub fn clash_sentences(tab: BrowserTab) -> List<Text> { tab.texts(css(".clashes 
 pub fn offers(tab: BrowserTab) -> List<Text> { tab.texts(css(".remedies > *")) }
 
 pub fn ledge_says(tab: BrowserTab) -> Text { tab.texts(css(".ledge p")).join(" ") }
+
+// What a form says of each begun step that it would move.
+pub fn asked_about(tab: BrowserTab) -> List<Text> { tab.texts(css(".question li")) }
 
 // When each step of a painting is worked on, according to its block's tooltip.
 pub fn handwork_of(tab: BrowserTab, track: Int) -> List<Text> {

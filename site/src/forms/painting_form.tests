@@ -1,10 +1,11 @@
 import json
 import test_tabs { BrowserTab, css, open_tab, role, wait }
 import ../helpers {
-  clash_sentences, dust_clash, handwork_of, late_clash, ledge_says, open_with, retype_start,
-  saved_plan, saved_starts, take_off, table_clash,
+  asked_about, clash_sentences, clock_at, dust_clash, handwork_of, late_clash, ledge_says,
+  open_with, retype_start, saved_plan, saved_starts, show_button, swap_with_next, take_off,
+  table_clash,
 }
-import ../rules/fixtures { at, harbor, monday, plan_of, portrait }
+import ../rules/fixtures { at, friday, harbor, monday, plan_of, portrait, tuesday }
 import ../rules/hours { Hours }
 import ../rules/plan { Plan }
 import ../rules/sample
@@ -44,7 +45,7 @@ test "a new painting's treatment is fitted around the others" {
 test "steps that trade places trade times, and keep their waits" {
   tab = open_tab("/")
   tab.click("Edit Harbor at Low Tide")
-  swap_first_two(tab)
+  swap_with_next(tab, 1)
   tab.click("Save")
   expect tab.texts(css("#track-0 .caption")) == ["Varnishing", "Cleaning", "Framing"]
   expect handwork_of(tab, 0)
@@ -111,13 +112,6 @@ test "a course that's refused partway leaves none of its steps behind" {
     == [("Peonies", 0)]
 }
 
-fn show_button(row: Int) -> Text { css(".step-order li:nth-child({row}) .step-row button") }
-
-fn swap_first_two(tab: BrowserTab) {
-  tab.press_in(css(".step-order li:first-child [aria-label^=Move]"), "space")
-  for key in ["right", "space"] { tab.press(key) }
-}
-
 // The form has gone, and the whole block is in view, with the focus.
 fn expect_shown(tab: BrowserTab, step: Str, window_height: F64 = 800.0) {
   expect not tab.is_visible("Save") and tab.is_focused(step) and not tab.is_visible("Put down")
@@ -170,7 +164,7 @@ test "Show saves the form as one change, and follows its step to a new place in 
   tab = open_tab("/")
   tab.click("Edit Harbor at Low Tide")
   tab.type("What you call it", "the boats")
-  swap_first_two(tab)
+  swap_with_next(tab, 1)
   tab.click("Show Cleaning, Wed Mar 3, noon")
   expect_shown(tab, "Cleaning the boats")
   expect handwork_of(tab, 0)[1] == "Wed Mar 3, noon to 2 pm"
@@ -199,7 +193,7 @@ test "Show leaves the form open if the new order has no room" {
   ])
   tab = open_with(plan)
   tab.click("Edit Harbor")
-  swap_first_two(tab)
+  swap_with_next(tab, 1)
   tab.click(show_button(1))
   expect tab.is_visible("Framing would run off the end of the calendar.")
     and saved_plan(tab) == plan
@@ -375,7 +369,7 @@ test "the ready time follows the order of the steps" {
   expect forecast_of(tab)[0] == ready_by("Wed Mar 3, 12:30 pm")
   tab.type("Arrives", "2027-03-04")
   expect forecast_of(tab)[0] == ready_by("Sat Mar 6, 3 pm")
-  swap_first_two(tab)
+  swap_with_next(tab, 1)
   expect forecast_of(tab)[0] == ready_by("Mon Mar 8, 10 am")
   tab.click("Fit it in")
   expect handwork_of(tab, 0) == ["Thu Mar 4, noon to 2 pm", "Mon Mar 8, 9 am to 10 am"]
@@ -429,7 +423,7 @@ test "a fit that changes nothing says so, and leaves nothing to undo" {
 
 test "steps that only trade starts are counted as moved" {
   tab = editing_a_tight_fit()
-  swap_first_two(tab)
+  swap_with_next(tab, 1)
   tab.click("Fit it in")
   expect ledge_says(tab).ends_with("and 2 steps moved.")
 }
@@ -474,4 +468,49 @@ test "a ready time may fall on a day off, but its promise waits until she's back
   describe_torn_peonies(tab)
   expect forecast_of(tab)
     == [ready_by("Wed Mar 17, 11 am"), "That’s 4 days 23 hours late.", "Use Mon Mar 22, 9 am"]
+}
+
+// The harbor scene's form, with its framing put ahead of its varnishing.
+fn framing_before_varnishing() -> BrowserTab {
+  tab = open_with(sample.studio(monday))
+  tab.click("Edit Harbor at Low Tide")
+  swap_with_next(tab, 2)
+  tab
+}
+
+test "a new order asks before it moves wet varnish, and Cancel changes nothing"
+    with Clock = clock_at(tuesday, 12h) {
+  tab = framing_before_varnishing()
+  tab.click("Fit it in")
+  expect asked_about(tab) == ["Varnishing would move from Tue Mar 2, 9 am to Tue Mar 2, 3 pm."]
+  tab.click("Save")
+  expect asked_about(tab) == ["Varnishing would move from Tue Mar 2, 9 am to Fri Mar 5, 9 am."]
+  tab.click("Cancel")
+  expect clash_sentences(tab)[0] == dust_clash and tab.is_disabled("Undo")
+  tab.click("Edit Harbor at Low Tide")
+  expect asked_about(tab) == []
+}
+
+test "Move it anyway fits as she asked, and one undo puts it back"
+    with Clock = clock_at(tuesday, 12h) {
+  tab = framing_before_varnishing()
+  for target in ["Fit it in", "Move it anyway"] { tab.click(target) }
+  expect tab.texts(css("#track-0 .caption")) == ["Framing", "Varnishing"]
+  expect saved_starts(tab, 0) == [at(monday, 10), at(tuesday, 9), at(tuesday, 15)]
+  expect ledge_says(tab) == "The harbor scene will be ready by Thu Mar 4, 5 pm, and 2 steps moved."
+  tab.click("Undo")
+  expect saved_plan(tab) == sample.studio(monday) and tab.is_disabled("Undo")
+}
+
+test "a later arrival asks about each begun step that it would push"
+    with Clock = clock_at(friday, 15h) {
+  tab = open_with(sample.studio(monday))
+  tab.click("Edit Fox in Winter")
+  tab.type("Arrives", "2027-03-05")
+  tab.click("Save")
+  expect asked_about(tab) == [
+    "Examining would move from Thu Mar 4, 4 pm to Fri Mar 5, noon.",
+    "Cleaning would move from Fri Mar 5, 10 am to Fri Mar 5, 1 pm.",
+  ]
+  expect saved_plan(tab) == sample.studio(monday)
 }

@@ -1,8 +1,9 @@
 import test_tabs { BrowserTab, css, open_tab, role }
 import ../helpers {
-  clash_sentences, handwork_of, late_clash, ledge_says, open_with, saved_plan, table_clash,
+  asked_about, clash_sentences, clock_at, handwork_of, late_clash, ledge_says, open_with,
+  saved_plan, saved_starts, table_clash,
 }
-import ../rules/fixtures { at, harbor, monday, plan_of }
+import ../rules/fixtures { at, harbor, friday, monday, plan_of, tuesday }
 import ../rules/sample
 
 with test_tabs
@@ -117,4 +118,30 @@ test "a form closes if another tab removes its step" {
   for each_tab in [tab, other] { each_tab.double_click("Framing the harbor scene") }
   other.click("Remove step")
   expect not tab.is_visible("Save") and ledge_says(tab) == "The plan was changed in another tab."
+}
+
+test "a longer sitting asks before it moves begun work, until she sets it back"
+    with Clock = clock_at(monday, 16h + 30m) {
+  tab = open_with(sample.studio(monday))
+  tab.double_click("Cleaning the still life")
+  tab.type("Handwork", "2½ hours")
+  tab.click("Save")
+  expect asked_about(tab) == ["Cleaning would move from Mon Mar 1, 3 pm to Tue Mar 2, 9 am."]
+  tab.type("Handwork", "2 hours")
+  expect asked_about(tab) == [] and not tab.is_visible("Move it anyway")
+  expect saved_plan(tab) == sample.studio(monday)
+}
+
+test "she isn't asked about a step that hasn't begun, or a start that she has entered"
+    with Clock = clock_at(tuesday, 12h) {
+  tab = open_with(sample.studio(monday))
+  tab.double_click("Varnishing the harbor scene")
+  tab.type("Hours of drying", "72")
+  tab.click("Save")
+  expect saved_starts(tab, 0) == [at(monday, 10), at(tuesday, 9), at(friday, 11)]
+  tab.click("Undo")
+  tab.double_click("Varnishing the harbor scene")
+  tab.type("At", "10 am")
+  tab.click("Save")
+  expect saved_starts(tab, 0) == [at(monday, 10), at(tuesday, 10), at(friday, 9)]
 }
