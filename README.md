@@ -27,6 +27,12 @@ A first visit has six invented paintings, and three clashes to sort out.
 - **A painting's form lists its steps,** with the starts that Save would give them. Show saves the form and goes to that step, however far off it is. If Save would refuse the form, it stays open.
 - **If the saved plan can't be read,** the page shows the sample, and offers to download the plan exactly as it was stored. So does the ⋯ menu, for as long as the browser keeps it. If that has happened more than once, the menu has an item for each.
 
+## Work that has begun
+
+- **A form asks before it moves it.** If Save, Show or "Fit it in" would change the start of a step that has begun, the form names each such step, with its start and the one that it would get.
+- **Nothing changes until "Move it anyway",** which does what her last button would have done. Changing a field or the order withdraws the question. If time has passed, so that the moves are no longer those named, she's asked again.
+- **She isn't asked** about a drag, or about a step whose own start she has changed in its form. She is asked about any later begun step that this start would push.
+
 ## Fits, promises and arrivals
 
 - **A fit** lays out one painting around the others. Steps that have begun stay. Each other step, in order, gets the first possible start still to come that clashes with no other painting, whatever the collection. If a step fits nowhere, the form says why, and no fit is offered.
@@ -35,7 +41,7 @@ A first visit has six invented paintings, and three clashes to sort out.
 - **New work** is always fitted, even if that's late. A step added by + moves nothing else.
 - **A clash with no other button** offers a fit for each painting whose step in it hasn't begun, and a lateness offers one even if it has. It reads Refit if it's in time. Otherwise it reads Promise, and moves the collection too. A lateness then says if a fit around only the others' begun steps would be in time.
 - **After a fit,** the strip says when the painting will be ready, and how many steps moved. One undo puts everything back.
-- **An arrival** is optional, and no step starts before it. A later one pushes the steps just as far as needed, even begun ones. An earlier or cleared one moves nothing.
+- **An arrival** is optional, and no step starts before it. A later one pushes the steps just as far as needed, even begun ones if she agrees. An earlier or cleared one moves nothing.
 
 ## Days off
 
@@ -64,6 +70,11 @@ The proofs are about the rules. That the page gives them the right time, the rig
 - A refused change leaves the plan as it was. There are just two reasons for one: it takes off a day on which handwork has begun, or no pushes could fit its steps on the calendar.
 - Steps fail to fit only if a sitting is longer than any working day, or a start, an arrival or a day off is near the calendar's end in 2199. Near means within 374 days for each of the painting's steps.
 - It isn't proved that today keeps its old hours all day. If the work that it kept them for is removed, saving the Hours form can end them and push steps, even with nothing changed (REVIEWS.md, bug 1).
+
+**Begun work in a form** (rules/begun.stet)
+
+- Given a painting's steps before and after a change, the list to ask about has each begun step whose start differs, with both starts, and no other step.
+- That the forms give it the right steps, leave out just a start that she entered, and save nothing until she agrees, is only tested.
 
 **Days off** (rules/days_off.stet, hours.stet, plan.stet)
 
@@ -99,7 +110,7 @@ The proofs are about the rules. That the page gives them the right time, the rig
 **Fits and promises** (rules/fitting.stet, booking.stet, refits.stet)
 
 - A fit moves no other painting and no begun work, and changes nothing of a step but its start. Each step that it places is still to come, and clashes with no other painting.
-- "Fit it in" first does what Save does. A new order or arrival there can move begun work, and the fit doesn't place a step that this leaves in the past.
+- "Fit it in" first does what Save does. A new order or arrival there can move begun work, once she has agreed, and the fit doesn't place a step that this leaves in the past.
 - No other clash-free starts would have any of those steps dry sooner, and a fit is refused just when there are none.
 - The ready time that's worked out for a form is the one that fitting those steps gives, for a new painting or an old one.
 - A promise is the first working half hour still to come that begins with the painting ready.

@@ -1,6 +1,7 @@
 // How the page says times, lengths and clashes.
 import locale
 import unicode
+import ./rules/begun { Move }
 import ./rules/clashes { Clash }
 import ./rules/days_off { Stretch }
 import ./rules/hazards { Hazard }
@@ -143,6 +144,10 @@ pub fn push_note(before: Plan, after: Plan, ref: StepRef) -> Text {
   } else {
     " That pushes {pushed.with_noun("later step", "later steps")} along."
   }
+}
+
+pub fn would_move(move: Move, today: Int) -> Text {
+  "{capitalized(move.name)} would move from {moment(move.from, today)} to {moment(move.to, today)}."
 }
 
 pub fn booked(plan: Plan, ref: StepRef, today: Int) -> Text {

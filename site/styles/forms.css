@@ -14,8 +14,20 @@ dialog:has(#editor) {
   padding-bottom: 0;
   scroll-padding-bottom: 80px;
 
+  &:has(.question) { scroll-padding-bottom: min(25dvh + 180px, 70dvh) }
   footer { position: sticky; bottom: 0; flex-wrap: wrap; padding-bottom: 20px; background: var(--paper) }
   footer .alert { flex-basis: 100%; margin: 0 0 8px }
+}
+
+/* The list scrolls, so that a long one can't push the form's buttons out of the window. */
+.question {
+  display: grid;
+  gap: 6px;
+
+  p { margin: 0; font-weight: 600 }
+  li + li { margin-top: 4px }
+  ul { max-height: 25dvh; margin: 0; padding: 0; overflow-y: auto; list-style: none }
+  button { justify-self: end }
 }
 
 .pictures {

@@ -1,6 +1,8 @@
 import browser
 import widgets/dialog
+import ../state/clock
 import ../state/editing
+import ../wording
 
 // The dialog round every form. A stray click outside doesn't throw away what she has typed.
 pub view Frame(
@@ -8,15 +10,17 @@ pub view Frame(
   problem: Text?,
   on.save,
   on.remove,
+  on.agree,
   remove_label: Str? = none,
   children: view(),
 ) {
   <dialog.AlertDialog class="editor" role="dialog" aria-label={title} on.close={editing.close()}>
-    <form id="editor" on.submit={on.save()}>
+    <form id="editor" on.submit={on.save()} on.input={editing.withdraw_question()}>
       <h2>{title}</h2>
       children()
       <footer>
         if problem is some(message) { <p class="alert danger" role="alert">{message}</p> }
+        if not editing.question.is_empty() { <Question on.agree={on.agree()}/> }
         if remove_label is some(label) {
           <button type="button" class="ghost danger" on.click={on.remove()}>{label}</button>
         }
@@ -25,6 +29,16 @@ pub view Frame(
       </footer>
     </form>
   </dialog.AlertDialog>
+}
+
+view Question(on.agree) {
+  <div class="alert warning question" role="alert">
+    <p>"This would move work that has already begun."</p>
+    <ul>
+      for i, move in editing.question key i { <li>{wording.would_move(move, clock.today)}</li> }
+    </ul>
+    <button type="button" class="small" on.click={on.agree()}>"Move it anyway"</button>
+  </div>
 }
 
 // Has the browser check the fields and point out any mistake, as it does before Save.

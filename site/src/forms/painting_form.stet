@@ -1,6 +1,7 @@
 import time { Date }
 import unicode
 import extra/sortable { Sortable }
+import ../rules/begun
 import ../rules/booking
 import ../rules/fitting
 import ../rules/paintings { Painting, Picture }
@@ -59,11 +60,17 @@ fn Entries.painting(self, steps: [Step]) -> Painting {
   }
 }
 
+type Button = save | fit | show(StepRef)
+
 pub view EditPainting(index: Size) {
   live painting = studio.plan.paintings[index]
   var entries = Entries.of(@painting)
   var order: List<Size> = List.filled_by(@painting.steps.size, position => position)
   var problem: Text? = none
+  var pressed = Button.save
+
+  // The steps in her new order, with the starts that they have now.
+  live were = @order.map(position => copy @painting.steps[position])
 
   // The steps as Save would leave them, which is where they are if it would refuse.
   live listed = push.settle(
@@ -71,39 +78,50 @@ pub view EditPainting(index: Size) {
     @entries.arrival.slot(),
     studio.plan.hours,
   ) catch _ {
-    @order.map(position => copy @painting.steps[position])
+    @were
+  }
+
+  // The frame hears only of typing, and not of a new picture, a promise or a new order.
+  task withdraw_after_change {
+    restart on @entries, @order
+
+    editing.withdraw_question()
   }
 
   fn new_position(position: Size) -> Size {
     @order.find(position) else panic("the order has every step")
   }
 
-  // Returns false if there's no room, or another tab got in first.
-  fn save() -> Bool {
+  fn send(button: Button, has_agreed: Bool = false) {
+    if not frame.check_fields() { return }
+    @pressed = button
     edited = @entries.painting(@painting.steps_in(@order))
     var changed = copy studio.plan
-    changed.set_painting(index, edited) catch refusal {
+    {
+      if button is :fit {
+        booking.fit_in(edit changed, index, edited, clock.now)
+      } else {
+        changed.set_painting(index, edited)
+      }
+    } catch refusal {
       @problem = wording.no_room(refusal, changed.hours)
-      return false
+      return
     }
 
-    editing.save(changed, "“{edited.title}” is up to date.")
-    studio.plan == changed
-  }
+    @problem = none
+    moves = begun.moves(@were, changed.paintings[index].steps, clock.now)
+    if not editing.may_make(moves, has_agreed) { return }
 
-  fn fit() {
-    if not frame.check_fields() { return }
-    edited = @entries.painting(@painting.steps_in(@order))
-    var changed = copy studio.plan
-    booking.fit_in(edit changed, index, edited, clock.now)
-    were = @order.map(position => copy @painting.steps[position])
-    editing.close()
-    studio.apply_and_report(changed, wording.fit_made(were, changed.paintings[index], clock.today))
-  }
+    if button is :fit {
+      news = wording.fit_made(@were, changed.paintings[index], clock.today)
+      editing.close()
+      studio.apply_and_report(changed, news)
+    } else {
+      editing.save(changed, "“{edited.title}” is up to date.")
+    }
 
-  fn show(position: Size) {
-    ref = StepRef { painting: index, step: new_position(position) }
-    if frame.check_fields() and save() { go_to(ref) }
+    // The plan is something else if another tab got in first.
+    if button is :show(ref) and studio.plan == changed { go_to(ref) }
   }
 
   fn remove() {
@@ -116,12 +134,13 @@ pub view EditPainting(index: Size) {
     title={@painting.title}
     problem={@problem}
     remove_label="Remove painting"
-    on.save={_ = save()}
+    on.save={send(:save)}
+    on.agree={send(@pressed, has_agreed: true)}
     on.remove={remove()}
   >
     <PaintingFields entries={edit @entries}/>
     <Forecast index={index} steps={@painting.steps_in(@order)} entries={edit @entries}>
-      <button type="button" class="small fit" on.click={fit()}>"Fit it in"</button>
+      <button type="button" class="small fit" on.click={send(:fit)}>"Fit it in"</button>
     </Forecast>
     if not @order.is_empty() {
       <fieldset>
@@ -136,7 +155,8 @@ pub view EditPainting(index: Size) {
           on.move={value.apply(edit @order, position => position)}
         >
           view row(position) {
-            <StepRow step={@listed[new_position(position)]} on.show={show(position)}/>
+            ref = StepRef { painting: index, step: new_position(position) }
+            <StepRow step={@listed[ref.step]} on.show={send(:show(ref))}/>
           }
         </Sortable>
       </fieldset>

@@ -267,12 +267,12 @@ test "no drag, key or step's form gets a step before the arrival" {
   expect handwork_of(tab, 5)[0] == "Wed Mar 3, 3:30 pm to 4:30 pm"
 }
 
-test "an arrival pushes even a step that has begun" {
+test "an arrival pushes even a step that has begun, once she agrees" {
   tab = open_with(plan_of([harbor([Treatment.framing.step(at(monday - 7, 9))])]))
   tab.click("Edit Harbor")
   tab.type("Arrives", "2027-03-02")
   tab.type("Arrives at", "2:30 pm")
-  tab.click("Save")
+  for target in ["Save", "Move it anyway"] { tab.click(target) }
   expect handwork_of(tab, 0) == ["Tue Mar 2, 2:30 pm to 3:30 pm"]
 }
 
@@ -513,4 +513,65 @@ test "a later arrival asks about each begun step that it would push"
     "Cleaning would move from Fri Mar 5, 10 am to Fri Mar 5, 1 pm.",
   ]
   expect saved_plan(tab) == sample.studio(monday)
+}
+
+test "Move it anyway does what the last button would have, even if that's Show"
+    with Clock = clock_at(tuesday, 12h) {
+  tab = framing_before_varnishing()
+  for target in ["Fit it in", show_button(3), "Move it anyway"] { tab.click(target) }
+  expect saved_starts(tab, 0) == [at(monday, 10), at(tuesday, 9), at(friday, 9)]
+  expect_shown(tab, "Varnishing the harbor scene")
+}
+
+test "any change to the form withdraws its question, even if she changes it back"
+    with Clock = clock_at(tuesday, 12h) {
+  set_time_limit(120s)
+  tab = framing_before_varnishing()
+  for change in 0..5 {
+    tab.click("Save")
+    expect tab.is_visible("Move it anyway")
+    match change {
+      0 => tab.type("Collection", "2027-03-03")
+      1 => tab.click("Shapes")
+      2 => tab.type("Arrives at", "9 am")
+      3 => for _ in 0..2 { swap_with_next(tab, 1) }
+      else => tab.click("Use Fri Mar 5, 9 am")
+    }
+
+    expect not tab.is_visible("Move it anyway")
+  }
+
+  expect saved_plan(tab) == sample.studio(monday)
+}
+
+test "no second press or Enter is taken for her answer, which is in sight on a phone"
+    with Clock = clock_at(tuesday, 12h) {
+  set_time_limit(120s)
+  tab = framing_before_varnishing()
+  tab.resize(360, 640)
+  for button in ["Save", "Fit it in", show_button(3)] {
+    tab.type("Title", "Boats")
+    tab.double_click(button)
+    tab.press_in("Title", "enter")
+    answer = tab.bounding_box("Move it anyway")
+    expect 0.0 <= answer.y and answer.y + answer.height <= 640.0
+    expect not tab.overflows_horizontally(css("dialog"))
+  }
+
+  expect saved_plan(tab) == sample.studio(monday)
+}
+
+test "if more work begins while the question waits, she's asked about that too"
+    with Clock = clock_at(friday, 9h + 58m) {
+  tab = open_with(sample.studio(monday))
+  tab.click("Edit Fox in Winter")
+  tab.type("Arrives", "2027-03-06")
+  tab.click("Save")
+  expect asked_about(tab) == ["Examining would move from Thu Mar 4, 4 pm to Mon Mar 8, 9 am."]
+  wait(3m)
+  tab.click("Move it anyway")
+  expect asked_about(tab)[1] == "Cleaning would move from Fri Mar 5, 10 am to Mon Mar 8, 10 am."
+  expect saved_plan(tab) == sample.studio(monday)
+  tab.click("Move it anyway")
+  expect saved_starts(tab, 5)[..2] == [at(monday + 7, 9), at(monday + 7, 10)]
 }

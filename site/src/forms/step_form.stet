@@ -1,5 +1,6 @@
 import time { Date }
 import unicode
+import ../rules/begun
 import ../rules/booking
 import ../rules/plan { StepRef }
 import ../rules/slots
@@ -19,13 +20,21 @@ pub view EditStep(ref: StepRef) {
   var time = slots.time_of(@step.start)
   var problem: Text? = none
 
-  fn save() {
+  fn save(has_agreed: Bool) {
     start = fields.entered_slot(@date, @time)
     var changed = copy studio.plan
     changed.set_step(ref, Step { ..tidied(@step), start }) catch refusal {
       @problem = wording.no_room(refusal, changed.hours)
       return
     }
+
+    @problem = none
+
+    // A start that she has entered herself doesn't count as a move.
+    var were = copy studio.plan.paintings[ref.painting].steps
+    if start != @step.start { were[ref.step] = changed.step(ref) }
+    moves = begun.moves(were, changed.paintings[ref.painting].steps, clock.now)
+    if not editing.may_make(moves, has_agreed) { return }
 
     editing.save(
       changed,
@@ -47,7 +56,8 @@ pub view EditStep(ref: StepRef) {
     title={wording.job(studio.plan, ref)}
     problem={@problem}
     remove_label="Remove step"
-    on.save={save()}
+    on.save={save(has_agreed: false)}
+    on.agree={if frame.check_fields() { save(has_agreed: true) }}
     on.remove={remove()}
   >
     <StepFields step={edit @step}/>

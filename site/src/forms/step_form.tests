@@ -145,3 +145,18 @@ test "she isn't asked about a step that hasn't begun, or a start that she has en
   tab.click("Save")
   expect saved_starts(tab, 0) == [at(monday, 10), at(tuesday, 10), at(friday, 9)]
 }
+
+test "a start that she enters is hers, but she's asked about a begun step that it pushes"
+    with Clock = clock_at(tuesday, 12h) {
+  tab = open_with(sample.studio(monday))
+  tab.click("A week earlier")
+  tab.double_click("Cleaning the harbor scene")
+  tab.type("Starts", "2027-03-02")
+  tab.click("Save")
+  expect asked_about(tab) == ["Varnishing would move from Tue Mar 2, 9 am to Wed Mar 3, 9 am."]
+  tab.type("Hours of drying", "")
+  expect asked_about(tab) == []
+  tab.type("Hours of drying", "0")
+  for target in ["Save", "Move it anyway"] { tab.click(target) }
+  expect saved_starts(tab, 0) == [at(tuesday, 10), at(tuesday, 12), at(friday, 9)]
+}

@@ -26,6 +26,7 @@ fn fill_in_painting(tab: BrowserTab, painting: Painting, edit rng: Rng) -> Fille
 
 fn fill_in_step(tab: BrowserTab, painting: Painting, edit rng: Rng) -> Filled {
   step = painting.steps[rng.below(2)]
+  for target in ["Today", "A week earlier"] { tab.click(target) }
   tab.double_click("{step.name} {painting.nickname}")
   if rng.chance(0.5) { tab.type("Handwork", "{rng.between(2, 8)} hours") }
   if rng.chance(0.5) { tab.type("Hours of drying", "{rng.below(100)}") }
@@ -73,7 +74,6 @@ fn expect_asked_about_just_what_moves(now: Slot) {
     expect not tab.is_visible("Save")
     expect asked == begun_and_moved(before, saved_plan(tab), filled.entered, now)
     if saved_plan(tab) != before { tab.click("Undo") }
-    tab.click("Today")
   }
 
   expect 0 < questions < 16
