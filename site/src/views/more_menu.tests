@@ -1,7 +1,7 @@
 import test_tabs { BrowserTab, css, open_tab, role }
 import ../helpers {
-  clash_sentences, dust_clash, late_clash, ledge_says, saved_plan, saved_starts, table_clash,
-  take_off,
+  clash_sentences, dust_clash, late_clash, ledge_says, open_with, saved_plan, saved_starts,
+  table_clash, take_off,
 }
 import ../rules/fixtures { at, monday, off_in_march }
 
@@ -11,6 +11,14 @@ fn choose(tab: BrowserTab, item: Str) {
   tab.click("More")
   tab.click(item)
 }
+
+// For an item that asks first.
+fn choose_and_agree(tab: BrowserTab, item: Str) {
+  choose(tab, item)
+  tab.click(role(:button, item))
+}
+
+fn question(tab: BrowserTab) -> Text { tab.texts(css("dialog p")).join(" ") }
 
 test "a downloaded copy opens on another device, and any other file is refused" {
   tab = open_tab("/")
@@ -45,6 +53,34 @@ test "a copy that was edited to cut a wait short, or to work out of hours or too
   tab.type("A copy that you downloaded", "edited.json")
   expect tab.is_visible("That file isn’t a plan from this calendar.")
   expect tab.stored(:local, "plan") is none
+}
+
+test "emptying the studio asks first, so a slip and a reload lose nothing" {
+  tab = open_with(sample.studio(monday))
+  choose(tab, "Empty the studio")
+  expect question(tab) == "6 paintings will go. Undo lasts only until you leave this page."
+  expect tab.is_focused("Cancel")
+  tab.press("enter")
+  tab.reload()
+  expect tab.count(css(".name")) == 6
+  choose_and_agree(tab, "Empty the studio")
+  expect tab.count(css(".name")) == 0
+  tab.click("Undo")
+  expect saved_plan(tab) == sample.studio(monday)
+}
+
+test "bringing back the sample asks first, and says that it resets her week" {
+  tab = open_tab("/")
+  for target in ["Hours", "Saturday", "Save"] { tab.click(target) }
+  before = saved_plan(tab)
+  choose(tab, "Bring back the sample")
+  expect question(tab)
+    == "6 paintings will go, and your working week will be reset. Undo lasts only until you leave this page."
+  expect tab.is_focused("Cancel")
+  tab.press("escape")
+  expect saved_plan(tab) == before and before.hours.shifts[5].is_worked
+  choose_and_agree(tab, "Bring back the sample")
+  expect saved_plan(tab) == sample.studio(monday)
 }
 
 test "an emptied studio stays empty until the sample is brought back" {
