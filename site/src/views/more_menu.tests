@@ -3,7 +3,8 @@ import ../helpers {
   clash_sentences, dust_clash, late_clash, ledge_says, open_with, saved_plan, saved_starts,
   table_clash, take_off,
 }
-import ../rules/fixtures { at, monday, off_in_march }
+import ../rules/fixtures { at, harbor, monday, off_in_march, plan_of }
+import ../rules/treatments { Treatment }
 
 with test_tabs
 
@@ -81,6 +82,22 @@ test "bringing back the sample asks first, and says that it resets her week" {
   expect saved_plan(tab) == before and before.hours.shifts[5].is_worked
   choose_and_agree(tab, "Bring back the sample")
   expect saved_plan(tab) == sample.studio(monday)
+}
+
+test "no item in the menu changes her plan by itself, or when she backs out of it" {
+  set_time_limit(120s)
+  var hers = plan_of([harbor([Treatment.gluing.step(at(monday, 9))])])
+  hers.set_week(hers.hours.shifts.reversed(), off_in_march([(11, 12)]), at(monday, 9))
+  tab = open_with(hers)
+  tab.click("More")
+  items = tab.texts(role(:menuitem))
+  tab.press("escape")
+  for item in items {
+    choose(tab, item)
+    expect saved_plan(tab) == hers
+    tab.press("escape")
+    expect saved_plan(tab) == hers and tab.is_disabled("Undo")
+  }
 }
 
 test "an emptied studio stays empty until the sample is brought back" {
