@@ -24,6 +24,7 @@ A first visit has six invented paintings, and three clashes to sort out.
 - **Each clash** has a sentence, and a button that settles it by a change of room or time, or else by a fit. There's none if both its steps have begun, or no fit or promise can be found.
 - **Point at the calendar** to see what's in the two rooms at that moment.
 - **Double-click a step,** or click a painting's name, to change it. The + beside a name adds a step, Hours sets the working week and her days off, and the ⋯ menu downloads a copy or empties the studio.
+- **"Empty the studio" and "Bring back the sample" ask first.** They say how many paintings will go, that Undo lasts only until she leaves the page, and that the sample resets her week. Cancel has the focus, and neither it nor Escape changes anything. The question goes if another tab changes the plan.
 - **A painting's form lists its steps,** with the starts that Save would give them. Show saves the form and goes to that step, however far off it is. If Save would refuse the form, it stays open.
 - **If the saved plan can't be read,** the page shows the sample, and offers to download the plan exactly as it was stored. So does the ⋯ menu, for as long as the browser keeps it. If that has happened more than once, the menu has an item for each.
 
@@ -89,6 +90,7 @@ The proofs are about the rules. That the page gives them the right time, the rig
 
 - One undo puts the whole push back. After any change, it gives back exactly the plan from before, and one redo gives back the change.
 - Every plan that's saved goes through the undo history. Moving a step in her hand saves nothing, and putting it down is at most one change. These rest on Stet's experimental model of a page.
+- The menu replaces her whole plan only once she has said yes, or has picked a copy to open. That each of its items which could goes that way, and what the question says, are only tested.
 - Undoing several changes in a row, or a move that's still in her hand, is only tested. So is that the plan which the page keeps for Undo is the one that she had.
 
 **Clashes** (rules/hazards.stet, clashes.stet)

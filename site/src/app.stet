@@ -22,7 +22,9 @@ claim never uses studio.undo except [hand.undo]
 claim never uses studio.redo except [hand.redo]
 
 // Her whole plan is only replaced once she has said yes, or has picked a copy to open.
-claim before more_menu.start_over(_, _) { dialog.confirm returned true or Files.read_text returned some(_) }
+claim before more_menu.start_over(_, _) {
+  dialog.confirm returned true or Files.read_text returned some(_)
+}
 
 view Page() {
   <main on.keydown={commands.press(event)}>
@@ -30,6 +32,7 @@ view Page() {
     <div class="board"><Ledge/><Calendar/></div>
     <Below><ClashList/><Rooms/></Below>
     <OpenForm/>
+    <dialog.ConfirmDialog/>
     <tooltips.Tooltips/>
   </main>
 }

@@ -129,8 +129,8 @@ const detours: List<List<Text>> = [
   ["Add painting", "Cancel"],
   ["Edit Fox in Winter", "Shapes", "Save"],
   ["Add a step to Fox in Winter", "Save", "Undo"],
-  ["More", "Empty the studio", "Undo"],
-  ["More", "Bring back the sample", "Undo"],
+  ["More", "Empty the studio", "Empty the studio", "Undo"],
+  ["More", "Bring back the sample", "Bring back the sample", "Undo"],
 ]
 
 test "a move in her hand is kept, whatever she goes on to do" {

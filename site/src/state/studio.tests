@@ -50,7 +50,9 @@ fn make(tab: BrowserTab, change: Change) {
     }
     :edited_painting => for target in ["Edit Fox in Winter", "Shapes", "Save"] { tab.click(target) }
     :removal => for target in ["Edit Fox in Winter", "Remove painting"] { tab.click(target) }
-    :emptying => for target in ["More", "Empty the studio"] { tab.click(target) }
+    :emptying => {
+      for target in ["More", "Empty the studio", "Empty the studio"] { tab.click(target) }
+    }
   }
 }
 

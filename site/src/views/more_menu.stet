@@ -23,9 +23,7 @@ pub view MoreMenu() {
     <MenuItem on.click={download()}>"Download a copy"</MenuItem>
     <UnreadableItems/>
     <MenuItem on.click={@is_opening = true}>"Open a copy…"</MenuItem>
-    <MenuItem on.click={start_over(Plan(studio.plan.hours), "The studio is empty.")}>
-      "Empty the studio"
-    </MenuItem>
+    <MenuItem on.click={empty_studio()}>"Empty the studio"</MenuItem>
     <MenuItem on.click={bring_back_sample()}>"Bring back the sample"</MenuItem>
     <MenuItem on.click={@shows_keys = true}>"Keyboard shortcuts"</MenuItem>
   </Menu>
@@ -44,13 +42,55 @@ fn start_over(fresh: Plan, description: Str) {
   viewport.go_to_today()
 }
 
-fn bring_back_sample() {
-  fresh = sample.around(studio.plan.hours.days_off, clock.today) else {
+action empty_studio() {
+  skip if running
+
+  if await agrees_to("Empty the studio", "{paintings_going()}.") {
+    start_over(Plan(studio.plan.hours), "The studio is empty.")
+  }
+}
+
+action bring_back_sample() {
+  skip if running
+
+  if lay_out_sample() is none { return }
+  loss = "{paintings_going()}, and your working week will be reset."
+  if await agrees_to("Bring back the sample", loss) {
+    // She may have left the question until another day.
+    start_over(lay_out_sample() else return, "This is the sample studio.")
+  }
+}
+
+// A question counts the paintings that she had, so it goes if another tab changes them.
+task withdraw_after_change {
+  restart on studio.plan
+
+  empty_studio.stop()
+  bring_back_sample.stop()
+}
+
+fn agrees_to(command: Str, loss: Str) -> Bool {
+  await dialog.confirm(
+    "{command}?",
+    detail: "{loss} Undo lasts only until you leave this page.",
+    accept: command,
+    is_destructive: true,
+  )
+}
+
+fn paintings_going() -> Text {
+  count = studio.plan.paintings.size
+  "{if count == 0 { "No paintings" } else { count.with_noun("painting", "paintings") }} will go"
+}
+
+// If there's no room for it, she's told so.
+fn lay_out_sample() -> Plan? {
+  fresh = sample.around(studio.plan.hours.days_off, clock.today)
+  if fresh is none {
     studio.apply_and_report(hand.finish_move(), "Your days off leave no room for the sample.")
-    return
   }
 
-  start_over(fresh, "This is the sample studio.")
+  fresh
 }
 
 view OpenCopy(on.close) {

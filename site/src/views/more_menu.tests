@@ -1,7 +1,7 @@
-import test_tabs { BrowserTab, css, open_tab, role }
+import test_tabs { BrowserTab, css, open_tab, role, wait }
 import ../helpers {
-  clash_sentences, dust_clash, late_clash, ledge_says, open_with, saved_plan, saved_starts,
-  table_clash, take_off,
+  clash_sentences, clock_at, dust_clash, late_clash, ledge_says, open_with, saved_plan,
+  saved_starts, table_clash, take_off,
 }
 import ../rules/fixtures { at, harbor, monday, off_in_march, plan_of }
 import ../rules/treatments { Treatment }
@@ -100,14 +100,46 @@ test "no item in the menu changes her plan by itself, or when she backs out of i
   }
 }
 
+test "declining leaves even the move that's in her hand as it is" {
+  tab = open_tab("/")
+  for target in ["Framing the nocturne", "Earlier safe place"] { tab.click(target) }
+  for item in ["Empty the studio", "Bring back the sample"] {
+    for key in ["enter", "escape"] {
+      choose(tab, item)
+      tab.press(key)
+      expect tab.has_text(css(".ledge b"), "Fri Mar 5, 1 pm") and tab.stored(:local, "plan") is none
+    }
+  }
+}
+
+test "a question goes if another tab changes the plan, and the next one counts afresh" {
+  item = each("Empty the studio", "Bring back the sample")
+  tab = open_tab("/")
+  choose(tab, item)
+  tab.store(:local, "plan", json.encode(plan_of([harbor([])])))
+  expect question(tab) == ""
+  choose(tab, item)
+  expect question(tab).starts_with("1 painting will go")
+}
+
+test "the sample is laid out from the day on which she agrees to it"
+    with Clock = clock_at(monday, 23h + 59m) {
+  tab = open_with(plan_of([]))
+  choose(tab, "Bring back the sample")
+  expect question(tab).starts_with("No paintings will go")
+  wait(2m)
+  tab.click(role(:button, "Bring back the sample"))
+  expect saved_plan(tab) == sample.studio(monday + 1)
+}
+
 test "an emptied studio stays empty until the sample is brought back" {
   tab = open_tab("/")
   tab.click("Cleaning the fox")
-  choose(tab, "Empty the studio")
+  choose_and_agree(tab, "Empty the studio")
   tab.reload()
   expect tab.count(css(".name")) == 0
     and tab.is_visible("The easels are empty. Add a painting to begin.")
-  choose(tab, "Bring back the sample")
+  choose_and_agree(tab, "Bring back the sample")
   expect tab.count(css(".name")) == 6
 }
 
@@ -115,7 +147,7 @@ test "her days off outlast an emptied studio, and the sample is laid out around 
   tab = open_tab("/")
   take_off(tab, "2027-03-02", last: "2027-03-03")
   for item in ["Empty the studio", "Bring back the sample"] {
-    choose(tab, item)
+    choose_and_agree(tab, item)
     expect saved_plan(tab).hours.days_off == off_in_march([(2, 3)])
   }
 
@@ -125,7 +157,7 @@ test "her days off outlast an emptied studio, and the sample is laid out around 
 
 test "the sample isn't brought back if her days off leave it no room" {
   tab = open_tab("/")
-  choose(tab, "Empty the studio")
+  choose_and_agree(tab, "Empty the studio")
   take_off(tab, "2027-03-08", last: "2199-12-31")
   before = saved_plan(tab)
   choose(tab, "Bring back the sample")
@@ -180,7 +212,7 @@ test "whatever was stored comes back exactly, whether or not a change has been s
   tab.click("Do the sanding in the front room")
   expect tab.has_text(role(:alert), "couldn't be saved") and rescued_by_menu(tab) == [damaged]
   tab.set_storage_full(false)
-  choose(tab, "Empty the studio")
+  choose_and_agree(tab, "Empty the studio")
   expect rescued_by_menu(tab) == [damaged] and tab.count(role(:button, rescue)) == 0
 }
 
