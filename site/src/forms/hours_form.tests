@@ -1,6 +1,7 @@
 import test_tabs { BrowserTab, css, open_tab, role, wait }
 import ../helpers {
-  clash_sentences, drawn_at, dust_clash, handwork_of, ledge_says, open_with, saved_plan, take_off,
+  clash_sentences, clock_at, drawn_at, dust_clash, handwork_of, ledge_says, open_with, saved_plan,
+  take_off,
 }
 import ../rules/fixtures { at, friday, harbor, monday, off_in_march, plan_of, portrait }
 import ../rules/sample
@@ -79,6 +80,28 @@ test "a long sitting that's over doesn't stop her from working shorter days" {
   for target in ["Tuesday", "Wednesday", "Thursday", "Friday", "Save"] { tab.click(target) }
   expect not tab.is_visible("Save")
   expect ledge_says(tab) == "Your hours are changed, and nothing had to move."
+}
+
+test "today keeps its old hours through any Save, until she changes its weekday"
+    with Clock = clock_at(monday, 12h) {
+  tab = editing_hours()
+  for target in ["Monday", "Save"] { tab.click(target) }
+  tab.double_click("Cleaning the harbor scene")
+  tab.click("Remove step")
+  before = saved_plan(tab)
+  for target in ["Hours", "Save"] { tab.click(target) }
+  expect saved_plan(tab) == before and clash_sentences(tab).size == 9
+
+  for target in ["Hours", "Saturday", "Save"] { tab.click(target) }
+  expect drawn_at(tab, ".shift:first-child") == (18, 8 * 24)
+  expect handwork_of(tab, 1)[0] == "Mon Mar 1, 1 pm to 3 pm"
+  expect handwork_of(tab, 2)[0] == "Mon Mar 1, 3 pm to 5 pm"
+
+  for target in ["Hours", "Monday"] { tab.click(target) }
+  tab.type("Monday ends", "8 pm")
+  tab.click("Save")
+  expect drawn_at(tab, ".shift:first-child") == (18, 11 * 24)
+  expect saved_plan(tab).paintings == before.paintings
 }
 
 fn fill_in(tab: BrowserTab, first: Str, last: Str = "") {
