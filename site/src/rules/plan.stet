@@ -111,6 +111,21 @@ pub fn Plan.set_week(edit self, shifts: List<Shift>, days_off: DaysOff, now: Slo
 
   claim if succeeds { @hours.days_off == days_off }
 
+  // Saving with nothing changed changes nothing.
+  spec is_untouched = shifts == (old @hours).shifts and days_off == (old @hours).days_off
+  claim if is_untouched { succeeds and self == old self }
+
+  // Today's working hours change only with its weekday's, or as it's taken off or given back.
+  spec today = slots.day_of(now)
+  spec asked = shifts[slots.weekday_of(today)]
+  spec had = (old @hours).shifts[slots.weekday_of(today)]
+  claim if (asked == had or not (asked.is_worked or had.is_worked))
+      and days_off.has(today) == (old @hours).days_off.has(today) {
+    every slot: Slot {
+      if slots.day_of(slot) == today { @hours.is_working(slot) == (old @hours).is_working(slot) }
+    }
+  }
+
   // No wait is shortened, and nothing is pulled back.
   claim every i in 0..@paintings.size {
     push.is_delay((old @paintings)[i].steps, @paintings[i].steps)
