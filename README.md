@@ -68,9 +68,9 @@ The proofs are about the rules. That the page gives them the right time, the rig
 - New hours, or a new or changed step or painting, give her just what she asked for, with those smallest pushes. Removing a step or a painting moves nothing.
 - Reordering keeps every step and its wait. The steps trade starts, even if they've begun, and are then pushed as needed.
 - New hours never move work that has begun. A day on which such work wouldn't fit keeps its old hours, and every day after today has the new ones, unless it's a day off.
+- Saving Hours with nothing changed changes nothing. Today keeps the hours that it has through any Save that neither changes its weekday nor takes it off or gives it back, even once the begun work that it kept them for is gone.
 - A refused change leaves the plan as it was. There are just two reasons for one: it takes off a day on which handwork has begun, or no pushes could fit its steps on the calendar.
 - Steps fail to fit only if a sitting is longer than any working day, or a start, an arrival or a day off is near the calendar's end in 2199. Near means within 374 days for each of the painting's steps.
-- It isn't proved that today keeps its old hours all day. If the work that it kept them for is removed, saving the Hours form can end them and push steps, even with nothing changed (REVIEWS.md, bug 1).
 
 **Begun work in a form** (rules/begun.stet)
 
@@ -143,7 +143,7 @@ The proofs are about the rules. That the page gives them the right time, the rig
 - A painting dries where it was worked on, and takes up no place between steps. Dust and damp last only as long as the handwork.
 - A step may be put down in a clash. It can't be put into the wait before it, and moving it earlier pulls nothing along.
 - The calendar shows four weeks at a time, and lights the safe places in those. If a clashing step has none there, the page names the nearest elsewhere. The past is never lit, and a clash that's over isn't listed, but a step may be put there to record what happened.
-- She has one working week, and a day off is a whole day. If today keeps its old hours for work that has begun, it keeps them all day. Taking or removing other days off doesn't end that.
+- She has one working week, and a day off is a whole day. If today keeps its old hours for work that has begun, it keeps them all day. New times for a weekday that stays unticked don't count as changing that weekday.
 - The passing half hour counts as begun from its first minute, for new work and new hours too. The line on the calendar marks its start.
 - A day that she doesn't work is headed by its weekday alone, with no date or year. The strip forgets its last sentence at New Year.
 - A fit that changes nothing still gives its ready time in the strip. After "Fit it in", the steps that moved are counted from the calendar that she saw, so they include any that a new arrival or order moved.

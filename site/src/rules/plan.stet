@@ -103,17 +103,16 @@ pub fn Plan.remove_painting(edit self, index: Size) {
 pub fn Plan.set_week(edit self, shifts: List<Shift>, days_off: DaysOff, now: Slot) {
   require shifts.size == 7
   claim keeps_begun_work(old self, self, now)
-  claim every day: Day {
-    if succeeds and day > slots.day_of(now) and not days_off.has(day) {
-      @hours.shift_on(day) == shifts[slots.weekday_of(day)]
-    }
-  }
-
   claim if succeeds { @hours.days_off == days_off }
 
   // Saving with nothing changed changes nothing.
   spec is_untouched = shifts == (old @hours).shifts and days_off == (old @hours).days_off
   claim if is_untouched { succeeds and self == old self }
+  claim every day: Day {
+    if succeeds and not is_untouched and day > slots.day_of(now) and not days_off.has(day) {
+      @hours.shift_on(day) == shifts[slots.weekday_of(day)]
+    }
+  }
 
   // Today's working hours change only with its weekday's, or as it's taken off or given back.
   spec today = slots.day_of(now)
@@ -183,16 +182,14 @@ pub fn Plan.set_week(edit self, shifts: List<Shift>, days_off: DaysOff, now: Slo
   }
 }
 
-// A new week, with the old shift kept on just those days where begun work wouldn't fit it. If only
-// her days off change, a day that has kept its shift goes on keeping it, unless she takes it off.
+// A new week, with the old shift kept on just those days that carry one over, or where begun work
+// wouldn't fit it.
 pub fn Plan.hours_with(self, shifts: List<Shift>, days_off: DaysOff, now: Slot) -> Hours {
   require shifts.size == 7
   claim result.shifts == shifts and result.days_off == days_off
-  spec is_carried_over = shifts == @hours.shifts and days_off != @hours.days_off
   claim every day, shift in result.kept {
     shift == @hours.usual_shift_on(day)
-      and day <= slots.day_of(now)
-      and ((is_carried_over and @hours.kept.has(day) and not days_off.has(day))
+      and ((@hours.kept.has(day) and carries_over(day, @hours, shifts, days_off, now))
         or any ref: StepRef {
           @has(ref)
             and slots.day_of(@step(ref).start) == day
@@ -201,10 +198,9 @@ pub fn Plan.hours_with(self, shifts: List<Shift>, days_off: DaysOff, now: Slot) 
         })
   }
 
+  claim if shifts == @hours.shifts and days_off == @hours.days_off { result == @hours }
   claim every day, _ in @hours.kept {
-    if is_carried_over and day <= slots.day_of(now) and not days_off.has(day) {
-      result.kept.has(day)
-    }
+    if carries_over(day, @hours, shifts, days_off, now) { result.kept.has(day) }
   }
 
   claim every ref: StepRef {
@@ -214,11 +210,7 @@ pub fn Plan.hours_with(self, shifts: List<Shift>, days_off: DaysOff, now: Slot) 
   }
 
   week = Hours { shifts }
-  var kept = Map<Day, Shift>()
-  if shifts == @hours.shifts and days_off != @hours.days_off {
-    kept = @hours.kept.filter((day, _) => day <= slots.day_of(now) and not days_off.has(day))
-  }
-
+  var kept = @hours.kept.filter((day, _) => carries_over(day, @hours, shifts, days_off, now))
   refs = @refs()
   for at, ref in refs {
     invariant every day, shift in kept { shift == @hours.usual_shift_on(day) }
@@ -238,15 +230,33 @@ pub fn Plan.hours_with(self, shifts: List<Shift>, days_off: DaysOff, now: Slot) 
   Hours { shifts, kept, days_off }
 }
 
+// Whether a day that has kept an old shift goes on keeping it, even if no begun work needs it to.
+fn carries_over(day: Day, hours: Hours, shifts: List<Shift>, days_off: DaysOff, now: Slot) -> Bool {
+  require shifts.size == 7
+
+  if shifts == hours.shifts and days_off == hours.days_off { return true }
+  if days_off.has(day) or day > slots.day_of(now) { return false }
+  if day < slots.day_of(now) { return shifts == hours.shifts }
+
+  // The times of a weekday that she doesn't work are no part of her week.
+  (asked, had) = (shifts[slots.weekday_of(day)], hours.shifts[slots.weekday_of(day)])
+  asked == had or not (asked.is_worked or had.is_worked)
+}
+
 // Handwork that the new hours leave out is pushed to the next time that it fits.
 fn Plan.set_hours(edit self, hours: Hours) {
   spec were = old @paintings
   claim succeeds
     == every painting in were { push.has_room(painting.steps, painting.arrival, hours) }
-  claim if fails { self == old self } else { @hours == hours }
+  claim if fails { identical(self, old self) } else { identical(@hours, hours) }
   claim if succeeds {
     @paintings.size == were.size
       and every i in 0..were.size { is_settled(were[i], @paintings[i], hours) }
+  }
+
+  // Hours that all the work already fits move nothing.
+  claim if every painting in were { push.is_workable(painting.steps, painting.arrival, hours) } {
+    succeeds and @paintings == were
   }
 
   var changed = Plan(hours)

@@ -65,7 +65,7 @@ test "through any changes of hours, begun work stays, and later days follow the 
   }
 }
 
-test "a day keeps its old shift only for as long as begun work needs it" {
+test "a past day gives up its old shift once its begun work fits a new week" {
   var plan = two_paintings(), shifts = Hours.nine_to_five().shifts
   for day in 0..2 { shifts[day].is_worked = false }
   plan.set_week(shifts, DaysOff(), at(monday, 9))
@@ -193,6 +193,29 @@ test "today keeps its old hours through other days off, but not once it has been
   plan.take_off([(1, 1)], now)
   plan.take_off([], now)
   expect starts(plan) == [at(tuesday, 9)] and plan.hours == Hours { shifts }
+}
+
+test "today keeps its old hours through new times for a weekday that she doesn't work" {
+  var plan = two_paintings(), shifts = Hours.nine_to_five().shifts
+  shifts[0].is_worked = false
+  plan.set_week(shifts, DaysOff(), at(monday, 10))
+  plan.remove_step(first)
+  shifts[0].closes = 20
+  plan.set_week(shifts, DaysOff(), at(monday, 10))
+  expect plan.hours.shift_on(monday) == Hours.nine_to_five().shifts[0]
+  shifts[0].is_worked = true
+  plan.set_week(shifts, DaysOff(), at(monday, 10))
+  expect plan.hours == Hours { shifts }
+}
+
+test "saving the same hours changes nothing, on a later day or with her clock set back" {
+  var plan = two_paintings(), shifts = Hours.nine_to_five().shifts
+  shifts[0].is_worked = false
+  plan.set_week(shifts, DaysOff(), at(monday, 10))
+  if each(true, false) { plan.remove_step(first) }
+  before = copy plan
+  plan.set_week(shifts, DaysOff(), at(each(monday - 1, monday, tuesday), 10))
+  expect plan == before
 }
 
 test "taking days off agrees with nudging each step half an hour at a time" (
