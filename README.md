@@ -10,10 +10,6 @@ It's written in Stet, whose pages are experimental, and has only been tried in C
     stet prove          # proves the claims
     stet release        # writes the site to site/dist
 
-## Open question
-
-- **Should she be able to take off the rest of a day on which she has already worked?** For now, Save refuses a day off on which handwork has begun, today or in the past, and names the step. New hours never move begun work, and handwork is never on a day off, so nothing else keeps both rules. She can begin her days off tomorrow, or first move a step that didn't really happen.
-
 ## Using it
 
 A first visit has six invented paintings, and three clashes to sort out.
@@ -48,6 +44,7 @@ A first visit has six invented paintings, and three clashes to sort out.
 
 - **The Hours form lists them** in date order, below the week. Add takes a first day and an optional last day, and includes both. Stretches that overlap or touch become one. Nothing changes until Save, which also takes dates that she didn't add. Both refuse a last day that's before the first, or that has no first.
 - **A day off is like a Sunday that she doesn't work.** Its handwork is pushed just as far as needed, with that painting's later steps. Collections and arrivals stay. A new week and new days off in one Save are one change, with one push and one undo.
+- **A day on which handwork has begun can't be taken off,** today or in the past. Save refuses it, and names the step. She can begin her days off tomorrow, or first move a step that didn't really happen.
 - **Removing one** gives that day its usual hours, and pulls nothing back.
 - **A day off stays off until she removes it,** even once it's past. It outlasts a new week, "Empty the studio" and "Bring back the sample", which is laid out on the days that are left, or refused if too few are. An opened copy is a whole plan, and has its own days off. One from before there were any has none.
 
