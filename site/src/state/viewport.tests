@@ -1,5 +1,7 @@
 import test_tabs { BrowserTab, css, open_tab }
-import ../helpers { drawn_at, ledge_says, take_off }
+import ../helpers { days_and_hours, drawn_at, is_below_strip, ledge_says, open_with, take_off }
+import ../rules/fixtures { at, harbor, monday, plan_of }
+import ../rules/treatments { Treatment }
 
 with test_tabs
 
@@ -49,4 +51,43 @@ test "the past is never lit, though she can record work there" {
 
   tab.click("Put down")
   expect ledge_says(tab) == "Cleaning the harbor scene now starts Fri Feb 26, 3 pm."
+}
+
+fn link_of(clash: Int) -> Text { css(".clashes li:nth-child({clash + 1}) .link") }
+
+fn fit_below_strip(tab: BrowserTab, targets: [Text], window_height: Int) -> Bool {
+  boxes = targets.map(target => tab.bounding_box(target))
+  room = F64(window_height) - tab.bounding_box(css(".ledge")).height
+  boxes.all(upper => boxes.all(lower => lower.y + lower.height - upper.y <= room))
+}
+
+test "a link shows the first row that's named, then the other, then the days, as far as they fit" {
+  set_time_limit(180s)
+
+  // The rows of each day's clash, in the order that its sentence names them. The last is a
+  // lateness.
+  named: List<List<Int>> = [[1, 0], [2, 13], [12, 3], [6, 4], [7, 11], [5]]
+  var paintings = List.filled(14, harbor([]))
+  for day, rows in named[..5] {
+    paintings[rows[0]].steps = [Treatment.examining.step(at(monday + day, 11))]
+    paintings[rows[1]].steps = [Treatment.cleaning.step(at(monday + day, 10))]
+  }
+
+  paintings[5] = harbor([Treatment.framing.step(at(monday + 7, 9))], collection: at(monday + 7, 9))
+  tab = open_with(plan_of(paintings))
+  for (width, height) in [
+    (390, 800), (360, 500), (640, 260), (800, 400), (1366, 650), (1920, 1000),
+  ] {
+    tab.resize(width, height)
+    for clash, rows in named {
+      tab.press_in(link_of(clash), "enter")
+      var wanted = List<Text>()
+      for target in rows.map(row => css("#track-{row}")) + [days_and_hours] {
+        if fit_below_strip(tab, wanted + [target], height) { wanted.push(target) }
+      }
+
+      expect wanted[0] == css("#track-{rows[0]}")
+      for target in wanted { expect is_below_strip(tab, target, height) }
+    }
+  }
 }
