@@ -18,6 +18,7 @@ A first visit has six invented paintings, and three clashes to sort out.
 - **By keyboard,** Enter picks a step up and puts it down, the arrows move it, Shift and an arrow go to the next safe start, and Escape puts it back. Ctrl+Z or ⌘Z undoes any change.
 - **A step in her hand** is put down where it is if she picks up another, opens a form or chooses "Download a copy". Undo puts it back.
 - **Each clash** has a sentence, and a button that settles it by a change of room or time, or else by a fit. There's none if both its steps have begun, or no fit or promise can be found.
+- **A clash's time shows it on the calendar,** clear of the strip, in the row of the painting that its sentence names first. The other painting's row, and then the days and hours, are in sight too if the window is tall enough.
 - **Point at the calendar** to see what's in the two rooms at that moment.
 - **Double-click a step,** or click a painting's name, to change it. The + beside a name adds a step, Hours sets the working week and her days off, and the ⋯ menu downloads a copy or empties the studio.
 - **"Empty the studio" and "Bring back the sample" ask first.** They say how many paintings will go, that Undo lasts only until she leaves the page, and that the sample resets her week. Cancel has the focus, and neither it nor Escape changes anything. The question goes if another tab changes the plan.
@@ -117,6 +118,11 @@ The proofs are about the rules. That the page gives them the right time, the rig
 - A Refit or a Promise is never refused, and leaves its painting in time. It's a Refit just when some clash-free starts would meet the collection that it has.
 - Whether a late painting could be in time if other work made way is worked out exactly. Only work that hasn't begun would make way.
 - Which clashes offer a fit and of which paintings, that pressing one takes that clash off the list and adds none, and that a form fits the same steps and arrival that it showed a time for, are only tested.
+
+**Scrolling to a row** (rules/sight.stet)
+
+- Given where the rows, the days and the strip are, the distance to scroll never leaves the first row under the strip, and no other distance would show more of them, taken in order. It's nothing if they're all in sight.
+- Measuring them, choosing the rows, and scrolling sideways to a start are only tested.
 
 ### Checked as it runs
 

@@ -1,6 +1,7 @@
 // Which weeks the calendar shows, and how large.
 import page
 import ../rules/scale { Scale, Zoom }
+import ../rules/sight { Box }
 import ../rules/slots { Span }
 import ./clock
 import ./studio
@@ -34,6 +35,25 @@ pub fn bring_into_sight(slot: Int) {
   day = slots.day_of(slot)
   if not @axis.span.has(slot) { start_at(day - 7) }
   scroll_to(day * slots.per_day)
+}
+
+// Scrolls the page to these paintings' rows, and then the days and hours, as far as they fit below
+// the strip. On a phone a row's title is above it, and comes last.
+pub fn show_rows(rows: [Size]) {
+  parts = rows.map(row => "#track-{row}") + [".corner"] + rows.map(row => "#name-{row}")
+  strip = box_of(".ledge")
+  opening = Box { top: strip.bottom - strip.top, bottom: Window.size().1 }
+  Window.scroll(
+    "html",
+    0,
+    sight.distance(parts.map(part => box_of(part)), opening) - box_of("html").top,
+  )
+}
+
+fn box_of(selector: Str) -> Box {
+  rect = page.rect(selector) else panic("the calendar is always drawn")
+  (top, bottom) = (rect.y.floor().to_int(), (rect.y + rect.height).ceil().to_int())
+  Box { top: top else panic("a page is finite"), bottom: bottom else panic("a page is finite") }
 }
 
 fn start_at(day: Int) { @first_day = max(day, 0) }

@@ -60,7 +60,7 @@ view WeekButtons() {
 }
 
 view Name(index: Size, painting: Painting) {
-  <div class="name paint-{painting.picture.name}">
+  <div id="name-{index}" class="name paint-{painting.picture.name}">
     <button
       class="plain"
       aria-label="Edit {painting.title}"

@@ -60,7 +60,7 @@ view ClashNote(number: Int, clash: Clash) {
 fn show_on_calendar(clash: Clash) {
   peek.look_at(clash.span.from)
   viewport.bring_into_sight(clash.span.from)
-  Window.scroll_into_view("scroller")
+  viewport.show_rows(clash.steps().map(ref => ref.painting))
 }
 
 view Remedies(clash: Clash) {
