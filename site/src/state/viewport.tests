@@ -91,3 +91,29 @@ test "a link shows the first row that's named, then the other, then the days, as
     }
   }
 }
+
+// Whether this begins among the hours in sight, with enough of them after it to be noticed.
+fn starts_in_sight(tab: BrowserTab, target: Str) -> Bool {
+  (box, hours) = (tab.bounding_box(target), tab.bounding_box(css("#scroller")))
+  hours.x <= box.x and box.x + 12.0 <= hours.x + hours.width
+}
+
+test "on a phone at the Days zoom, a link reaches an afternoon clash" {
+  tab = open_tab("/")
+  tab.resize(360, 740)
+  for target in ["Days", "Fri Mar 5, 2 pm to 5 pm"] { tab.tap(target) }
+  expect starts_in_sight(tab, css("#track-4 .clash-mark"))
+  expect is_below_strip(tab, css("#track-4"), 740)
+}
+
+test "on a phone at the Days zoom, a step that's saved for the afternoon is in sight" {
+  tab = open_tab("/")
+  tab.resize(390, 800)
+  tab.click("Days")
+  tab.double_click("Framing the harbor scene")
+  tab.type("Starts", "2027-03-08")
+  tab.type("At", "4 pm")
+  tab.click("Save")
+  expect starts_in_sight(tab, "Framing the harbor scene")
+  expect is_below_strip(tab, "Framing the harbor scene", 800)
+}
