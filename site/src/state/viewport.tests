@@ -1,6 +1,11 @@
 import test_tabs { BrowserTab, css, open_tab }
-import ../helpers { days_and_hours, drawn_at, is_below_strip, ledge_says, open_with, take_off }
+import ../helpers {
+  days_and_hours, drawn_at, is_below_strip, ledge_says, open_with, show_button, take_off,
+}
 import ../rules/fixtures { at, harbor, monday, plan_of }
+import ../rules/hours { Hours, Shift }
+import ../rules/plan { Plan }
+import ../rules/steps { Step }
 import ../rules/treatments { Treatment }
 
 with test_tabs
@@ -116,4 +121,50 @@ test "on a phone at the Days zoom, a step that's saved for the afternoon is in s
   tab.click("Save")
   expect starts_in_sight(tab, "Framing the harbor scene")
   expect is_below_strip(tab, "Framing the harbor scene", 800)
+}
+
+// She works all hours but at weekends. Each painting has one step, and is late from its collection.
+fn open_round_the_clock() -> BrowserTab {
+  var hours = Hours.nine_to_five()
+  for edit shift in hours.shifts { shift = Shift { ..shift, opens: 0, closes: 48 } }
+  var plan = Plan(hours)
+  for (start, work, collection) in [
+    (at(monday + 1, 0), 48, at(monday + 1, 16)),
+    (at(monday + 4, 23, minute: 30), 1, at(monday + 5, 23)),
+    (at(monday + 25, 14), 16, at(monday + 27, 23, minute: 30)),
+    (at(monday + 92, 16), 2, at(monday + 92, 23, minute: 30)),
+  ] {
+    plan.add_painting(
+      harbor([Step { name: "Gluing", start, work, wait: 144 }], collection: collection)
+    )
+  }
+
+  open_with(plan)
+}
+
+test "after a link, a Show or a step's Save, the start is in sight, at any zoom and width" {
+  set_time_limit(180s)
+  (label, width) = (each("Days", "Week", "Fortnight"), each(320, 1280))
+  tab = open_round_the_clock()
+  tab.resize(width, 300)
+  tab.click(label)
+  for row in 0..4 {
+    (mark, block) = (css("#track-{row} .clash-mark"), css("#step-{row}-0"))
+    tab.click("Today")
+    tab.press_in(link_of(row), "enter")
+    expect starts_in_sight(tab, mark) and is_below_strip(tab, mark, 300)
+
+    tab.click("Today")
+    tab.click(css("#name-{row} .plain"))
+    tab.press_in(show_button(1), "enter")
+    expect starts_in_sight(tab, block) and is_below_strip(tab, block, 300)
+
+    // With the step in her hand, she scrolls its start just out of sight, and its row well out.
+    tab.press("enter")
+    past_start = tab.bounding_box(block).x - tab.bounding_box(css("#scroller")).x + 2.0
+    tab.scroll_by(css("#scroller"), past_start, 0.0)
+    tab.scroll_by(css(".ledge"), 0.0, if row < 2 { 200.0 } else { -2000.0 })
+    for target in ["Edit", "Save"] { tab.click(target) }
+    expect starts_in_sight(tab, block) and is_below_strip(tab, block, 300)
+  }
 }
