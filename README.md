@@ -19,6 +19,7 @@ A first visit has six invented paintings, and three clashes to sort out.
 - **A step in her hand** is put down where it is if she picks up another, opens a form or chooses "Download a copy". Undo puts it back.
 - **Each clash** has a sentence, and a button that settles it by a change of room or time, or else by a fit. There's none if both its steps have begun, or no fit or promise can be found.
 - **A clash's time shows it on the calendar,** clear of the strip, in the row of the painting that its sentence names first. The other painting's row, and then the days and hours, are in sight too if the window is tall enough.
+- **After a clash's link, a Show or a step's Save,** that start and its row are in sight, at any zoom and width. A day that's too wide for the screen is shown from later than its morning.
 - **Point at the calendar** to see what's in the two rooms at that moment.
 - **Double-click a step,** or click a painting's name, to change it. The + beside a name adds a step, Hours sets the working week and her days off, and the ⋯ menu downloads a copy or empties the studio.
 - **"Empty the studio" and "Bring back the sample" ask first.** They say how many paintings will go, that Undo lasts only until she leaves the page, and that the sample resets her week. Cancel has the focus, and neither it nor Escape changes anything. The question goes if another tab changes the plan.

@@ -1,4 +1,9 @@
-.track { position: relative; height: var(--track); border-top: 1px solid var(--rule) }
+.track {
+  position: relative;
+  height: var(--track);
+  border-top: 1px solid var(--rule);
+  scroll-margin-top: calc(var(--ledge) + var(--title, 0px));
+}
 
 .caption {
   top: 4px;

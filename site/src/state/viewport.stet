@@ -1,8 +1,8 @@
 // Which weeks the calendar shows, and how large.
 import page
-import ../rules/scale { Scale, Zoom }
+import ../rules/scale { Extent, Scale, Zoom }
 import ../rules/sight { Box }
-import ../rules/slots { Span }
+import ../rules/slots
 import ./clock
 import ./studio
 
@@ -12,29 +12,37 @@ pub live axis = Scale(@first_day, studio.plan.hours, @zoom)
 
 // The sheet needs scrolling only if days off make one week narrower than another.
 pub fn turn(weeks: Int) {
-  leftmost = in_sight().from
+  leftmost = @axis.slot_at(in_sight().left)
   was_at = @axis.x_of(leftmost)
   start_at(@first_day + 7 * weeks)
   turned = leftmost + weeks * slots.per_week
-  if @axis.x_of(turned) != was_at { scroll_to(turned) }
+  if @axis.x_of(turned) != was_at { scroll_to(@axis.x_of(turned)) }
 }
 
 pub fn go_to_today() {
   start_at(clock.today)
-  scroll_to(@axis.span.from)
+  scroll_to(0.0)
 }
 
 pub fn set_zoom(chosen: Zoom) {
-  leftmost = in_sight().from
+  leftmost = @axis.slot_at(in_sight().left)
   @zoom = chosen
-  scroll_to(leftmost)
+  scroll_to(@axis.x_of(leftmost))
 }
 
+// A start at the very edge would go unnoticed. It counts as in sight if this many pixels after it
+// show, and a scroll leaves more.
+const least_margin = 24.0
+const margin = 64.0
+
+// Shows the slot's day from its midnight, or from later if the day is too wide for that.
 pub fn bring_into_sight(slot: Int) {
-  if in_sight().has(slot) { return }
+  seen = in_sight()
+  x = @axis.x_of(slot)
+  if @axis.span.has(slot) and seen.left <= x <= seen.left + seen.width - least_margin { return }
   day = slots.day_of(slot)
-  if not @axis.span.has(slot) { start_at(day - 7) }
-  scroll_to(day * slots.per_day)
+  if not @axis.span.has(slot) or x + margin > @axis.width() { start_at(day - 7) }
+  scroll_to(max(@axis.x_of(day * slots.per_day), @axis.x_of(slot) + margin - seen.width))
 }
 
 // Scrolls the page to these paintings' rows, and then the days and hours, as far as they fit below
@@ -58,13 +66,10 @@ fn box_of(selector: Str) -> Box {
 
 fn start_at(day: Int) { @first_day = max(day, 0) }
 
-fn scroll_to(slot: Int) {
-  Window.scroll("scroller", @axis.x_of(slot).to_int_clamped(0, 1_000_000), 0)
-}
+fn scroll_to(x: F64) { Window.scroll("scroller", x.to_int_clamped(0, 1_000_000), 0) }
 
-fn in_sight() -> Span {
+fn in_sight() -> Extent {
   (some(frame), some(sheet)) =
     (page.rect("#scroller"), page.rect("#sheet")) else panic("the calendar is always drawn")
-  left = frame.x - sheet.x
-  Span { from: @axis.slot_at(left), to: @axis.slot_at(left + frame.width) }
+  Extent { left: frame.x - sheet.x, width: frame.width }
 }

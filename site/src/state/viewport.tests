@@ -168,3 +168,15 @@ test "after a link, a Show or a step's Save, the start is in sight, at any zoom 
     expect starts_in_sight(tab, block) and is_below_strip(tab, block, 300)
   }
 }
+
+test "a new step is in sight once it's saved, and one that's in sight already scrolls nothing" {
+  tab = open_tab("/")
+  tab.resize(360, 500)
+  for target in ["Days", "Add a step to Fox in Winter", "Save"] { tab.click(target) }
+  block = css("#step-5-5")
+  expect starts_in_sight(tab, block) and is_below_strip(tab, block, 500)
+  before = tab.bounding_box(css("#sheet"))
+  tab.press_in(block, "enter")
+  for target in ["Edit", "Save"] { tab.click(target) }
+  expect tab.bounding_box(css("#sheet")) == before
+}
