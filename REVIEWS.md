@@ -1,5 +1,7 @@
 # Reviews
 
+Bugs 1 to 3 have since been fixed. Questions 1, 2 and 6 are settled by asking her first, and question 3 by keeping the refusal. All else that's asked here stays as it is.
+
 ## 2027-01-08, at 64d463c
 
 One bug was found, and it's a small one. Each case below begins with the sample as it's laid out on Mon Mar 1, 2027, at 9 am.
