@@ -33,7 +33,7 @@ pub view Frame(
 
 view Question(on.agree) {
   <div class="alert warning question" role="alert">
-    <p>"This would move work that has already begun."</p>
+    <p>"This would move {editing.question.size.with_noun("step that has", "steps that have")} already begun."</p>
     <ul>
       for i, move in editing.question key i { <li>{wording.would_move(move, clock.today)}</li> }
     </ul>

@@ -512,6 +512,7 @@ test "a later arrival asks about each begun step that it would push"
     "Examining would move from Thu Mar 4, 4 pm to Fri Mar 5, noon.",
     "Cleaning would move from Fri Mar 5, 10 am to Fri Mar 5, 1 pm.",
   ]
+  expect tab.is_visible("This would move 2 steps that have already begun.")
   expect saved_plan(tab) == sample.studio(monday)
 }
 
