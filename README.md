@@ -19,7 +19,7 @@ A first visit has six invented paintings, and three clashes to sort out.
 - **A step in her hand** is put down where it is if she picks up another, opens a form or chooses "Download a copy". Undo puts it back.
 - **Each clash** has a sentence, and a button that settles it by a change of room or time, or else by a fit. There's none if both its steps have begun, or no fit or promise can be found.
 - **A clash's time shows it on the calendar,** clear of the strip, in the row of the painting that its sentence names first. The other painting's row, and then the days and hours, are in sight too if the window is tall enough.
-- **After a clash's link, a Show or a step's Save,** that start and its row are in sight, at any zoom and width. A day that's too wide for the screen is shown from later than its morning.
+- **After a clash's link, a Show or a step's Save,** that start and its row are in sight, at any zoom and width. A day that's too wide for the screen is scrolled along to it.
 - **Point at the calendar** to see what's in the two rooms at that moment.
 - **Double-click a step,** or click a painting's name, to change it. The + beside a name adds a step, Hours sets the working week and her days off, and the ⋯ menu downloads a copy or empties the studio.
 - **"Empty the studio" and "Bring back the sample" ask first.** They say how many paintings will go, that Undo lasts only until she leaves the page, and that the sample resets her week. Cancel has the focus, and neither it nor Escape changes anything. The question goes if another tab changes the plan.
@@ -89,7 +89,7 @@ The proofs are about the rules. That the page gives them the right time, the rig
 
 - One undo puts the whole push back. After any change, it gives back exactly the plan from before, and one redo gives back the change.
 - Every plan that's saved goes through the undo history. Moving a step in her hand saves nothing, and putting it down is at most one change. These rest on Stet's experimental model of a page.
-- The menu replaces her whole plan only once she has said yes, or has picked a copy to open. That each of its items which could goes that way, and what the question says, are only tested.
+- The menu's one way to start over is taken only once she has said yes to a question, or has picked a copy to open. That no item replaces her plan some other way, and what the question says, are only tested.
 - Undoing several changes in a row, or a move that's still in her hand, is only tested. So is that the plan which the page keeps for Undo is the one that she had.
 
 **Clashes** (rules/hazards.stet, clashes.stet)
@@ -111,7 +111,7 @@ The proofs are about the rules. That the page gives them the right time, the rig
 **Fits and promises** (rules/fitting.stet, booking.stet, refits.stet)
 
 - A fit moves no other painting and no begun work, and changes nothing of a step but its start. Each step that it places is still to come, and clashes with no other painting.
-- "Fit it in" first does what Save does. A new order or arrival there can move begun work, once she has agreed, and the fit doesn't place a step that this leaves in the past.
+- "Fit it in" first does what Save does. A new order or arrival there can move begun work, and the fit doesn't place a step that this leaves in the past.
 - No other clash-free starts would have any of those steps dry sooner, and a fit is refused just when there are none.
 - The ready time that's worked out for a form is the one that fitting those steps gives, for a new painting or an old one.
 - A promise is the first working half hour still to come that begins with the painting ready.
@@ -147,7 +147,7 @@ The proofs are about the rules. That the page gives them the right time, the rig
 - A painting dries where it was worked on, and takes up no place between steps. Dust and damp last only as long as the handwork.
 - A step may be put down in a clash. It can't be put into the wait before it, and moving it earlier pulls nothing along.
 - The calendar shows four weeks at a time, and lights the safe places in those. If a clashing step has none there, the page names the nearest elsewhere. The past is never lit, and a clash that's over isn't listed, but a step may be put there to record what happened.
-- She has one working week, and a day off is a whole day. If today keeps its old hours for work that has begun, it keeps them all day. New times for a weekday that stays unticked don't count as changing that weekday.
+- She has one working week, and a day off is a whole day. If today keeps its old hours for work that has begun, it keeps them until she changes its weekday or takes it off. New times for a weekday that stays unticked don't count as changing that weekday.
 - The passing half hour counts as begun from its first minute, for new work and new hours too. The line on the calendar marks its start.
 - A day that she doesn't work is headed by its weekday alone, with no date or year. The strip forgets its last sentence at New Year.
 - A fit that changes nothing still gives its ready time in the strip. After "Fit it in", the steps that moved are counted from the calendar that she saw, so they include any that a new arrival or order moved.

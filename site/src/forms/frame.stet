@@ -32,8 +32,10 @@ pub view Frame(
 }
 
 view Question(on.agree) {
+  steps = editing.question.size.with_noun("step that has", "steps that have")
+
   <div class="alert warning question" role="alert">
-    <p>"This would move {editing.question.size.with_noun("step that has", "steps that have")} already begun."</p>
+    <p>"This would move {steps} already begun."</p>
     <ul>
       for i, move in editing.question key i { <li>{wording.would_move(move, clock.today)}</li> }
     </ul>
