@@ -1,7 +1,7 @@
 import test_tabs { BrowserTab, css, open_tab, role, wait }
 import ../helpers {
-  clash_sentences, clock_at, drawn_at, dust_clash, handwork_of, ledge_says, open_with, saved_plan,
-  take_off,
+  clash_sentences, clock_at, drawn_at, dust_clash, handwork_of, late_clash, ledge_says, open_with,
+  saved_plan, table_clash, take_off,
 }
 import ../rules/fixtures { at, friday, harbor, monday, off_in_march, plan_of, portrait }
 import ../rules/sample
@@ -102,6 +102,24 @@ test "today keeps its old hours through any Save, until she changes its weekday"
   tab.click("Save")
   expect drawn_at(tab, ".shift:first-child") == (18, 11 * 24)
   expect saved_plan(tab).paintings == before.paintings
+}
+
+test "today keeps its hours if begun work needs them, and takes new ones that it fits"
+    with Clock = clock_at(monday, 12h) {
+  tab = editing_hours()
+  tab.type("Monday begins", "11 am")
+  tab.click("Save")
+  expect drawn_at(tab, ".shift:first-child") == (18, 8 * 24)
+  expect handwork_of(tab, 1)[2] == "Mon Mar 8, 11 am to 3 pm"
+
+  tab.click("Hours")
+  tab.type("Monday begins", "9 am")
+  tab.type("Monday ends", "3 pm")
+  tab.click("Save")
+  expect drawn_at(tab, ".shift:first-child") == (18, 6 * 24)
+  expect handwork_of(tab, 2)[0] == "Tue Mar 2, 9 am to 11 am"
+  expect handwork_of(tab, 1)[0] == "Mon Mar 1, 1 pm to 3 pm"
+  expect handwork_of(tab, 1)[2] == "Mon Mar 8, 11 am to 3 pm"
 }
 
 fn fill_in(tab: BrowserTab, first: Str, last: Str = "") {
@@ -224,6 +242,14 @@ test "a Saturday off stays off when she begins to work on Saturdays" {
   for target in ["Saturday", "Save"] { tab.click(target) }
   expect heading(tab, 6) == "Sat" and heading(tab, 13) == "Sat Mar 13"
   expect saved_plan(tab).hours.days_off == off_in_march([(6, 6)])
+}
+
+test "a collection on a day off stays, and gets no warning" {
+  tab = open_tab("/")
+  take_off(tab, "2027-03-22")
+  expect saved_plan(tab).paintings == sample.studio(monday).paintings
+  expect tab.texts(css(".name small"))[5] == "Due Mon Mar 22, noon"
+  expect clash_sentences(tab) == [dust_clash, table_clash, late_clash]
 }
 
 test "a stretch that's added comes into sight, even in a short window or on a phone" {

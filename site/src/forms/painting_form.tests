@@ -72,6 +72,33 @@ test "the form changes what she typed, and nothing else" {
   expect saved_plan(tab).paintings == expected
 }
 
+test "a date's midnight is the start of that day" {
+  tab = open_tab("/")
+  take_off(tab, "2027-03-22")
+  tab.click("Edit Harbor at Low Tide")
+  tab.type("At", "midnight")
+  tab.click("Save")
+  expect clash_sentences(tab)[2]
+    == "The harbor scene won’t be ready until 10 hours after its owner comes for it."
+  expect tab.texts(css(".clashes small"))[2] == "Fri Mar 5, midnight to 10 am"
+}
+
+test "a new title doesn't change what she calls a painting, until she clears that" {
+  lateness = "won’t be ready until 3 days 3 hours after its owner comes for it."
+  tab = open_tab("/")
+  tab.click("Add painting")
+  tab.type("Title", "Untitled")
+  tab.type("Collection", "2027-03-02")
+  for target in ["Save", "Edit Untitled"] { tab.click(target) }
+  tab.type("Title", "Peonies")
+  tab.click("Save")
+  expect clash_sentences(tab)[0] == "Untitled {lateness}"
+  tab.click("Edit Peonies")
+  tab.type("What you call it", "")
+  tab.click("Save")
+  expect clash_sentences(tab)[0] == "Peonies {lateness}"
+}
+
 test "a torn painting waits for the table, even behind the longest wait" {
   pressing = Step {
     name: "Pressing",

@@ -146,6 +146,23 @@ test "she isn't asked about a step that hasn't begun, or a start that she has en
   expect saved_starts(tab, 0) == [at(monday, 10), at(tuesday, 10), at(friday, 9)]
 }
 
+test "a start that she changes is hers, but not if she changes it back"
+    with Clock = clock_at(monday, 16h + 30m) {
+  tab = open_with(sample.studio(monday))
+  tab.double_click("Cleaning the still life")
+  tab.type("Handwork", "2½ hours")
+  for time in ["3:30 pm", "3 pm"] { tab.type("At", time) }
+  tab.click("Save")
+  expect asked_about(tab) == ["Cleaning would move from Mon Mar 1, 3 pm to Tue Mar 2, 9 am."]
+  tab.click("Cancel")
+
+  tab.double_click("Cleaning the still life")
+  tab.type("Handwork", "2½ hours")
+  tab.type("At", "3:30 pm")
+  tab.click("Save")
+  expect not tab.is_visible("Save") and saved_starts(tab, 2)[0] == at(tuesday, 9)
+}
+
 test "a start that she enters is hers, but she's asked about a begun step that it pushes"
     with Clock = clock_at(tuesday, 12h) {
   tab = open_with(sample.studio(monday))

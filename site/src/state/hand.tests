@@ -141,6 +141,19 @@ test "a move in her hand is kept, whatever she goes on to do" {
   expect has_framing_moved(saved_plan(tab))
 }
 
+test "a clash's link leaves the step in her hand, and saves nothing" {
+  tab = open_tab("/")
+  for target in ["Sanding the portrait", "Later safe place", "Fri Mar 5, 2 pm to 5 pm"] {
+    tab.click(target)
+  }
+
+  expect tab.texts(css(".ledge b")) == ["Sanding the portrait · Thu Mar 4, 1 pm to 3 pm"]
+  expect tab.stored(:local, "plan") is none
+  tab.click("Put back")
+  expect clash_sentences(tab) == [dust_clash, table_clash, late_clash]
+  expect tab.stored(:local, "plan") is none
+}
+
 test "a downloaded copy has the move that's in her hand" {
   tab = with_framing_moved()
   for target in ["More", "Download a copy"] { tab.click(target) }

@@ -1,5 +1,10 @@
 import test_tabs { BrowserTab, css, open_tab, wait }
-import ../helpers { handwork_of }
+import ../helpers {
+  asked_about, clash_sentences, clock_at, handwork_of, late_clash, open_with, saved_starts,
+  table_clash,
+}
+import ../rules/fixtures { at, friday, monday, tuesday }
+import ../rules/sample
 
 with test_tabs
 
@@ -46,6 +51,18 @@ test "a block can't be dragged into the wait before it" {
   carry_varnishing(tab, -150.0)
   tab.pointer_up()
   expect handwork_of(tab, 0) == as_planned and tab.is_disabled("Undo")
+}
+
+test "she isn't asked about a drag of work that has begun" with Clock = clock_at(tuesday, 12h) {
+  tab = open_with(sample.studio(monday))
+
+  // The calendar now begins with Tuesday.
+  tab.point_at(calendar, grab_x - 224.0, grab_y)
+  tab.pointer_down()
+  for distance in [10.0, 6.0 * 24.0] { tab.point_at(calendar, grab_x - 224.0 + distance, grab_y) }
+  tab.pointer_up()
+  expect saved_starts(tab, 0)[1..] == [at(tuesday, 15), at(friday, 9)]
+  expect asked_about(tab) == [] and clash_sentences(tab) == [table_clash, late_clash]
 }
 
 test "Escape ends a drag, and letting go afterward does nothing" {

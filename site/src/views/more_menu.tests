@@ -38,6 +38,23 @@ test "a downloaded copy opens on another device, and any other file is refused" 
   expect clash_sentences(laptop) == [table_clash, late_clash]
 }
 
+test "a copy opens without a question, with its own days off, and one undo brings hers back" {
+  tab = open_tab("/")
+  choose(tab, "Download a copy")
+  tab.add_file("copy.json", "application/json", tab.downloads()[0].body)
+  take_off(tab, "2027-03-11")
+  hers = saved_plan(tab)
+  expect hers.hours.days_off == off_in_march([(11, 11)])
+  expect saved_starts(tab, 3)[2] == at(monday + 11, 9)
+
+  choose(tab, "Open a copy…")
+  tab.type("A copy that you downloaded", "copy.json")
+  expect question(tab) == "" and saved_plan(tab).hours.days_off == off_in_march([])
+  expect saved_starts(tab, 3)[2] == at(monday + 10, 9)
+  tab.click("Undo")
+  expect saved_plan(tab) == hers
+}
+
 test "a copy that was edited to cut a wait short, or to work out of hours or too soon, is refused" {
   (found, edited) = each(
     (`"wait":96`, `"wait":960`),
