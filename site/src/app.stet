@@ -8,10 +8,10 @@ import ./state/studio
 import ./views/below { Below }
 import ./views/calendar { Calendar }
 import ./views/clash_list { ClashList }
-import ./views/ledge { Ledge }
 import ./views/masthead { Masthead }
 import ./views/more_menu
 import ./views/rooms { Rooms }
+import ./views/strip { Strip }
 
 // No handler, even one that's added later, can save a plan behind the history's back.
 claim never uses studio.save except [studio.apply, studio.undo, studio.redo]
@@ -29,7 +29,7 @@ claim before more_menu.start_over(_, _) {
 view Page() {
   <main on.keydown={commands.press(event)}>
     <Masthead/>
-    <div class="board"><Ledge/><Calendar/></div>
+    <div class="board"><Strip/><Calendar/></div>
     <Below><ClashList/><Rooms/></Below>
     <OpenForm/>
     <dialog.ConfirmDialog/>

@@ -1,5 +1,5 @@
 import test_tabs { BrowserTab, css, open_tab, wait }
-import ./helpers { clock_at, ledge_says, open_with }
+import ./helpers { clock_at, open_with, strip_says }
 import ./rules/fixtures { at, harbor, monday, plan_of, portrait }
 import ./rules/paintings { Painting }
 import ./rules/steps { Step }
@@ -12,7 +12,7 @@ test "the page fits a phone, and a step can be moved there by tapping" {
   tab.resize(360, 740)
   tab.tap("Cleaning the harbor scene")
   expect not tab.overflows_horizontally(css("html"))
-    and not tab.overflows_horizontally(css(".ledge"))
+    and not tab.overflows_horizontally(css(".strip"))
   tab.tap("Earlier safe place")
   tab.tap("Put down")
   expect tab.is_visible("Cleaning the harbor scene now starts Mon Mar 1, 9:30 am.")
@@ -81,7 +81,7 @@ test "at New Year, December's dates gain their year, and January's lose theirs"
   tab.click("Lining the portrait")
   tab.press("right")
   tab.click("Put down")
-  expect ledge_says(tab) == "Lining the portrait now starts Fri Dec 31, 12:30 pm."
+  expect strip_says(tab) == "Lining the portrait now starts Fri Dec 31, 12:30 pm."
   expect_year(tab, "Dec", none)
   expect_year(tab, "Jan", 2028)
   wait(3m)

@@ -57,7 +57,7 @@ pub fn clash_sentences(tab: BrowserTab) -> List<Text> { tab.texts(css(".clashes 
 // The clash list's buttons, and what's said under them.
 pub fn offers(tab: BrowserTab) -> List<Text> { tab.texts(css(".remedies > *")) }
 
-pub fn ledge_says(tab: BrowserTab) -> Text { tab.texts(css(".ledge p")).join(" ") }
+pub fn strip_says(tab: BrowserTab) -> Text { tab.texts(css(".strip p")).join(" ") }
 
 // What a form says of each begun step that it would move.
 pub fn asked_about(tab: BrowserTab) -> List<Text> { tab.texts(css(".question li")) }
@@ -84,7 +84,7 @@ fn pixels(style: Str, property: Str) -> Int {
 
 // Whether all of this is in the window, and clear of the strip, which stays at its top.
 pub fn is_below_strip(tab: BrowserTab, target: Str, window_height: Int) -> Bool {
-  (box, strip) = (tab.bounding_box(target), tab.bounding_box(css(".ledge")))
+  (box, strip) = (tab.bounding_box(target), tab.bounding_box(css(".strip")))
   strip.y + strip.height <= box.y and box.y + box.height <= F64(window_height)
 }
 

@@ -1,5 +1,5 @@
-/* The ledge keeps its height, so that the calendar doesn't jump when a step is picked up. */
-.ledge {
+/* The strip keeps its height, so that the calendar doesn't jump when a step is picked up. */
+.strip {
   position: sticky;
   top: 0;
   z-index: 1;
@@ -7,7 +7,7 @@
   display: flex;
   align-items: center;
   gap: 4px 16px;
-  height: var(--ledge);
+  height: var(--strip);
   padding: 0 12px 0 16px;
   border-bottom: 1px solid var(--rule);
 

@@ -1,7 +1,7 @@
 @media (width < 1000px) {
   .below { grid-template-columns: minmax(0, 1fr) }
   .legend { display: none }
-  .board { --ledge: 72px }
+  .board { --strip: 72px }
 }
 
 @media (width < 700px) {
@@ -12,9 +12,9 @@
     .segmented button { padding-inline: 6px; font-size: 12.5px }
   }
 
-  .board { --ledge: 122px }
+  .board { --strip: 122px }
 
-  .ledge {
+  .strip {
     flex-direction: column;
     align-items: stretch;
     padding: 6px 10px;

@@ -27,7 +27,7 @@ main {
 .unreadable { flex-wrap: wrap }
 
 .board {
-  --ledge: 54px;
+  --strip: 54px;
   overflow: clip;
   border: 1px solid var(--rule);
   border-radius: 12px;

@@ -2,7 +2,7 @@
   position: relative;
   height: var(--track);
   border-top: 1px solid var(--rule);
-  scroll-margin-top: calc(var(--ledge) + var(--title, 0px));
+  scroll-margin-top: calc(var(--strip) + var(--title, 0px));
 }
 
 .caption {
@@ -33,7 +33,7 @@
     background: linear-gradient(#fff2, transparent) var(--paint);
     box-shadow: 0 1px 2px #0005;
     color: white;
-    scroll-margin: calc(var(--ledge) + 20px) 80px 0;
+    scroll-margin: calc(var(--strip) + 20px) 80px 0;
     cursor: grab;
     pointer-events: auto;
   }

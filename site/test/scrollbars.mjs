@@ -23,11 +23,11 @@ async function landsWhereItIsHeld(tab, hour, from, to) {
   const step = await grabExamining(tab);
   for (const wobble of [0, 1, 0, -1, 0, 1, 0]) {
     await step.holdAt(hour, wobble);
-    assert.deepEqual(await tab.texts(".ledge b"), [`Examining the fox · Thu Mar 4, ${from} to ${to}`]);
+    assert.deepEqual(await tab.texts(".strip b"), [`Examining the fox · Thu Mar 4, ${from} to ${to}`]);
   }
 
   await step.dropAt(hour);
-  assert.deepEqual(await tab.texts(".ledge p"), [`Examining the fox now starts Thu Mar 4, ${from}.`]);
+  assert.deepEqual(await tab.texts(".strip p"), [`Examining the fox now starts Thu Mar 4, ${from}.`]);
   assert.equal((await tab.texts(".clashes li")).length, 4);
   assert.deepEqual(await tab.box("#sheet"), before);
   assert((await tab.box("html")).width < 1920, "the scrollbar should take up room");

@@ -1,7 +1,7 @@
 import test_tabs { BrowserTab, css, open_tab, role, wait }
 import ../helpers {
-  clash_sentences, clock_at, drawn_at, dust_clash, handwork_of, late_clash, ledge_says, open_with,
-  saved_plan, table_clash, take_off,
+  clash_sentences, clock_at, drawn_at, dust_clash, handwork_of, late_clash, open_with, saved_plan,
+  strip_says, table_clash, take_off,
 }
 import ../rules/fixtures { at, friday, harbor, monday, off_in_march, plan_of, portrait }
 import ../rules/sample
@@ -22,7 +22,7 @@ test "a late start on Tuesdays pushes that morning's work, until it's undone" {
   tab.click("Save")
 
   // The harbor scene, the fox and the orchard each have a step on a Tuesday at 9.
-  expect ledge_says(tab) == "Your hours are changed, and 3 steps moved to fit them."
+  expect strip_says(tab) == "Your hours are changed, and 3 steps moved to fit them."
   expect handwork_of(tab, 0)[1] == "Tue Mar 2, 10 am to noon"
   expect drawn_at(tab, ".block:has(#step-0-1)") == (224 + 20, 48)
   tab.click("Undo")
@@ -33,7 +33,7 @@ test "once she works on Saturdays, a step can go there" {
   tab = editing_hours()
   tab.click("Saturday")
   tab.click("Save")
-  expect ledge_says(tab) == "Your hours are changed, and nothing had to move."
+  expect strip_says(tab) == "Your hours are changed, and nothing had to move."
   tab.click("Framing the nocturne")
   tab.press("right")
   expect handwork_of(tab, 4)[2] == "Sat Mar 6, 9 am to 10 am"
@@ -79,7 +79,7 @@ test "a long sitting that's over doesn't stop her from working shorter days" {
   tab.type("Monday ends", "noon")
   for target in ["Tuesday", "Wednesday", "Thursday", "Friday", "Save"] { tab.click(target) }
   expect not tab.is_visible("Save")
-  expect ledge_says(tab) == "Your hours are changed, and nothing had to move."
+  expect strip_says(tab) == "Your hours are changed, and nothing had to move."
 }
 
 test "today keeps its old hours through any Save, until she changes its weekday"
@@ -143,7 +143,7 @@ test "a day off pushes its handwork, lets drying carry on, and is one undo" {
   tab = editing_hours()
   add_days_off(tab, "2027-03-11")
   tab.click("Save")
-  expect ledge_says(tab) == "Your hours are changed, and 1 step moved to fit them."
+  expect strip_says(tab) == "Your hours are changed, and 1 step moved to fit them."
   expect handwork_of(tab, 3)[2] == "Fri Mar 12, 9 am to 1 pm"
   expect tab.attribute(css("#step-1-3"), "data-tip")?.ends_with("Dry by Thu Mar 11, 4 pm") == true
   expect clash_sentences(tab)[3..]
@@ -167,7 +167,7 @@ test "stretches that touch are listed as one, and move only the steps in them" {
   expected[5].steps[3].start = at(monday + 28, 9)
   expected[5].steps[4].start = at(monday + 29, 9)
   expect saved_plan(tab).paintings == expected
-  expect ledge_says(tab) == "Your hours are changed, and 3 steps moved to fit them."
+  expect strip_says(tab) == "Your hours are changed, and 3 steps moved to fit them."
   expect clash_sentences(tab)[3..] == [
     "The orchard won’t be ready until 11 days 23 hours after its owner comes for it.",
     "The fox won’t be ready until 9 days 1 hour after its owner comes for it.",
@@ -236,7 +236,7 @@ test "a Saturday off stays off when she begins to work on Saturdays" {
   tab = editing_hours()
   add_days_off(tab, "2027-03-06")
   tab.click("Save")
-  expect ledge_says(tab) == "Your hours are changed, and nothing had to move."
+  expect strip_says(tab) == "Your hours are changed, and nothing had to move."
   tab.click("Hours")
   expect listed(tab) == ["Sat Mar 6"]
   for target in ["Saturday", "Save"] { tab.click(target) }
@@ -277,7 +277,7 @@ test "a day off outlasts a new week, a reload and a copy, and removing it pulls 
   expect heading(laptop, 11) == "Thu"
   for target in ["Hours", "Remove Thu Mar 11", "Save"] { laptop.click(target) }
   expect heading(laptop, 11) == "Thu Mar 11"
-    and ledge_says(laptop) == "Your hours are changed, and nothing had to move."
+    and strip_says(laptop) == "Your hours are changed, and nothing had to move."
   expect saved_plan(laptop).hours.shift_on(monday + 10)
     == Shift { is_worked: true, opens: 18, closes: 34 }
   expect handwork_of(laptop, 3)[2] == "Fri Mar 12, 9 am to 1 pm"

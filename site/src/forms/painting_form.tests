@@ -1,9 +1,9 @@
 import json
 import test_tabs { BrowserTab, css, open_tab, role, wait }
 import ../helpers {
-  asked_about, clash_sentences, clock_at, dust_clash, handwork_of, late_clash, ledge_says,
-  open_with, retype_start, saved_plan, saved_starts, show_button, swap_with_next, take_off,
-  table_clash,
+  asked_about, clash_sentences, clock_at, dust_clash, handwork_of, late_clash, open_with,
+  retype_start, saved_plan, saved_starts, show_button, strip_says, swap_with_next, table_clash,
+  take_off,
 }
 import ../rules/fixtures { at, friday, harbor, monday, plan_of, portrait, tuesday }
 import ../rules/hours { Hours }
@@ -143,9 +143,9 @@ test "a course that's refused partway leaves none of its steps behind" {
 fn expect_shown(tab: BrowserTab, step: Str, window_height: F64 = 800.0) {
   expect not tab.is_visible("Save") and tab.is_focused(step) and not tab.is_visible("Put down")
   block = tab.bounding_box(step)
-  (days, ledge) = (tab.bounding_box(css("#scroller")), tab.bounding_box(css(".ledge")))
+  (days, strip) = (tab.bounding_box(css("#scroller")), tab.bounding_box(css(".strip")))
   expect days.x <= block.x and block.x + block.width <= days.x + days.width
-  expect ledge.y + ledge.height <= block.y and block.y + block.height <= window_height
+  expect strip.y + strip.height <= block.y and block.y + block.height <= window_height
 }
 
 test "a step that's typed a year early is listed, and Show goes to it without changing anything" {
@@ -181,7 +181,7 @@ test "by keyboard, Show brings a step out from under the strip, and doesn't pick
   tab = open_tab("/")
   tab.resize(390, 500)
   tab.focus("Edit Harbor at Low Tide")
-  tab.scroll_by(css(".ledge"), 0.0, 250.0)
+  tab.scroll_by(css(".strip"), 0.0, 250.0)
   tab.press("enter")
   tab.press_in(show_button(3), each("enter", "space"))
   expect_shown(tab, "Framing the harbor scene", window_height: 500.0)
@@ -232,7 +232,7 @@ test "Show goes nowhere if another tab has got in first" {
   tab.type("Title", "Boats")
   tab.store(:local, "plan", json.encode(plan_of([])), is_heard: false)
   tab.click(show_button(1))
-  expect ledge_says(tab).contains("so that wasn’t done")
+  expect strip_says(tab).contains("so that wasn’t done")
     and tab.texts(css(".day"))[0] == "Mon Mar 1"
 }
 
@@ -327,7 +327,7 @@ test "a new painting is fitted as the form said, even if that makes it late" {
   expect forecast_of(tab) == []
   tab.type("Treatment", "Mend a tear")
   tab.click("Save")
-  expect ledge_says(tab)
+  expect strip_says(tab)
     == "“Peonies” has come into the studio. It will be ready by Wed Mar 17, 11 am, with 5 steps fitted in."
   expect saved_starts(tab, 6) == [
     at(monday + 4, 12),
@@ -424,7 +424,7 @@ test "Fit it in saves the form and fits as it said, and one undo takes back both
     at(monday + 15, 11),
   ]
   expect saved_plan(tab).paintings[5].arrival == at(monday + 5, 12) and not tab.is_visible("Save")
-  expect ledge_says(tab) == "The fox will be ready by Wed Mar 17, 3 pm, and 5 steps moved."
+  expect strip_says(tab) == "The fox will be ready by Wed Mar 17, 3 pm, and 5 steps moved."
   expect clash_sentences(tab) == [dust_clash, table_clash, late_clash]
   tab.click("Undo")
   expect saved_plan(tab) == sample.studio(monday) and tab.is_disabled("Undo")
@@ -443,7 +443,7 @@ fn editing_a_tight_fit() -> BrowserTab {
 test "a fit that changes nothing says so, and leaves nothing to undo" {
   tab = editing_a_tight_fit()
   tab.click("Fit it in")
-  expect ledge_says(tab)
+  expect strip_says(tab)
     == "The harbor scene will be ready by Mon Mar 1, 11:30 am, and no steps moved."
   expect tab.is_disabled("Undo") and not tab.is_visible("Save")
 }
@@ -452,7 +452,7 @@ test "steps that only trade starts are counted as moved" {
   tab = editing_a_tight_fit()
   swap_with_next(tab, 1)
   tab.click("Fit it in")
-  expect ledge_says(tab).ends_with("and 2 steps moved.")
+  expect strip_says(tab).ends_with("and 2 steps moved.")
 }
 
 test "Fit it in is stopped by a mistake or by another tab, even if it would change nothing" {
@@ -463,7 +463,7 @@ test "Fit it in is stopped by a mistake or by another tab, even if it would chan
   tab.type("Collection", "2027-03-22")
   tab.store(:local, "plan", json.encode(plan_of([])), is_heard: false)
   tab.click("Fit it in")
-  expect ledge_says(tab).contains("so that wasn’t done") and saved_plan(tab) == plan_of([])
+  expect strip_says(tab).contains("so that wasn’t done") and saved_plan(tab) == plan_of([])
 }
 
 test "a step that fits nowhere is offered no fit, though its form can still be saved" {
@@ -524,7 +524,7 @@ test "Move it anyway fits as she asked, and one undo puts it back"
   for target in ["Fit it in", "Move it anyway"] { tab.click(target) }
   expect tab.texts(css("#track-0 .caption")) == ["Framing", "Varnishing"]
   expect saved_starts(tab, 0) == [at(monday, 10), at(tuesday, 9), at(tuesday, 15)]
-  expect ledge_says(tab) == "The harbor scene will be ready by Thu Mar 4, 5 pm, and 2 steps moved."
+  expect strip_says(tab) == "The harbor scene will be ready by Thu Mar 4, 5 pm, and 2 steps moved."
   tab.click("Undo")
   expect saved_plan(tab) == sample.studio(monday) and tab.is_disabled("Undo")
 }

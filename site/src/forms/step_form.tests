@@ -1,7 +1,7 @@
 import test_tabs { BrowserTab, css, open_tab, role }
 import ../helpers {
-  asked_about, clash_sentences, clock_at, handwork_of, late_clash, ledge_says, open_with,
-  saved_plan, saved_starts, table_clash,
+  asked_about, clash_sentences, clock_at, handwork_of, late_clash, open_with, saved_plan,
+  saved_starts, strip_says, table_clash,
 }
 import ../rules/fixtures { at, harbor, friday, monday, plan_of, tuesday }
 import ../rules/sample
@@ -22,7 +22,7 @@ test "a longer drying time pushes the next step" {
   expect tab.is_visible("That’s 3 days ½ hour.")
   tab.click("Save")
   expect handwork_of(tab, 0)[2] == "Fri Mar 5, 11:30 am to 12:30 pm"
-  expect ledge_says(tab)
+  expect strip_says(tab)
     == "Varnishing the harbor scene is booked for Tue Mar 2, 9 am to 11 am. That pushes 1 later step along."
 }
 
@@ -45,7 +45,7 @@ test "a start that's typed for a Saturday goes to Monday, and the calendar follo
   tab.type("Starts", "2027-06-05")
   tab.type("Handwork", "3 hours")
   tab.click("Save")
-  expect ledge_says(tab).contains("booked for Mon Jun 7, 9 am to noon.")
+  expect strip_says(tab).contains("booked for Mon Jun 7, 9 am to noon.")
   expect tab.bounding_box(css("#step-0-1")).x - tab.bounding_box(css("#scroller")).x == 18.0
 }
 
@@ -83,14 +83,14 @@ test "a new step goes in the first safe place" {
   tab.click("Save")
 
   // The varnish is dry on Thursday at 4, and on Friday she's busy with the still life until 11.
-  expect ledge_says(tab) == "Framing the portrait is booked for Fri Mar 12, 11 am to 1 pm."
+  expect strip_says(tab) == "Framing the portrait is booked for Fri Mar 12, 11 am to 1 pm."
 }
 
 test "a new step isn't booked into the past, however long ago the last one dried" {
   tab = open_with(plan_of([harbor([Treatment.examining.step(at(monday - 7, 9))])]))
   tab.click("Add a step to Harbor")
   tab.click("Save")
-  expect ledge_says(tab)
+  expect strip_says(tab)
     == "Cleaning the harbor scene is booked for Mon Mar 1, 9:30 am to 11:30 am."
 }
 
@@ -117,7 +117,7 @@ test "a form closes if another tab removes its step" {
   (tab, other) = (open_tab("/"), open_tab("/"))
   for each_tab in [tab, other] { each_tab.double_click("Framing the harbor scene") }
   other.click("Remove step")
-  expect not tab.is_visible("Save") and ledge_says(tab) == "The plan was changed in another tab."
+  expect not tab.is_visible("Save") and strip_says(tab) == "The plan was changed in another tab."
 }
 
 test "a longer sitting asks before it moves begun work, until she sets it back"

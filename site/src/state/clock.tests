@@ -1,6 +1,6 @@
 import test_tabs { BrowserTab, css, wait }
 import ../helpers {
-  clash_sentences, clock_at, drawn_at, dust_clash, late_clash, ledge_says, offers, open_with,
+  clash_sentences, clock_at, drawn_at, dust_clash, late_clash, offers, open_with, strip_says,
   table_clash,
 }
 import ../rules/fixtures { friday, monday, tuesday }
@@ -42,12 +42,12 @@ test "the passing half hour isn't offered, lit or called safe, though she can pu
   expect offers(tab) == ["Promise the nocturne for Fri Mar 5, 2:30 pm"]
   tab.click("Framing the nocturne")
   expect tab.count(css(".dot, .glow")) == 0 and tab.is_disabled("Earlier safe place")
-  expect ledge_says(tab)
+  expect strip_says(tab)
     == "{late_clash} Nowhere in these weeks is safe, so something else has to change."
   for _ in 0..6 { tab.press("left") }
-  expect ledge_says(tab) == "This time has already passed."
+  expect strip_says(tab) == "This time has already passed."
   tab.click("Put down")
-  expect ledge_says(tab) == "Framing the nocturne now starts Fri Mar 5, 1 pm."
+  expect strip_says(tab) == "Framing the nocturne now starts Fri Mar 5, 1 pm."
   expect tab.is_visible("All is calm")
 }
 

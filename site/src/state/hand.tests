@@ -1,7 +1,7 @@
 import json
 import test_tabs { BrowserTab, css, open_tab }
 import ../helpers {
-  clash_sentences, drawn_at, dust_clash, handwork_of, late_clash, ledge_says, open_with, saved_plan,
+  clash_sentences, drawn_at, dust_clash, handwork_of, late_clash, open_with, saved_plan, strip_says,
   table_clash, take_off,
 }
 import ../rules/fixtures { at, friday, monday, plan_of }
@@ -23,7 +23,7 @@ test "picking up a step lights its safe places, and a click puts it in one" {
   expect drawn_at(tab, "#track-4 .glow") == (4 * 224 + 18 + 4 * 24, 24)
   expect tab.count(css(".dot")) == 1 and drawn_at(tab, ".dot").0 == drawn_at(tab, ".glow").0
   tab.click("Safe: Fri Mar 5, 1 pm to 2 pm")
-  expect ledge_says(tab) == "Framing the nocturne now starts Fri Mar 5, 1 pm."
+  expect strip_says(tab) == "Framing the nocturne now starts Fri Mar 5, 1 pm."
   expect tab.count(css(".glow")) == 0 and clash_sentences(tab).size == 2
 }
 
@@ -49,7 +49,7 @@ test "a step that has no safe place says so" {
   tab.press("enter")
   tab.click("Framing the nocturne")
   expect tab.count(css(".glow")) == 0 and tab.is_disabled("Later safe place")
-  expect ledge_says(tab)
+  expect strip_says(tab)
     == "{late_clash} Nowhere in these weeks is safe, so something else has to change."
 }
 
@@ -59,7 +59,7 @@ test "a move pushes only that painting's later steps, and one undo puts them all
   tab.press_in("Cleaning the harbor scene", "enter")
   for _ in 0..20 { tab.press("right") }
   tab.press("enter")
-  expect ledge_says(tab)
+  expect strip_says(tab)
     == "Cleaning the harbor scene now starts Tue Mar 2, 1:30 pm. That pushes 2 later steps along."
   expect handwork_of(tab, 0)
     == ["Tue Mar 2, 1:30 pm to 3:30 pm", "Wed Mar 3, 9 am to 11 am", "Fri Mar 5, 11 am to noon"]
@@ -110,7 +110,7 @@ test "a move isn't lost when she picks up the next step" {
   for target in ["Framing the nocturne", "Earlier safe place"] { tab.click(target) }
   expect clash_sentences(tab) == [dust_clash, table_clash]
   tab.click("Sanding the portrait")
-  expect clash_sentences(tab) == [dust_clash, table_clash] and ledge_says(tab) == dust_clash
+  expect clash_sentences(tab) == [dust_clash, table_clash] and strip_says(tab) == dust_clash
 }
 
 fn with_framing_moved() -> BrowserTab {
@@ -147,7 +147,7 @@ test "a clash's link leaves the step in her hand, and saves nothing" {
     tab.click(target)
   }
 
-  expect tab.texts(css(".ledge b")) == ["Sanding the portrait · Thu Mar 4, 1 pm to 3 pm"]
+  expect tab.texts(css(".strip b")) == ["Sanding the portrait · Thu Mar 4, 1 pm to 3 pm"]
   expect tab.stored(:local, "plan") is none
   tab.click("Put back")
   expect clash_sentences(tab) == [dust_clash, table_clash, late_clash]
@@ -192,9 +192,9 @@ test "she can hop to a safe place, and Escape puts the step back" {
   tab.click("Examining the orchard")
   tab.press("shift+left")
   expect handwork_of(tab, 3)[0] == "Mon Mar 1, noon to 1 pm"
-    and ledge_says(tab) == "It’s safe here."
+    and strip_says(tab) == "It’s safe here."
   tab.press("left")
-  expect ledge_says(tab)
+  expect strip_says(tab)
     == "Examining the orchard needs your hands while you’re still cleaning the harbor scene."
   tab.press("escape")
   expect handwork_of(tab, 3)[0] == "Tue Mar 2, 11 am to noon" and tab.is_disabled("Undo")
@@ -222,7 +222,7 @@ test "a place that's unsafe only for a pushed step says what that step runs into
   tab.click("Examining the orchard")
   for _ in 0..19 { tab.press("right") }
   expect handwork_of(tab, 3)[..2] == ["Wed Mar 3, 1 pm to 2 pm", "Wed Mar 3, 2 pm to 4 pm"]
-  expect ledge_says(tab) == table_clash
+  expect strip_says(tab) == table_clash
 }
 
 test "nothing is lit on a day off, and an arrow hops over it" {

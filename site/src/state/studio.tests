@@ -1,7 +1,7 @@
 import json
 import test_tabs { BrowserTab, css, open_blank_tab, open_tab, role }
 import ../helpers {
-  clash_sentences, dust_clash, late_clash, ledge_says, open_with, saved_plan, table_clash,
+  clash_sentences, dust_clash, late_clash, open_with, saved_plan, strip_says, table_clash,
 }
 import ../rules/fixtures { harbor, monday, plan_of }
 
@@ -108,7 +108,7 @@ test "a tab that slept through a new painting doesn't erase it" {
   tab.store(:local, "plan", json.encode(newer), is_heard: false)
   tab.click(change_room)
   expect saved_plan(tab).paintings.size == 7 and tab.count(css(".name")) == 7
-  expect ledge_says(tab) == too_late
+  expect strip_says(tab) == too_late
   tab.click(change_room)
   expect saved_plan(tab).paintings.size == 7 and clash_sentences(tab) == [table_clash, late_clash]
 }
@@ -120,7 +120,7 @@ fn expect_newer_plan_survives(act: fn(BrowserTab)) {
   newer = plan_of([harbor([])])
   tab.store(:local, "plan", json.encode(newer), is_heard: false)
   act(tab)
-  expect saved_plan(tab) == newer and tab.count(css(".name")) == 1 and ledge_says(tab) == too_late
+  expect saved_plan(tab) == newer and tab.count(css(".name")) == 1 and strip_says(tab) == too_late
   expect tab.is_disabled("Undo") and tab.is_disabled("Redo")
 }
 

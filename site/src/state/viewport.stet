@@ -49,7 +49,7 @@ pub fn bring_into_sight(slot: Int) {
 // the strip. On a phone a row's title is above it, and comes last.
 pub fn show_rows(rows: [Size]) {
   parts = rows.map(row => "#track-{row}") + [".corner"] + rows.map(row => "#name-{row}")
-  strip = box_of(".ledge")
+  strip = box_of(".strip")
   opening = Box { top: strip.bottom - strip.top, bottom: Window.size().1 }
   Window.scroll(
     "html",

@@ -1,6 +1,6 @@
 import test_tabs { BrowserTab, css, open_tab }
 import ../helpers {
-  days_and_hours, drawn_at, is_below_strip, ledge_says, open_with, show_button, take_off,
+  days_and_hours, drawn_at, is_below_strip, open_with, show_button, strip_says, take_off,
 }
 import ../rules/fixtures { at, harbor, monday, plan_of }
 import ../rules/hours { Hours, Shift }
@@ -48,21 +48,21 @@ test "the past is never lit, though she can record work there" {
   tab.click("Cleaning the harbor scene")
   tab.click("A week earlier")
   tab.press("left")
-  expect ledge_says(tab) == "It’s safe here." and tab.is_disabled("Earlier safe place")
+  expect strip_says(tab) == "It’s safe here." and tab.is_disabled("Earlier safe place")
   for _ in 0..2 {
     tab.press("left")
-    expect ledge_says(tab) == "This time has already passed."
+    expect strip_says(tab) == "This time has already passed."
   }
 
   tab.click("Put down")
-  expect ledge_says(tab) == "Cleaning the harbor scene now starts Fri Feb 26, 3 pm."
+  expect strip_says(tab) == "Cleaning the harbor scene now starts Fri Feb 26, 3 pm."
 }
 
 fn link_of(clash: Int) -> Text { css(".clashes li:nth-child({clash + 1}) .link") }
 
 fn fit_below_strip(tab: BrowserTab, targets: [Text], window_height: Int) -> Bool {
   boxes = targets.map(target => tab.bounding_box(target))
-  room = F64(window_height) - tab.bounding_box(css(".ledge")).height
+  room = F64(window_height) - tab.bounding_box(css(".strip")).height
   boxes.all(upper => boxes.all(lower => lower.y + lower.height - upper.y <= room))
 }
 
@@ -163,7 +163,7 @@ test "after a link, a Show or a step's Save, the start is in sight, at any zoom 
     tab.press("enter")
     past_start = tab.bounding_box(block).x - tab.bounding_box(css("#scroller")).x + 2.0
     tab.scroll_by(css("#scroller"), past_start, 0.0)
-    tab.scroll_by(css(".ledge"), 0.0, if row < 2 { 200.0 } else { -2000.0 })
+    tab.scroll_by(css(".strip"), 0.0, if row < 2 { 200.0 } else { -2000.0 })
     for target in ["Edit", "Save"] { tab.click(target) }
     expect starts_in_sight(tab, block) and is_below_strip(tab, block, 300)
   }

@@ -1,7 +1,7 @@
 import test_tabs { BrowserTab, css, open_tab, wait }
 import ../helpers {
   clash_sentences, clock_at, days_and_hours, drawn_at, dust_clash, is_below_strip, late_clash,
-  ledge_says, offers, open_with, saved_plan, saved_starts, table_clash,
+  offers, open_with, saved_plan, saved_starts, strip_says, table_clash,
 }
 import ../rules/fixtures {
   at, friday, harbor, monday, plan_of, portrait, thursday, tuesday, wednesday,
@@ -111,7 +111,7 @@ test "behind a long wait, she's offered the safe place, and isn't told that ther
   ]))
   offered = tab.texts(css(".remedies button"))
   tab.click("Lining the portrait")
-  expect ledge_says(tab).ends_with("Nowhere in these weeks is safe, but Wed Apr 7, 11 am is.")
+  expect strip_says(tab).ends_with("Nowhere in these weeks is safe, but Wed Apr 7, 11 am is.")
   expect offered == ["Move lining to Wed Apr 7, 11 am"]
 }
 
@@ -132,7 +132,7 @@ test "a lateness with no remedy offers a refit, and fitting again leaves nothing
   expect offers(tab) == ["Refit the nocturne"]
   tab.click("Refit the nocturne")
   expect saved_starts(tab, 4) == [at(tuesday, 15), at(wednesday, 11), at(thursday, 15)]
-  expect ledge_says(tab) == "The nocturne will be ready by Thu Mar 4, 4 pm, and 3 steps moved."
+  expect strip_says(tab) == "The nocturne will be ready by Thu Mar 4, 4 pm, and 3 steps moved."
   expect tab.is_visible("All is calm")
   for target in ["Edit Moon over the Weir", "Fit it in", "Undo"] { tab.click(target) }
   expect saved_plan(tab) == before
@@ -148,7 +148,7 @@ test "a promise moves the collection too, and one undo puts both back"
   expected[4].steps[2].start = at(friday, 15)
   expected[4].collection = at(friday, 16)
   expect saved_plan(tab).paintings == expected
-  expect ledge_says(tab)
+  expect strip_says(tab)
     == "The nocturne will be ready by Fri Mar 5, 4 pm, and 1 step moved. It’s now due Fri Mar 5, 4 pm."
   tab.click("Undo")
   expect saved_plan(tab) == before
@@ -186,7 +186,7 @@ test "on a phone, a clash's link leaves neither it nor the days under the strip"
   tab.click("Edit Harbor at Low Tide")
   tab.type("Collection", "2027-03-04")
   tab.click("Save")
-  tab.scroll_by(css(".ledge"), 0.0, 2000.0)
+  tab.scroll_by(css(".strip"), 0.0, 2000.0)
   tab.tap("Thu Mar 4, 3 pm to Fri Mar 5, 10 am")
   for target in [css("#track-0"), days_and_hours] { expect is_below_strip(tab, target, 800) }
 }
@@ -195,7 +195,7 @@ test "with twelve paintings, a clash's link shows both of its rows, and the days
   later = List.filled(6, portrait([], collection: at(monday + 92, 12)))
   tab = open_with(plan_of(sample.studio(monday).paintings + later))
   tab.resize(1366, 650)
-  tab.scroll_by(css(".ledge"), 0.0, 2000.0)
+  tab.scroll_by(css(".strip"), 0.0, 2000.0)
   tab.click("Tue Mar 2, 1 pm to 3 pm")
   for target in ["Sanding the portrait", css("#track-0"), days_and_hours] {
     expect is_below_strip(tab, target, 650)

@@ -1,7 +1,7 @@
 import test_tabs { BrowserTab, css, open_tab, role, wait }
 import ../helpers {
-  clash_sentences, clock_at, dust_clash, late_clash, ledge_says, open_with, saved_plan,
-  saved_starts, table_clash, take_off,
+  clash_sentences, clock_at, dust_clash, late_clash, open_with, saved_plan, saved_starts,
+  strip_says, table_clash, take_off,
 }
 import ../rules/fixtures { at, harbor, monday, off_in_march, plan_of }
 import ../rules/treatments { Treatment }
@@ -124,7 +124,7 @@ test "declining leaves even the move that's in her hand as it is" {
     for key in ["enter", "escape"] {
       choose(tab, item)
       tab.press(key)
-      expect tab.has_text(css(".ledge b"), "Fri Mar 5, 1 pm") and tab.stored(:local, "plan") is none
+      expect tab.has_text(css(".strip b"), "Fri Mar 5, 1 pm") and tab.stored(:local, "plan") is none
     }
   }
 }
@@ -178,7 +178,7 @@ test "the sample isn't brought back if her days off leave it no room" {
   take_off(tab, "2027-03-08", last: "2199-12-31")
   before = saved_plan(tab)
   choose(tab, "Bring back the sample")
-  expect ledge_says(tab) == "Your days off leave no room for the sample."
+  expect strip_says(tab) == "Your days off leave no room for the sample."
     and saved_plan(tab) == before
 }
 

@@ -11,8 +11,8 @@ import ../state/shown
 import ../state/studio
 import ../wording
 
-pub view Ledge() {
-  <div class="ledge" class.holding={hand.held is not none}>
+pub view Strip() {
+  <div class="strip" class.holding={hand.held is not none}>
     <div class="message" role="status">
       if hand.held is some(ref) {
         <b>
