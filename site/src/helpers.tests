@@ -1,7 +1,7 @@
 // What the page tests share. Their clock starts on Monday, March 1, 2027, at 9 in the morning.
 import clock { FakeClock }
 import json
-import test_tabs { BrowserTab, css, open_blank_tab }
+import test_tabs { BrowserTab, css, open_blank_tab, role }
 import ./rules/plan { Plan }
 import ./rules/slots { Slot }
 
@@ -50,6 +50,18 @@ pub fn take_off(tab: BrowserTab, first: Str, last: Str = "") {
   tab.type("First day", first)
   tab.type("Last day", last)
   tab.click("Save")
+}
+
+// Chooses an item of the ⋯ menu.
+pub fn choose(tab: BrowserTab, item: Str) {
+  tab.click("More")
+  tab.click(item)
+}
+
+// For an item that asks first.
+pub fn choose_and_agree(tab: BrowserTab, item: Str) {
+  choose(tab, item)
+  tab.click(role(:button, item))
 }
 
 pub fn clash_sentences(tab: BrowserTab) -> List<Text> { tab.texts(css(".clashes li p")) }

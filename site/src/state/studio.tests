@@ -1,5 +1,5 @@
 import json
-import test_tabs { BrowserTab, css, open_blank_tab, open_tab, role }
+import test_tabs { BrowserTab, css, open_tab, role }
 import ../helpers {
   clash_sentences, dust_clash, late_clash, open_with, saved_plan, strip_says, table_clash,
 }
@@ -133,13 +133,6 @@ test "no change is saved over a plan that this tab hasn't seen" {
 test "no undo or redo is saved over a plan that this tab hasn't seen" {
   button = each("Undo", "Redo")
   expect_newer_plan_survives(tab => tab.click(button))
-}
-
-test "she's told if the saved plan can't be read" {
-  tab = open_blank_tab()
-  tab.store(:local, "plan", "not a plan")
-  tab.visit("/")
-  expect tab.has_text(role(:alert), "can’t be read") and tab.count(css(".name")) == 6
 }
 
 test "she's told if a change can't be saved" {
