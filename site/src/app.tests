@@ -1,8 +1,7 @@
 import test_tabs { BrowserTab, css, open_tab, wait }
 import ./helpers { clock_at, open_with, strip_says }
-import ./rules/fixtures { at, harbor, monday, plan_of, portrait }
+import ./rules/fixtures { at, holding_the_table, monday, plan_of, portrait }
 import ./rules/paintings { Painting }
-import ./rules/steps { Step }
 import ./rules/treatments { Treatment }
 
 with test_tabs
@@ -48,9 +47,8 @@ fn expect_year(tab: BrowserTab, month: Str, year: Int?) {
 // The table is taken from this day for forty more, so the portrait's lining has to wait. Its
 // arrival keeps even a fit of it from beginning before this day.
 fn open_with_table_taken(day: Int) -> BrowserTab {
-  pressing = Step { ..Treatment.gluing.step(at(day, 9)), wait: 40 * 48 }
   open_with(plan_of([
-    harbor([pressing], collection: at(day + 41, 12)),
+    holding_the_table(day, 40),
     Painting {
       ..portrait([Treatment.examining.step(at(day, 11)), Treatment.lining.step(at(day, 12))]),
       arrival: at(day, 9),

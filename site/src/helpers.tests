@@ -44,11 +44,15 @@ pub fn swap_with_next(tab: BrowserTab, row: Int) {
 
 pub fn show_button(row: Int) -> Text { css(".step-order li:nth-child({row}) .step-row button") }
 
+pub fn enter_days_off(tab: BrowserTab, first: Str, last: Str = "") {
+  tab.type("First day", first)
+  tab.type("Last day", last)
+}
+
 // Fills in the dates and saves, without pressing Add.
 pub fn take_off(tab: BrowserTab, first: Str, last: Str = "") {
   tab.click("Hours")
-  tab.type("First day", first)
-  tab.type("Last day", last)
+  enter_days_off(tab, first, last: last)
   tab.click("Save")
 }
 

@@ -1,7 +1,7 @@
 import test_tabs { BrowserTab, css, open_tab, role, wait }
 import ../helpers {
-  clash_sentences, clock_at, drawn_at, dust_clash, handwork_of, late_clash, open_with, saved_plan,
-  strip_says, table_clash, take_off,
+  clash_sentences, clock_at, drawn_at, dust_clash, enter_days_off, handwork_of, late_clash,
+  open_with, saved_plan, strip_says, table_clash, take_off,
 }
 import ../rules/fixtures { at, friday, harbor, monday, off_in_march, plan_of, portrait }
 import ../rules/sample
@@ -122,13 +122,8 @@ test "today keeps its hours if begun work needs them, and takes new ones that it
   expect handwork_of(tab, 1)[2] == "Mon Mar 8, 11 am to 3 pm"
 }
 
-fn fill_in(tab: BrowserTab, first: Str, last: Str = "") {
-  tab.type("First day", first)
-  tab.type("Last day", last)
-}
-
 fn add_days_off(tab: BrowserTab, first: Str, last: Str = "") {
-  fill_in(tab, first, last: last)
+  enter_days_off(tab, first, last: last)
   tab.click("Add")
 }
 
@@ -196,7 +191,7 @@ test "dates that make no stretch are refused by Add and by Save, and Cancel chan
     ("", "Days off need a first day."),
   )
   tab = editing_hours()
-  fill_in(tab, first, last: "2027-03-10")
+  enter_days_off(tab, first, last: "2027-03-10")
   tab.click(each("Add", "Save"))
   expect tab.texts(role(:alert)) == [reason] and listed(tab) == []
   add_days_off(tab, "2027-03-11")
@@ -209,7 +204,7 @@ test "dates that make no stretch are refused by Add and by Save, and Cancel chan
 
 test "a last day that's off the calendar isn't taken for a blank one" {
   tab = editing_hours()
-  fill_in(tab, "2027-03-11", last: "2200-01-01")
+  enter_days_off(tab, "2027-03-11", last: "2200-01-01")
   tab.click(each("Add", "Save"))
   expect listed(tab) == [] and tab.is_visible("Save") and tab.stored(:local, "plan") is none
 }
@@ -226,7 +221,7 @@ test "days off that can't be taken are refused with a reason, and so is the week
   tab = open_tab("/")
   wait(1h)
   for target in ["Hours", "Saturday"] { tab.click(target) }
-  fill_in(tab, first, last: last)
+  enter_days_off(tab, first, last: last)
   tab.click("Save")
   expect tab.texts(role(:alert)) == [reason] and listed(tab) == []
   expect tab.stored(:local, "plan") is none

@@ -5,7 +5,9 @@ import ../helpers {
   retype_start, saved_plan, saved_starts, show_button, strip_says, swap_with_next, table_clash,
   take_off,
 }
-import ../rules/fixtures { at, friday, harbor, monday, plan_of, portrait, tuesday }
+import ../rules/fixtures {
+  at, friday, harbor, holding_the_table, monday, plan_of, portrait, tuesday,
+}
 import ../rules/hours { Hours }
 import ../rules/plan { Plan }
 import ../rules/sample
@@ -100,15 +102,7 @@ test "a new title doesn't change what she calls a painting, until she clears tha
 }
 
 test "a torn painting waits for the table, even behind the longest wait" {
-  pressing = Step {
-    name: "Pressing",
-    start: at(monday, 9),
-    work: 4,
-    wait: 365 * 48,
-    place: :flat_table,
-  }
-
-  tab = open_with(plan_of([harbor([pressing], collection: at(monday + 366, 12))]))
+  tab = open_with(plan_of([holding_the_table(monday, 365)]))
   tab.click("Add painting")
   tab.type("Title", "Peonies")
   tab.type("Collection", "2199-12-31")

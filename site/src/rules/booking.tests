@@ -1,14 +1,10 @@
 import ./clashes
-import ./fixtures { at, harbor, monday, plan_of, portrait }
+import ./fixtures { at, harbor, holding_the_table, monday, plan_of, portrait, pressing }
 import ./treatments { Treatment }
 
 // The harbor scene lies under weights for five weeks, until 11 on a Monday.
 fn with_table_taken(collection: Slot) -> Plan {
-  pressing = Step { ..Treatment.gluing.step(at(monday, 9)), wait: 35 * 48 }
-  plan_of([
-    harbor([pressing], collection: at(monday + 36, 12)),
-    portrait([], collection: collection),
-  ])
+  plan_of([holding_the_table(monday, 35), portrait([], collection: collection)])
 }
 
 test "a new step waits for a safe place, even one that's more than four weeks off" {
@@ -42,8 +38,7 @@ test "a whole course waits for the table too, however far off its collection is"
 }
 
 test "a course waits behind a century and a half of bookings for the table" {
-  pressing = Step { ..Treatment.gluing.step(at(monday, 9)), wait: 364 * 48 - 4 }
-  var plan = plan_of([harbor(List.filled(150, pressing))])
+  var plan = plan_of([harbor(List.filled(150, pressing(at(monday, 9), 364 * 48 - 4)))])
   take_in(edit plan, portrait([]), :mend, at(monday, 9))
   expect plan.paintings[1].steps[0].start == at(monday + 150 * 364, 9)
 }

@@ -4,7 +4,7 @@ import ./hours { Hours, Shift }
 import ./paintings { Painting }
 import ./plan { Plan }
 import ./slots { Slot }
-import ./steps { Air, Place, Step }
+import ./steps { Air, Place, Step, Wait }
 
 // Days are counted from Monday, March 1, 2027, which is also when a page test's clock starts.
 pub const monday = 20_878
@@ -33,6 +33,17 @@ pub fn harbor(steps: List<Step>, collection: Slot = at(monday + 21, 12)) -> Pain
 
 pub fn portrait(steps: List<Step>, collection: Slot = at(monday + 21, 12)) -> Painting {
   Painting { title: "Portrait", nickname: "the portrait", picture: :portrait, collection, steps }
+}
+
+// Two hours' work on the flat table, which it then holds for the whole wait.
+pub fn pressing(start: Slot, wait: Wait) -> Step {
+  Step { name: "Pressing", start, work: 4, wait, place: :flat_table }
+}
+
+// The harbor scene takes the table at 9 on this day, and frees it at 11, so many days later. It's
+// in time for its collection.
+pub fn holding_the_table(day: Int, days: Int) -> Painting {
+  harbor([pressing(at(day, 9), days * 48)], collection: at(day + days + 1, 12))
 }
 
 pub fn plan_of(paintings: [Painting]) -> Plan {

@@ -4,7 +4,7 @@ import ../helpers {
   offers, open_with, saved_plan, saved_starts, strip_says, table_clash,
 }
 import ../rules/fixtures {
-  at, friday, harbor, monday, plan_of, portrait, thursday, tuesday, wednesday,
+  at, friday, harbor, holding_the_table, monday, plan_of, portrait, thursday, tuesday, wednesday,
 }
 import ../rules/sample
 import ../rules/steps { Step }
@@ -104,9 +104,8 @@ test "when two paintings are to be glued, the remedy says which one it moves" {
 }
 
 test "behind a long wait, she's offered the safe place, and isn't told that there's none" {
-  pressing = Step { ..Treatment.gluing.step(at(monday - 3, 9)), wait: 40 * 48 }
   tab = open_with(plan_of([
-    harbor([pressing], collection: at(monday + 60, 12)),
+    holding_the_table(monday - 3, 40),
     portrait([Treatment.lining.step(at(tuesday, 9))], collection: at(monday + 60, 12)),
   ]))
   offered = tab.texts(css(".remedies button"))
