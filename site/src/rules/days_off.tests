@@ -11,9 +11,9 @@ test "stretches are in date order, and become one unless a day parts them" {
   expect stretches_after([(3, 4), (7, 7), (9, 12), (20, 20), (4, 10)]) == [(3, 12), (20, 20)]
 }
 
-type InMonth = Int where 0 <= it <= 30
+type DayInMonth = Int where 0 <= it <= 30
 type Extra = Int where 0 <= it <= 5
-type Change = add(first: InMonth, extra: Extra) | remove(day: InMonth)
+type Change = add(first: DayInMonth, extra: Extra) | remove(day: DayInMonth)
 
 test "adding and removing agree with marking days on a wall calendar" (changes: List<Change>) {
   var days_off = DaysOff(), marked = List.filled(40, false)

@@ -4,7 +4,7 @@ import ./hours { Hours, Shift }
 import ./paintings { Painting }
 import ./plan { Plan }
 import ./slots { Slot }
-import ./steps { Air, Place, Step, Wait }
+import ./steps { Air, Place, Step, Wait, Work }
 
 // Days are counted from Monday, March 1, 2027, which is also when a page test's clock starts.
 pub const monday = 20_878
@@ -52,20 +52,32 @@ pub fn plan_of(paintings: [Painting]) -> Plan {
   plan
 }
 
+// All of a step but its times, since tests draw those from different ranges.
+pub data DrawnStep { place: Place, air: Air, is_tacky: Bool }
+
+pub fn DrawnStep.timed(self, start: Slot, work: Work, wait: Wait) -> Step {
+  Step { name: "", start, work, wait, place: @place, air: @air, is_tacky: @is_tacky }
+}
+
+// Handwork of up to one usual working day.
+pub type Sitting = Int where 1 <= it <= 16
+
+// A studio's handwork is shorter, so that it still fits once a test has cut her days to four hours.
+type ShortSitting = Int where 1 <= it <= 8
+
 // Generated numbers lean small, so times are drawn in notches, which are scaled up to days.
 type Notches = Int where 0 <= it <= 20
-type Sitting = Int where 1 <= it <= 8
 type Owner = Int where 0 <= it < 3
 
-pub data DrawnStep {
+pub data StudioStep {
   owner: Owner,
   offset: Notches,
-  work: Sitting,
+  work: ShortSitting,
   wait: Notches,
-  place: Place,
-  air: Air,
-  is_tacky: Bool,
+  drawn: DrawnStep,
 }
+
+fn StudioStep.step(self) -> Step { @drawn.timed(at(monday, 9) + @offset * 7, @work, @wait * 7) }
 
 pub data DrawnDaysOff { stretches: [(Notches, Notches)?; 2] }
 
@@ -77,7 +89,7 @@ pub fn DrawnDaysOff.days_off(self) -> DaysOff {
 
 // A crowded studio of three paintings, for a test to generate.
 pub data DrawnStudio {
-  steps: [DrawnStep; 6],
+  steps: [StudioStep; 6],
   collections: [Notches; 3],
   arrivals: [Notches?; 3],
   has_odd_hours: Bool,
@@ -104,16 +116,4 @@ pub fn DrawnStudio.plan(self) -> Plan {
   }
 
   plan
-}
-
-fn DrawnStep.step(self) -> Step {
-  Step {
-    name: "",
-    start: at(monday, 9) + @offset * 7,
-    work: @work,
-    wait: @wait * 7,
-    place: @place,
-    air: @air,
-    is_tacky: @is_tacky,
-  }
 }

@@ -1,4 +1,6 @@
-import ./fixtures { DrawnDaysOff, at, friday, monday, next_monday, thursday, tuesday, wednesday }
+import ./fixtures {
+  DrawnDaysOff, Sitting, at, friday, monday, next_monday, thursday, tuesday, wednesday,
+}
 
 const usual = Hours.nine_to_five()
 
@@ -47,15 +49,14 @@ test "a move is refused only once its push would leave the calendar" {
   expect starts_after_moving(1, at(last_day, 10, minute: 30)) fails NoRoom { step: sanding }
 }
 
-type InMonth = Int where 0 <= it < 30 * 48
-type Sitting = Int where 1 <= it <= 16
+type SlotInMonth = Int where 0 <= it < 30 * 48
 
 // This knows the usual hours by heart, and shares nothing with the code that it checks.
 fn is_in_usual_hours(slot: Int) -> Bool { (slot / 48 - monday) % 7 < 5 and 18 <= slot % 48 < 34 }
 
 test "settling agrees with nudging each step half an hour at a time" (
-  drawn: List<(InMonth, Sitting, InMonth)>,
-  arrives: InMonth?,
+  drawn: List<(SlotInMonth, Sitting, SlotInMonth)>,
+  arrives: SlotInMonth?,
   away: DrawnDaysOff,
 ) {
   days_off = away.days_off()

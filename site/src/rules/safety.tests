@@ -1,6 +1,5 @@
 import ./clashes
-import ./fixtures { at, harbor, monday, plan_of, portrait, tuesday, wednesday }
-import ./steps { Air, Place }
+import ./fixtures { DrawnStep, Sitting, at, harbor, monday, plan_of, portrait, tuesday, wednesday }
 
 const on_portrait = StepRef { painting: 1, step: 0 }
 const two_days = Span { from: at(monday, 0), to: at(wednesday, 0) }
@@ -56,41 +55,22 @@ test "the nearest safe start is found across a year's wait, or back from a misty
   expect nearest_safe_start(strayed, on_portrait, at(monday, 9)) == at(monday + 21, 10)
 }
 
+// A count of slots that's less than five days.
 type InWeek = Int where 0 <= it < 240
-type Sitting = Int where 1 <= it <= 16
-
-data Drawn {
-  is_harbor: Bool,
-  offset: InWeek,
-  work: Sitting,
-  wait: InWeek,
-  place: Place,
-  air: Air,
-  is_tacky: Bool,
-}
-
-fn Drawn.step(self) -> Step {
-  Step {
-    name: "",
-    start: at(monday, 0) + @offset,
-    work: @work,
-    wait: @wait,
-    place: @place,
-    air: @air,
-    is_tacky: @is_tacky,
-  }
-}
 
 test "a start is safe just when going there leaves nothing that moved in a clash" (
-  drawn: [Drawn; 5],
+  drawn: [(Bool, InWeek, Sitting, InWeek, DrawnStep); 5],
   offset: InWeek,
 ) {
+  var harbor_steps = List<Step>(), portrait_steps = List<Step>()
+  for (is_harbor, start, work, wait, rest) in drawn {
+    step = rest.timed(at(monday, 0) + start, work, wait)
+    if is_harbor { harbor_steps.push(step) } else { portrait_steps.push(step) }
+  }
+
   plan = plan_of([
-    harbor(drawn.filter(it => it.is_harbor).map(it => it.step()), collection: slots.last_slot),
-    portrait(
-      drawn.filter(it => not it.is_harbor).map(it => it.step()),
-      collection: slots.last_slot,
-    ),
+    harbor(harbor_steps, collection: slots.last_slot),
+    portrait(portrait_steps, collection: slots.last_slot),
   ])
   for ref in plan.refs() {
     var after = copy plan
