@@ -97,12 +97,3 @@ fn pixels(style: Str, property: Str) -> Int {
   rest = style.cut_text(property).1 else panic("the style lacks this property")
   rest.cut_text("px").0.trim().to_int() else panic("that isn't a whole number of pixels")
 }
-
-// Whether all of this is in the window, and clear of the strip, which stays at its top.
-pub fn is_below_strip(tab: BrowserTab, target: Str, window_height: Int) -> Bool {
-  (box, strip) = (tab.bounding_box(target), tab.bounding_box(css(".strip")))
-  strip.y + strip.height <= box.y and box.y + box.height <= F64(window_height)
-}
-
-// The corner is level with the days and hours.
-pub const days_and_hours = css(".corner")

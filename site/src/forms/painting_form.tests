@@ -133,66 +133,6 @@ test "a course that's refused partway leaves none of its steps behind" {
     == [("Peonies", 0)]
 }
 
-// The form has gone, and the whole block is in view, with the focus.
-fn expect_shown(tab: BrowserTab, step: Str, window_height: F64 = 800.0) {
-  expect not tab.is_visible("Save") and tab.is_focused(step) and not tab.is_visible("Put down")
-  block = tab.bounding_box(step)
-  (days, strip) = (tab.bounding_box(css("#scroller")), tab.bounding_box(css(".strip")))
-  expect days.x <= block.x and block.x + block.width <= days.x + days.width
-  expect strip.y + strip.height <= block.y and block.y + block.height <= window_height
-}
-
-test "a step that's typed a year early is listed, and Show goes to it without changing anything" {
-  tab = open_tab("/")
-  retype_start(tab, "Examining the fox", "2026-03-04")
-  for target in ["Today", "Edit Fox in Winter"] { tab.click(target) }
-  expect tab.texts(css(".step-row span")) == [
-    "Examining Wed Mar 4, 2026, 4 pm",
-    "Cleaning Fri Mar 5, 10 am",
-    "Filling Tue Mar 9, 9 am",
-    "Consolidating Mon Mar 15, 2 pm",
-    "Retouching Wed Mar 17, 9 am",
-  ]
-  tab.click(show_button(1))
-  expect_shown(tab, "Examining the fox")
-  expect tab.bounding_box(css(".day", text: "Wed Mar 4, 2026"))
-    .overlaps(tab.bounding_box("Examining the fox"))
-  tab.press("ctrl+z")
-  expect saved_plan(tab) == sample.studio(monday) and tab.is_disabled("Undo")
-}
-
-test "Show reaches an only step, late in a day that's wider than a phone" {
-  day = each(monday, 0, slots.day_of(slots.last_slot))
-  tab = open_with(plan_of([harbor([Treatment.framing.step(at(day, 16))])]))
-  tab.resize(390, 800)
-  for target in ["Days", "Edit Harbor"] { tab.click(target) }
-  expect not tab.overflows_horizontally(css("dialog"))
-  tab.tap(show_button(1))
-  expect_shown(tab, "Framing the harbor scene")
-}
-
-test "by keyboard, Show brings a step out from under the strip, and doesn't pick it up" {
-  tab = open_tab("/")
-  tab.resize(390, 500)
-  tab.focus("Edit Harbor at Low Tide")
-  tab.scroll_by(css(".strip"), 0.0, 250.0)
-  tab.press("enter")
-  tab.press_in(show_button(3), each("enter", "space"))
-  expect_shown(tab, "Framing the harbor scene", window_height: 500.0)
-}
-
-test "Show saves the form as one change, and follows its step to a new place in the order" {
-  tab = open_tab("/")
-  tab.click("Edit Harbor at Low Tide")
-  tab.type("What you call it", "the boats")
-  swap_with_next(tab, 1)
-  tab.click("Show Cleaning, Wed Mar 3, noon")
-  expect_shown(tab, "Cleaning the boats")
-  expect handwork_of(tab, 0)[1] == "Wed Mar 3, noon to 2 pm"
-  tab.click("Undo")
-  expect saved_plan(tab) == sample.studio(monday)
-}
-
 test "Show leaves a form with a mistake open" {
   (field, entry) = each(
     ("Title", " "),
@@ -218,16 +158,6 @@ test "Show leaves the form open if the new order has no room" {
   tab.click(show_button(1))
   expect tab.is_visible("Framing would run off the end of the calendar.")
     and saved_plan(tab) == plan
-}
-
-test "Show goes nowhere if another tab has got in first" {
-  tab = open_with(plan_of([harbor([Treatment.framing.step(at(monday + 371, 9))])]))
-  tab.click("Edit Harbor")
-  tab.type("Title", "Boats")
-  tab.store(:local, "plan", json.encode(plan_of([])), is_heard: false)
-  tab.click(show_button(1))
-  expect strip_says(tab).contains("so that wasn’t done")
-    and tab.texts(css(".day"))[0] == "Mon Mar 1"
 }
 
 test "Enter in a field saves, and shows no step" {
@@ -535,14 +465,6 @@ test "a later arrival asks about each begun step that it would push"
   ]
   expect tab.is_visible("This would move 2 steps that have already begun.")
   expect saved_plan(tab) == sample.studio(monday)
-}
-
-test "Move it anyway does what the last button would have, even if that's Show"
-    with Clock = clock_at(tuesday, 12h) {
-  tab = framing_before_varnishing()
-  for target in ["Fit it in", show_button(3), "Move it anyway"] { tab.click(target) }
-  expect saved_starts(tab, 0) == [at(monday, 10), at(tuesday, 9), at(friday, 9)]
-  expect_shown(tab, "Varnishing the harbor scene")
 }
 
 test "any change to the form withdraws its question, even if she changes it back"

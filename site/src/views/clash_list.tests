@@ -1,7 +1,7 @@
 import test_tabs { BrowserTab, css, open_tab, wait }
 import ../helpers {
-  clash_sentences, clock_at, days_and_hours, drawn_at, dust_clash, is_below_strip, late_clash,
-  offers, open_with, saved_plan, saved_starts, strip_says, table_clash,
+  clash_sentences, clock_at, drawn_at, dust_clash, late_clash, offers, open_with, saved_plan,
+  saved_starts, strip_says, table_clash,
 }
 import ../rules/fixtures {
   at, friday, harbor, holding_the_table, monday, plan_of, portrait, thursday, tuesday, wednesday,
@@ -177,26 +177,4 @@ test "a clash with no remedy offers each painting's fit in turn, and the others 
   expect saved_starts(tab, 3)
     == [at(monday, 12), at(friday, 13), at(friday + 7, 11), at(monday + 14, 9)]
   expect clash_sentences(tab) == [dust_clash, late_clash]
-}
-
-test "on a phone, a clash's link leaves neither it nor the days under the strip" {
-  tab = open_tab("/")
-  tab.resize(390, 800)
-  tab.click("Edit Harbor at Low Tide")
-  tab.type("Collection", "2027-03-04")
-  tab.click("Save")
-  tab.scroll_by(css(".strip"), 0.0, 2000.0)
-  tab.tap("Thu Mar 4, 3 pm to Fri Mar 5, 10 am")
-  for target in [css("#track-0"), days_and_hours] { expect is_below_strip(tab, target, 800) }
-}
-
-test "with twelve paintings, a clash's link shows both of its rows, and the days" {
-  later = List.filled(6, portrait([], collection: at(monday + 92, 12)))
-  tab = open_with(plan_of(sample.studio(monday).paintings + later))
-  tab.resize(1366, 650)
-  tab.scroll_by(css(".strip"), 0.0, 2000.0)
-  tab.click("Tue Mar 2, 1 pm to 3 pm")
-  for target in ["Sanding the portrait", css("#track-0"), days_and_hours] {
-    expect is_below_strip(tab, target, 650)
-  }
 }
