@@ -12,13 +12,12 @@ import ../rules/steps { Step }
 import ../rules/treatments { Course }
 import ../state/clock
 import ../state/editing
-import ../state/hand
+import ../state/go_to
 import ../state/studio
 import ../views/parts { Thumbnail }
 import ../wording
 import ./fields { MomentFields }
 import ./frame { Frame }
-import ../state/viewport
 
 // A date and a time, of which the date may be blank or half typed.
 data When { date: Date? = none, time: TimeOfDay = 12 * slots.per_hour }
@@ -120,8 +119,7 @@ pub view EditPainting(index: Size) {
       editing.save(changed, "“{edited.title}” is up to date.")
     }
 
-    // The plan is something else if another tab got in first.
-    if button is :show(ref) and studio.plan == changed { go_to(ref) }
+    if button is :show(ref) { go_to.shown_step(changed, ref) }
   }
 
   fn remove() {
@@ -174,12 +172,6 @@ view StepRow(step: Step, on.show) {
       "Show"
     </button>
   </div>
-}
-
-fn go_to(ref: StepRef) {
-  viewport.bring_into_sight(studio.plan.step(ref).start)
-  Window.scroll_into_view(hand.block_id(ref))
-  Window.focus(hand.block_id(ref))
 }
 
 pub view NewPainting() {

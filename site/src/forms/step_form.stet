@@ -2,14 +2,14 @@ import time { Date }
 import unicode
 import ../rules/begun
 import ../rules/booking
-import ../rules/plan { Plan, StepRef }
+import ../rules/plan { StepRef }
 import ../rules/slots
 import ../rules/steps { Air, Place, Step }
 import ../rules/treatments { Treatment }
 import ../state/clock
 import ../state/editing
+import ../state/go_to
 import ../state/studio
-import ../state/viewport
 import ../wording
 import ./fields { MomentFields }
 import ./frame { Frame }
@@ -40,7 +40,7 @@ pub view EditStep(ref: StepRef) {
       changed,
       wording.booked(changed, ref, clock.today) + wording.push_note(studio.plan, changed, ref),
     )
-    show(changed, ref)
+    go_to.saved_step(changed, ref)
   }
 
   fn remove() {
@@ -79,7 +79,7 @@ pub view NewStep(painting: Size) {
     }
 
     editing.save(changed, wording.booked(changed, ref, clock.today))
-    show(changed, ref)
+    go_to.saved_step(changed, ref)
   }
 
   <Frame
@@ -98,11 +98,6 @@ pub view NewStep(painting: Size) {
       "It goes after the last step, at the first time that clashes with no other painting."
     </small>
   </Frame>
-}
-
-fn show(plan: Plan, ref: StepRef) {
-  viewport.bring_into_sight(plan.step(ref).start)
-  Window.scroll_into_view("track-{ref.painting}")
 }
 
 fn tidied(step: Step) -> Step { Step { ..step, name: unicode.trim(step.name) } }

@@ -1,4 +1,3 @@
-// What's in sight after a clash's link, a Show, or a step's Save.
 import json
 import test_tabs { BrowserTab, css, open_tab }
 import ../helpers {

@@ -5,6 +5,7 @@ import ../rules/slots { Slot }
 import ../rules/stops { Direction }
 import ../wording
 import ./clock
+import ./ids
 import ./studio
 import ./viewport
 
@@ -82,7 +83,7 @@ pub fn next_among(starts: [Slot], direction: Direction) -> Slot? {
 pub fn step_among(starts: [Slot], direction: Direction) {
   ref = @held else return
   aim(next_among(starts, direction) else return)
-  Window.scroll_into_view(block_id(ref))
+  Window.scroll_into_view(ids.block(ref))
 }
 
 pub fn put_down() {
@@ -110,5 +111,3 @@ pub fn undo() {
 pub fn redo() {
   if @can_redo { studio.redo() }
 }
-
-pub fn block_id(ref: StepRef) -> HtmlName { "step-{ref.painting}-{ref.step}" }

@@ -4,6 +4,7 @@ import ../rules/scale { Extent, Scale, Zoom }
 import ../rules/sight { Box }
 import ../rules/slots
 import ./clock
+import ./ids
 import ./studio
 
 pub var first_day = clock.today
@@ -36,7 +37,7 @@ const least_margin = 24.0
 const margin = 64.0
 
 // Shows the slot's day from its midnight, or from later if the day is too wide for that.
-pub fn bring_into_sight(slot: Int) {
+pub fn scroll_sideways_to(slot: Int) {
   seen = in_sight()
   x = @axis.x_of(slot)
   if @axis.span.has(slot) and seen.left <= x <= seen.left + seen.width - least_margin { return }
@@ -47,8 +48,8 @@ pub fn bring_into_sight(slot: Int) {
 
 // Scrolls the page to these paintings' rows, and then the days and hours, as far as they fit below
 // the strip. On a phone a row's title is above it, and comes last.
-pub fn show_rows(rows: [Size]) {
-  parts = rows.map(row => "#track-{row}") + [".corner"] + rows.map(row => "#name-{row}")
+pub fn scroll_to_rows(rows: [Size]) {
+  parts = rows.map(row => "#{ids.row(row)}") + [".corner"] + rows.map(row => "#{ids.row_name(row)}")
   strip = box_of(".strip")
   opening = Box { top: strip.bottom - strip.top, bottom: Window.size().1 }
   Window.scroll(

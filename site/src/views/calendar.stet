@@ -6,6 +6,7 @@ import ../rules/scale
 import ../rules/slots { Span }
 import ../state/clock
 import ../state/editing
+import ../state/ids
 import ../state/peek
 import ../state/pointer
 import ../state/shown
@@ -60,7 +61,7 @@ view WeekButtons() {
 }
 
 view Name(index: Size, painting: Painting) {
-  <div id="name-{index}" class="name paint-{painting.picture.name}">
+  <div id={ids.row_name(index)} class="name paint-{painting.picture.name}">
     <button
       class="plain"
       aria-label="Edit {painting.title}"

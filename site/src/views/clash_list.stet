@@ -3,11 +3,11 @@ import ../rules/clashes { Clash }
 import ../rules/refits { Refit }
 import ../rules/remedies { Remedy }
 import ../state/clock
+import ../state/go_to
 import ../state/hand
 import ../state/peek
 import ../state/shown
 import ../state/studio
-import ../state/viewport
 import ../wording
 import ./parts { Thumbnail }
 
@@ -48,19 +48,13 @@ view ClashNote(number: Int, clash: Clash) {
     <div class="words">
       <p>{wording.sentence(shown.plan, clash)}</p>
       <small>
-        <button class="link" data-tip="Show on the calendar" on.click={show_on_calendar(clash)}>
+        <button class="link" data-tip="Show on the calendar" on.click={go_to.linked_clash(clash)}>
           {wording.period(clash.span, clock.today)}
         </button>
       </small>
     </div>
     if hand.held is none { <Remedies clash={clash}/> }
   </li>
-}
-
-fn show_on_calendar(clash: Clash) {
-  peek.look_at(clash.span.from)
-  viewport.bring_into_sight(clash.span.from)
-  viewport.show_rows(clash.steps().map(ref => ref.painting))
 }
 
 view Remedies(clash: Clash) {

@@ -7,6 +7,7 @@ import ../rules/stops { Direction }
 import ../state/clock
 import ../state/editing
 import ../state/hand
+import ../state/ids
 import ../state/shown
 import ../state/studio
 import ../wording
@@ -72,7 +73,7 @@ view HeldTools(held: StepRef) {
   // These buttons go when the step leaves her hand, so the focus returns to its block.
   fn release(keeps_move: Bool) {
     if keeps_move { hand.put_down() } else { hand.let_go() }
-    Window.focus(hand.block_id(held))
+    Window.focus(ids.block(held))
   }
 
   <div class="tools">

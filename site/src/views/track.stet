@@ -7,6 +7,7 @@ import ../rules/steps { Step }
 import ../state/clock
 import ../state/editing
 import ../state/hand
+import ../state/ids
 import ../state/pointer
 import ../state/shown
 import ../state/viewport
@@ -16,7 +17,7 @@ import ./parts { Band }
 
 pub view Track(index: Size, painting: Painting) {
   <div
-    id="track-{index}"
+    id={ids.row(index)}
     class="track paint-{painting.picture.name}"
     class.lit={hand.held?.painting == index}
     role="group"
@@ -95,7 +96,7 @@ view Block(ref: StepRef, step: Step, nickname: Str) {
 
   <Band class="block" class.held={@is_held} span={step.handwork()}>
     <button
-      id={hand.block_id(ref)}
+      id={ids.block(ref)}
       class="plain"
       aria-label="{step.name} {nickname}"
       data-tip={wording.summary(step, clock.today)}
