@@ -204,7 +204,11 @@ pub view NewPainting() {
       </select>
     </label>
     <small>"Each step gets the first time that clashes with no other painting."</small>
-    <Forecast index={@index} steps={@course.steps(clock.now + 1)} entries={edit @entries}/>
+    <Forecast
+      index={@index}
+      steps={@course.steps(begun.first_to_come(clock.now))}
+      entries={edit @entries}
+    />
   </Frame>
 }
 

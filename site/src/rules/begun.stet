@@ -1,9 +1,22 @@
-// Work that has begun is where it really is, so she's asked before a form moves it.
+// What has begun, and what's still to come. Working code asks here. Claims, spec functions and the
+// tests' models compare with `now` for themselves, so that they'd catch a slip in this file.
 import ./slots { Slot }
 import ./steps { Step }
 
+// `now` is the half hour that's passing, which counts as begun from its first minute. Work has
+// begun once the calendar says so, whether or not she really did it.
+pub fn has_begun(start: Slot, now: Slot) -> Bool { start <= now }
+
+// The first half hour that hasn't begun.
+pub fn first_to_come(now: Slot) -> Int {
+  claim every start: Slot { has_begun(start, now) == (start < result) }
+
+  now + 1
+}
+
 pub data Move { name: Text, from: Slot, to: Slot }
 
+// Work that has begun is where it really is, so she's asked about these before a form makes them.
 // `were` has the steps in the order that they'd now have, with the starts that they had.
 pub fn moves(were: [Step], steps: [Step], now: Slot) -> List<Move> {
   require were.size == steps.size
@@ -24,5 +37,5 @@ pub fn moves(were: [Step], steps: [Step], now: Slot) -> List<Move> {
       from: were[i].start,
       to: steps[i].start,
     })
-    .filter(move => move.from <= now and move.to != move.from)
+    .filter(move => has_begun(move.from, now) and move.to != move.from)
 }

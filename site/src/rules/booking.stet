@@ -1,4 +1,5 @@
 // Fits a step, or a whole painting, into the plan.
+import ./begun { first_to_come, has_begun }
 import ./fitting { Setting }
 import ./hazards
 import ./paintings { Painting }
@@ -63,7 +64,8 @@ pub fn take_in(edit plan: Plan, painting: Painting, course: Course, now: Slot) {
   }
 
   setting = setting_for(plan, plan.paintings.size, painting.arrival, now)
-  plan.add_painting(Painting { ..painting, steps: fitted(course.steps(now + 1), setting) })
+  steps = fitted(course.steps(first_to_come(now)), setting)
+  plan.add_painting(Painting { ..painting, steps })
 }
 
 // Replaces a painting, and fits it in.
@@ -129,7 +131,7 @@ pub fn forecast(plan: Plan, index: Size, steps: [Step], arrival: Slot?, now: Slo
     return :no_room(refusal)
   }
 
-  if placed.all(step => step.start <= now) { return :nothing_to_place }
+  if placed.all(step => has_begun(step.start, now)) { return :nothing_to_place }
   :ready_by(paintings.ready_at(placed))
 }
 

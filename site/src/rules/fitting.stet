@@ -1,11 +1,12 @@
 // How one painting's steps are laid out around the work on all the others.
+import ./begun { first_to_come, has_begun }
 import ./hazards
 import ./hours { Hours }
 import ./push { NoRoom }
 import ./slots { Slot }
 import ./steps { Step }
 
-// What a fit has to work around. `now` is the half hour that's passing, which counts as begun.
+// What a fit has to work around.
 pub data Setting { others: List<Step>, arrival: Slot?, hours: Hours, now: Slot }
 
 pub fn Setting.with_only_begun_work(self) -> Setting {
@@ -15,7 +16,7 @@ pub fn Setting.with_only_begun_work(self) -> Setting {
 
   claim result == Setting { ..self, others: result.others }
 
-  Setting { ..self, others: @others.filter(other => other.start <= @now) }
+  Setting { ..self, others: @others.filter(other => has_begun(other.start, @now)) }
 }
 
 // Steps that have begun stay. Each other one, in order, gets the first start at which it's free.
@@ -38,7 +39,9 @@ pub fn fit(steps: [Step], setting: Setting) -> List<Step> {
       }
     }
 
-    fitted.push(if step.start <= setting.now { step } else { place_after(fitted, step, setting) })
+    fitted.push(
+      if has_begun(step.start, setting.now) { step } else { place_after(fitted, step, setting) }
+    )
   }
 
   fitted
@@ -49,7 +52,8 @@ pub fn place_after(earlier: [Step], step: Step, setting: Setting) -> Step {
   claim if succeeds { is_first_free(earlier, step, result, setting) }
   claim succeeds == any start: Slot { is_free_at(earlier, step, start, setting) }
 
-  var from = max(push.earliest_start(earlier, earlier.size, setting.arrival), setting.now + 1)
+  var from =
+    max(push.earliest_start(earlier, earlier.size, setting.arrival), first_to_come(setting.now))
   loop {
     start = setting.hours.next_start(from, step.work) else fail NoRoom { step }
     placed = Step { ..step, start }
@@ -74,7 +78,7 @@ pub fn promise(ready: Int, hours: Hours, now: Slot) -> Slot? {
     }
   }
 
-  hours.next_start(max(ready, now + 1), 1)
+  hours.next_start(max(ready, first_to_come(now)), 1)
 }
 
 // The start is possible and still to come, and the step would clash with no other painting there.

@@ -1,5 +1,6 @@
 // The whole calendar, and every way to change it. A change that fails leaves it as it was.
 import json { Json }
+import ./begun { has_begun }
 import ./days_off { DaysOff }
 import ./hours { Hours, Shift }
 import ./paintings { Painting }
@@ -150,7 +151,7 @@ pub fn Plan.set_week(edit self, shifts: List<Shift>, days_off: DaysOff, now: Slo
   // Begun work can't be moved, and a day off can't keep its hours for it.
   for ref in @refs() {
     start = @step(ref).start
-    if start <= now and days_off.has(slots.day_of(start)) { fail AlreadyBegun { ref } }
+    if has_begun(start, now) and days_off.has(slots.day_of(start)) { fail AlreadyBegun { ref } }
   }
 
   prove not is_too_late
@@ -222,7 +223,7 @@ pub fn Plan.hours_with(self, shifts: List<Shift>, days_off: DaysOff, now: Slot) 
 
     step = @step(ref)
     day = slots.day_of(step.start)
-    if step.start <= now and not week.fits(step.start, step.work) {
+    if has_begun(step.start, now) and not week.fits(step.start, step.work) {
       kept[day] = @hours.usual_shift_on(day)
     }
   }

@@ -1,4 +1,5 @@
 // Fitting a whole painting again, for a clash that no small remedy settles.
+import ./begun { has_begun }
 import ./booking
 import ./clashes { Clash }
 import ./fitting { Setting }
@@ -14,7 +15,7 @@ pub data Refit { painting: Size, promise: Slot? }
 // The paintings that a clash offers to refit, in the order that its sentence names them.
 pub fn candidates(plan: Plan, clash: Clash, now: Slot) -> List<Size> {
   clash.steps()
-    .filter(ref => clash.trouble is :late or plan.step(ref).start > now)
+    .filter(ref => clash.trouble is :late or not has_begun(plan.step(ref).start, now))
     .map(ref => ref.painting)
 }
 

@@ -1,4 +1,5 @@
 // Small changes that would settle a clash without causing another.
+import ./begun { has_begun }
 import ./clashes { Clash }
 import ./hours { Hours }
 import ./plan { Plan, StepRef, changes_only_steps, keeps_begun_work }
@@ -32,7 +33,7 @@ pub fn suggest(plan: Plan, clash: Clash, now: Slot) -> List<Remedy> {
     }
   }
 
-  waiting = clash.steps().filter(ref => plan.step(ref).start > now)
+  waiting = clash.steps().filter(ref => not has_begun(plan.step(ref).start, now))
   var found = List<Remedy>()
   if other_room(plan, waiting) is some(remedy) { found.push(remedy) }
   if other_time(plan, waiting, now) is some(remedy) { found.push(remedy) }

@@ -1,4 +1,5 @@
 // Where a step could safely go.
+import ./begun { first_to_come, has_begun }
 import ./clashes { Clash }
 import ./hazards
 import ./plan { Plan, StepRef, changes_only_steps }
@@ -55,7 +56,7 @@ pub fn is_clear(plan: Plan, painting: Size, step: Step) -> Bool {
   step.dry_at() <= plan.paintings[painting].collection
 }
 
-// `now` is the half hour that's passing, which counts as begun.
+// The safe starts in this span that are still to come.
 pub fn safe_starts(plan: Plan, ref: StepRef, within: Span, now: Slot) -> List<Slot> {
   require plan.has(ref)
   claim every start: Slot {
@@ -63,7 +64,7 @@ pub fn safe_starts(plan: Plan, ref: StepRef, within: Span, now: Slot) -> List<Sl
   }
 
   var starts = List<Slot>()
-  for slot in max(within.from, now + 1)..within.to {
+  for slot in max(within.from, first_to_come(now))..within.to {
     if Slot.of(slot) is some(start) and is_safe(plan, ref, start) { starts.push(start) }
   }
 
@@ -85,9 +86,9 @@ pub fn nearest_safe_start(plan: Plan, ref: StepRef, now: Slot) -> Slot? {
 
   // Nothing is safe before the painting is here and dry, or after the collection.
   painting = plan.paintings[ref.painting]
-  first = max(push.earliest_start(painting.steps, ref.step, painting.arrival), now + 1)
+  first = max(push.earliest_start(painting.steps, ref.step, painting.arrival), first_to_come(now))
   if first >= painting.collection { return none }
-  middle = min(max(plan.step(ref).start, now + 1), painting.collection)
+  middle = min(max(plan.step(ref).start, first_to_come(now)), painting.collection)
   for distance in 0..max(middle - first, painting.collection - middle) + 1 {
     // Nothing closer was safe.
     invariant every other: Slot {
@@ -97,7 +98,9 @@ pub fn nearest_safe_start(plan: Plan, ref: StepRef, now: Slot) -> Slot? {
     }
 
     for slot in [middle + distance, middle - distance] {
-      if Slot.of(slot) is some(start) and start > now and is_safe(plan, ref, start) { return start }
+      if Slot.of(slot) is some(start) and not has_begun(start, now) and is_safe(plan, ref, start) {
+        return start
+      }
     }
   }
 

@@ -1,7 +1,7 @@
 import locale
 import ../rules/slots { Slot }
 
-// The half hour that's passing, which counts as begun from its first minute.
+// The half hour that's passing. rules/begun.stet says what has begun by then.
 pub var now = read_clock()
 pub live today = slots.day_of(@now)
 

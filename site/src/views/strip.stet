@@ -1,5 +1,6 @@
 // The strip above the calendar, which says what just happened, or what a drop would do.
 import icons { Icon }
+import ../rules/begun { has_begun }
 import ../rules/clashes { Clash }
 import ../rules/plan { StepRef }
 import ../rules/safety
@@ -46,7 +47,7 @@ view Verdict(held: StepRef) {
   start = shown.plan.step(held).start
   pushes = wording.push_note(studio.plan, shown.plan, held)
 
-  if start <= clock.now {
+  if has_begun(start, clock.now) {
     <p>"This time has already passed.{pushes}"</p>
   } else if safety.is_safe(studio.plan, held, start) {
     <p class="success">"It’s safe here.{pushes}"</p>
