@@ -2,7 +2,7 @@ import locale
 import time { Date }
 import ../rules/days_off { Stretch }
 import ../rules/hours { Hours, Shift }
-import ../rules/plan { AlreadyBegun }
+import ../rules/new_hours { AlreadyBegun }
 import ../rules/push { NoRoom }
 import ../rules/slots { TimeOfDay }
 import ../state/clock
@@ -74,7 +74,12 @@ pub view EditHours() {
     if @first is not none or @last is not none { asked_off.add(entered() else return) }
     hours = Hours { shifts: @days.map(day => day.shift()) }
     var changed = copy studio.plan
-    changed.set_week(hours.shifts, asked_off, clock.now) catch refusal {
+    new_hours.set_week_and_days_off(
+      edit changed,
+      hours.shifts,
+      asked_off,
+      clock.now,
+    ) catch refusal {
       @problem = match refusal {
         NoRoom(no_room) => wording.no_room(no_room, hours)
         AlreadyBegun(begun) => wording.already_begun(changed, begun.ref, clock.today)

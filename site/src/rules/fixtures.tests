@@ -52,6 +52,15 @@ pub fn plan_of(paintings: [Painting]) -> Plan {
   plan
 }
 
+pub const gluing = Step { name: "Gluing", start: at(monday, 9), work: 4, wait: 48 }
+pub const filling = Step { name: "Filling", start: at(tuesday, 11), work: 6 }
+
+pub fn two_paintings() -> Plan { plan_of([portrait([gluing, filling]), harbor([filling])]) }
+
+pub fn starts(plan: Plan) -> List<Slot> {
+  plan.paintings.flat_map(painting => painting.steps.map(step => step.start))
+}
+
 // All of a step but its times, since tests draw those from different ranges.
 pub data DrawnStep { place: Place, air: Air, is_tacky: Bool }
 

@@ -4,6 +4,7 @@ import ../helpers {
   saved_plan, saved_starts, strip_says, table_clash, take_off,
 }
 import ../rules/fixtures { at, harbor, monday, off_in_march, plan_of }
+import ../rules/new_hours
 import ../rules/treatments { Treatment }
 
 with test_tabs
@@ -93,7 +94,12 @@ test "bringing back the sample asks first, and says that it resets her week" {
 test "no item in the menu changes her plan by itself, or when she backs out of it" {
   set_time_limit(120s)
   var hers = plan_of([harbor([Treatment.gluing.step(at(monday, 9))])])
-  hers.set_week(hers.hours.shifts.reversed(), off_in_march([(11, 12)]), at(monday, 9))
+  new_hours.set_week_and_days_off(
+    edit hers,
+    hers.hours.shifts.reversed(),
+    off_in_march([(11, 12)]),
+    at(monday, 9),
+  )
   tab = open_with(hers)
   tab.click("More")
   items = tab.texts(role(:menuitem))
