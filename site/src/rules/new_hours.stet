@@ -95,19 +95,16 @@ pub fn set_week_and_days_off(edit plan: Plan, shifts: List<Shift>, days_off: Day
   }
 }
 
-// A new week, with the old shift kept on just those days that carry one over, or where begun work
-// wouldn't fit it.
-pub fn with_old_shifts_kept(
-  plan: Plan,
-  shifts: List<Shift>,
-  days_off: DaysOff,
-  now: Slot,
-) -> Hours {
+// The hours that she gets. They're those that she asked for, except that a day keeps its old shift
+// if begun work wouldn't fit the new one, or if it has kept one before and that lasts.
+fn with_old_shifts_kept(plan: Plan, shifts: List<Shift>, days_off: DaysOff, now: Slot) -> Hours {
   require shifts.size == 7
   claim result.shifts == shifts and result.days_off == days_off
+  spec is_untouched = shifts == plan.hours.shifts and days_off == plan.hours.days_off
   claim every day, shift in result.kept {
     shift == plan.hours.usual_shift_on(day)
-      and ((plan.hours.kept.has(day) and carries_over(day, plan.hours, shifts, days_off, now))
+      and ((plan.hours.kept.has(day)
+          and (is_untouched or old_shift_lasts(day, plan.hours, shifts, days_off, now)))
         or any ref: StepRef {
           plan.has(ref)
             and slots.day_of(plan.step(ref).start) == day
@@ -116,9 +113,11 @@ pub fn with_old_shifts_kept(
         })
   }
 
-  claim if shifts == plan.hours.shifts and days_off == plan.hours.days_off { result == plan.hours }
+  claim if is_untouched { result == plan.hours }
   claim every day, _ in plan.hours.kept {
-    if carries_over(day, plan.hours, shifts, days_off, now) { result.kept.has(day) }
+    if is_untouched or old_shift_lasts(day, plan.hours, shifts, days_off, now) {
+      result.kept.has(day)
+    }
   }
 
   claim every ref: StepRef {
@@ -129,9 +128,11 @@ pub fn with_old_shifts_kept(
     }
   }
 
+  // Saving with nothing changed changes nothing, whatever the date.
+  if shifts == plan.hours.shifts and days_off == plan.hours.days_off { return plan.hours }
   week = Hours { shifts }
   var kept =
-    plan.hours.kept.filter((day, _) => carries_over(day, plan.hours, shifts, days_off, now))
+    plan.hours.kept.filter((day, _) => old_shift_lasts(day, plan.hours, shifts, days_off, now))
   refs = plan.refs()
   for at, ref in refs {
     invariant every day, shift in kept { shift == plan.hours.usual_shift_on(day) }
@@ -151,17 +152,34 @@ pub fn with_old_shifts_kept(
   Hours { shifts, kept, days_off }
 }
 
-// Whether a day that has kept an old shift goes on keeping it, even if no begun work needs it to.
-fn carries_over(day: Day, hours: Hours, shifts: List<Shift>, days_off: DaysOff, now: Slot) -> Bool {
+// Whether a day's old shift outlasts a change to her hours, even if no begun work needs it to.
+fn old_shift_lasts(
+  day: Day,
+  hours: Hours,
+  shifts: List<Shift>,
+  days_off: DaysOff,
+  now: Slot,
+) -> Bool {
   require shifts.size == 7
 
-  if shifts == hours.shifts and days_off == hours.days_off { return true }
-  if days_off.has(day) or day > slots.day_of(now) { return false }
-  if day < slots.day_of(now) { return shifts == hours.shifts }
+  // A day off has no hours to keep, and gets its usual ones if she gives it back.
+  if days_off.has(day) { return false }
+  today = slots.day_of(now)
+  if day < today {
+    // New days off leave the past as it was. A new week covers the past too, where its work allows.
+    shifts == hours.shifts
+  } else if day == today {
+    // The rest of today mustn't close because she changed some other day.
+    is_same_to_her(shifts[slots.weekday_of(day)], hours.shifts[slots.weekday_of(day)])
+  } else {
+    // Every day to come follows her week. One has an old shift only if her clock was set back.
+    false
+  }
+}
 
-  // The times of a weekday that she doesn't work are no part of her week.
-  (asked, had) = (shifts[slots.weekday_of(day)], hours.shifts[slots.weekday_of(day)])
-  asked == had or not (asked.is_worked or had.is_worked)
+// The times of a weekday that she doesn't work are no part of her week.
+fn is_same_to_her(one: Shift, other: Shift) -> Bool {
+  one == other or not (one.is_worked or other.is_worked)
 }
 
 // Handwork that the new hours leave out is pushed to the next time that it fits.
@@ -185,9 +203,17 @@ fn push_work_into(edit plan: Plan, hours: Hours) {
   plan = changed
 }
 
+// This is only here to be proved, and the page never calls it. A claim can't make a call that
+// edits, so this makes it, and is proved always to return true.
+//
 // Changing only her days off moves no painting that has no handwork on one, so removing a day off
 // moves nothing. A day after today has an old shift only if her clock has gone back.
-pub fn days_off_move_nothing_else(plan: Plan, days_off: DaysOff, now: Slot, index: Size) -> Bool {
+pub fn days_off_move_nothing_else(
+  plan: Plan,
+  days_off: DaysOff,
+  now: Slot,
+  index: Size,
+) -> ProofOnly<Bool> {
   require index < plan.paintings.size and days_off != plan.hours.days_off
   require every day, _ in plan.hours.kept { day <= slots.day_of(now) }
   require every step in plan.paintings[index].steps { not days_off.has(slots.day_of(step.start)) }
@@ -195,7 +221,7 @@ pub fn days_off_move_nothing_else(plan: Plan, days_off: DaysOff, now: Slot, inde
 
   var changed = copy plan
   set_week_and_days_off(edit changed, plan.hours.shifts, days_off, now) catch _ {
-    return changed == plan
+    return proof_only(changed == plan)
   }
 
   spec was = plan.paintings[index]
@@ -209,5 +235,5 @@ pub fn days_off_move_nothing_else(plan: Plan, days_off: DaysOff, now: Slot, inde
     was.arrival,
     hours,
   )
-  changed.paintings[index] == plan.paintings[index]
+  proof_only(changed.paintings[index] == plan.paintings[index])
 }
