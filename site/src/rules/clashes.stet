@@ -93,45 +93,15 @@ fn lateness(plan: Plan, ref: StepRef) -> Clash? {
   Clash { cause: ref, trouble: :late, span: Span { from: painting.collection, to: dry_at } }
 }
 
-// If no clash is found, then no painting is ever harmed by work on another.
-pub proof fn no_clashes_means_no_harm(plan: Plan, one: StepRef, other: StepRef, slot: Int) {
-  require find(plan).is_empty()
-    and plan.has(one)
-    and plan.has(other)
-    and one.painting != other.painting
-  claim not hazards.is_harmed(slot, plan.step(one), plan.step(other))
+// The five proofs below are what her list promises. The first two say that it raises no false
+// alarm, the next two that it misses nothing, and the last what follows when it's empty.
 
-  prove every hazard: Hazard {
-    between(plan, hazard, one, other) is none and between(plan, hazard, other, one) is none
-  }
-}
-
-// Nor does a painting leave while any of its steps is still drying.
-pub proof fn no_clashes_means_on_time(plan: Plan, ref: StepRef) {
-  require find(plan).is_empty() and plan.has(ref)
-  claim plan.step(ref).dry_at() <= plan.paintings[ref.painting].collection
-
-  steps = plan.paintings[ref.painting].steps
-  last = StepRef { ..ref, step: steps.size - 1 }
-  prove if lateness(plan, last) is some(clash) { is_real(plan, clash) }
-
-  // The last step is on time, and all the others are dry before it begins.
-  push.workable_steps_do_no_harm(steps, plan.paintings[ref.painting].arrival, plan.hours, last.step)
-}
-
-// A clash between two steps is never a false alarm.
-pub proof fn a_clash_means_harm(plan: Plan, clash: Clash) {
-  require find(plan).has(clash)
-  claim if clash.trouble is :endangers(_, victim) {
-    victim.painting != clash.cause.painting
-      and hazards.is_harmed(clash.span.from, plan.step(clash.cause), plan.step(victim))
-  }
-}
-
-// It names the right hazard, and its time is exactly the half hours in which that harm is done.
+// A clash between two steps is between two different paintings, and names the right hazard. Its
+// time is exactly the half hours in which that harm is done.
 pub proof fn a_clash_says_what_and_when(plan: Plan, clash: Clash, slot: Int) {
   require is_real(plan, clash)
   claim clash.span.from < clash.span.to
+  claim if clash.trouble is :endangers(_, victim) { victim.painting != clash.cause.painting }
   claim if clash.trouble is :endangers(hazard, victim) {
     (clash.span.from <= slot < clash.span.to)
       == hazards.is_harmed_by(hazard, slot, plan.step(clash.cause), plan.step(victim))
