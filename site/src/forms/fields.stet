@@ -25,21 +25,28 @@ pub view DateField(label: Str, edit date: Date?, is_required: Bool = false) {
   </label>
 }
 
+// A date and a time, of which the date may be blank or half typed.
+pub data When { date: Date? = none, time: TimeOfDay = 12 * slots.per_hour }
+
+pub fn When.of(slot: Slot) -> When {
+  When { date: slots.date_of(slots.day_of(slot)), time: slots.time_of(slot) }
+}
+
+pub fn When.slot(self) -> Slot? { slots.at(try @date, @time) }
+
+// What a required date and time hold once their form has been sent.
+pub fn When.sent_slot(self) -> Slot {
+  @slot() else panic("the field is required, and only takes dates that are on the calendar")
+}
+
 pub view MomentFields(
   label: Str,
-  edit date: Date?,
-  edit time: TimeOfDay,
+  edit when: When,
   time_label: Str = "At",
   is_required: Bool = true,
 ) {
   <div class="two">
-    <DateField label={label} date={edit @date} is_required={is_required}/>
-    <label>"At" <TimeSelect label={time_label} time={edit @time}/></label>
+    <DateField label={label} date={edit @when.date} is_required={is_required}/>
+    <label>"At" <TimeSelect label={time_label} time={edit @when.time}/></label>
   </div>
-}
-
-// What `MomentFields` holds once its form has been sent.
-pub fn entered_slot(date: Date?, time: TimeOfDay) -> Slot {
-  day = date else panic("the date is required")
-  slots.at(day, time) else panic("the field only takes dates that are on the calendar")
 }

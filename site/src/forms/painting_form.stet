@@ -1,4 +1,3 @@
-import time { Date }
 import unicode
 import extra/sortable { Sortable }
 import ../rules/begun
@@ -7,7 +6,7 @@ import ../rules/fitting
 import ../rules/paintings { Painting, Picture }
 import ../rules/plan { StepRef }
 import ../rules/push
-import ../rules/slots { Slot, TimeOfDay }
+import ../rules/slots { Slot }
 import ../rules/steps { Step }
 import ../rules/treatments { Course }
 import ../state/clock
@@ -16,17 +15,8 @@ import ../state/go_to
 import ../state/studio
 import ../views/parts { Thumbnail }
 import ../wording
-import ./fields { MomentFields }
+import ./fields { MomentFields, When }
 import ./frame { Frame }
-
-// A date and a time, of which the date may be blank or half typed.
-data When { date: Date? = none, time: TimeOfDay = 12 * slots.per_hour }
-
-fn When.of(slot: Slot) -> When {
-  When { date: slots.date_of(slots.day_of(slot)), time: slots.time_of(slot) }
-}
-
-fn When.slot(self) -> Slot? { slots.at(try @date, @time) }
 
 // What the fields hold, which may not be a whole painting yet.
 data Entries {
@@ -54,7 +44,7 @@ fn Entries.painting(self, steps: [Step]) -> Painting {
     nickname: if nickname.is_empty() { title } else { nickname },
     picture: @picture,
     arrival: @arrival.slot(),
-    collection: fields.entered_slot(@collection.date, @collection.time),
+    collection: @collection.sent_slot(),
     steps,
   }
 }
@@ -282,12 +272,7 @@ view PaintingFields(edit entries: Entries) {
     label="Arrives"
     time_label="Arrives at"
     is_required={false}
-    date={edit @entries.arrival.date}
-    time={edit @entries.arrival.time}
+    when={edit @entries.arrival}
   />
-  <MomentFields
-    label="Collection"
-    date={edit @entries.collection.date}
-    time={edit @entries.collection.time}
-  />
+  <MomentFields label="Collection" when={edit @entries.collection}/>
 }

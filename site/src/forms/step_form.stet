@@ -1,4 +1,3 @@
-import time { Date }
 import unicode
 import ../rules/begun
 import ../rules/booking
@@ -11,17 +10,16 @@ import ../state/editing
 import ../state/go_to
 import ../state/studio
 import ../wording
-import ./fields { MomentFields }
+import ./fields { MomentFields, When }
 import ./frame { Frame }
 
 pub view EditStep(ref: StepRef) {
   var step = studio.plan.step(ref)
-  var date: Date? = slots.date_of(slots.day_of(@step.start))
-  var time = slots.time_of(@step.start)
+  var starts = When.of(@step.start)
   var problem: Text? = none
 
   fn save(has_agreed: Bool) {
-    start = fields.entered_slot(@date, @time)
+    start = @starts.sent_slot()
     var changed = copy studio.plan
     changed.set_step(ref, Step { ..tidied(@step), start }) catch refusal {
       @problem = wording.no_room(refusal, changed.hours)
@@ -61,7 +59,7 @@ pub view EditStep(ref: StepRef) {
     on.remove={remove()}
   >
     <StepFields step={edit @step}/>
-    <MomentFields label="Starts" date={edit @date} time={edit @time}/>
+    <MomentFields label="Starts" when={edit @starts}/>
     <small>"If you can’t start then, it goes to the first time that you can."</small>
   </Frame>
 }
