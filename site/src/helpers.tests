@@ -1,7 +1,7 @@
 // What the page tests share. Their clock starts on Monday, March 1, 2027, at 9 in the morning.
 import clock { FakeClock }
 import json
-import test_tabs { BrowserTab, css, open_blank_tab, role }
+import test_tabs { BrowserTab, css, open_blank_tab, open_tab, role }
 import ./rules/plan { Plan }
 import ./rules/slots { Slot }
 
@@ -34,6 +34,15 @@ pub fn retype_start(tab: BrowserTab, step: Str, date: Str) {
   for target in [step, "Edit"] { tab.click(target) }
   tab.type("Starts", date)
   tab.click("Save")
+}
+
+// The fox's form, filled in but not saved.
+pub fn with_fox_arriving_on_saturday() -> BrowserTab {
+  tab = open_tab("/")
+  tab.click("Edit Fox in Winter")
+  tab.type("Arrives", "2027-03-06")
+  tab.type("Arrives at", "noon")
+  tab
 }
 
 // In a painting's form, puts the step in this row after the next. The first row is 1.

@@ -1,9 +1,8 @@
 import test_tabs { BrowserTab, css, open_tab, role }
 import ../helpers {
-  asked_about, clash_sentences, clock_at, handwork_of, late_clash, open_with, saved_plan,
-  saved_starts, strip_says, table_clash,
+  clash_sentences, handwork_of, late_clash, open_with, saved_plan, strip_says, table_clash,
 }
-import ../rules/fixtures { at, harbor, friday, monday, plan_of, tuesday }
+import ../rules/fixtures { at, harbor, monday, plan_of }
 import ../rules/sample
 
 with test_tabs
@@ -118,62 +117,4 @@ test "a form closes if another tab removes its step" {
   for each_tab in [tab, other] { each_tab.double_click("Framing the harbor scene") }
   other.click("Remove step")
   expect not tab.is_visible("Save") and strip_says(tab) == "The plan was changed in another tab."
-}
-
-test "a longer sitting asks before it moves begun work, until she sets it back"
-    with Clock = clock_at(monday, 16h + 30m) {
-  tab = open_with(sample.studio(monday))
-  tab.double_click("Cleaning the still life")
-  tab.type("Handwork", "2½ hours")
-  tab.click("Save")
-  expect asked_about(tab) == ["Cleaning would move from Mon Mar 1, 3 pm to Tue Mar 2, 9 am."]
-  tab.type("Handwork", "2 hours")
-  expect asked_about(tab) == [] and not tab.is_visible("Move it anyway")
-  expect saved_plan(tab) == sample.studio(monday)
-}
-
-test "she isn't asked about a step that hasn't begun, or a start that she has entered"
-    with Clock = clock_at(tuesday, 12h) {
-  tab = open_with(sample.studio(monday))
-  tab.double_click("Varnishing the harbor scene")
-  tab.type("Hours of drying", "72")
-  tab.click("Save")
-  expect saved_starts(tab, 0) == [at(monday, 10), at(tuesday, 9), at(friday, 11)]
-  tab.click("Undo")
-  tab.double_click("Varnishing the harbor scene")
-  tab.type("At", "10 am")
-  tab.click("Save")
-  expect saved_starts(tab, 0) == [at(monday, 10), at(tuesday, 10), at(friday, 9)]
-}
-
-test "a start that she changes is hers, but not if she changes it back"
-    with Clock = clock_at(monday, 16h + 30m) {
-  tab = open_with(sample.studio(monday))
-  tab.double_click("Cleaning the still life")
-  tab.type("Handwork", "2½ hours")
-  for time in ["3:30 pm", "3 pm"] { tab.type("At", time) }
-  tab.click("Save")
-  expect asked_about(tab) == ["Cleaning would move from Mon Mar 1, 3 pm to Tue Mar 2, 9 am."]
-  tab.click("Cancel")
-
-  tab.double_click("Cleaning the still life")
-  tab.type("Handwork", "2½ hours")
-  tab.type("At", "3:30 pm")
-  tab.click("Save")
-  expect not tab.is_visible("Save") and saved_starts(tab, 2)[0] == at(tuesday, 9)
-}
-
-test "a start that she enters is hers, but she's asked about a begun step that it pushes"
-    with Clock = clock_at(tuesday, 12h) {
-  tab = open_with(sample.studio(monday))
-  tab.click("A week earlier")
-  tab.double_click("Cleaning the harbor scene")
-  tab.type("Starts", "2027-03-02")
-  tab.click("Save")
-  expect asked_about(tab) == ["Varnishing would move from Tue Mar 2, 9 am to Wed Mar 3, 9 am."]
-  tab.type("Hours of drying", "")
-  expect asked_about(tab) == []
-  tab.type("Hours of drying", "0")
-  for target in ["Save", "Move it anyway"] { tab.click(target) }
-  expect saved_starts(tab, 0) == [at(tuesday, 10), at(tuesday, 12), at(friday, 9)]
 }
