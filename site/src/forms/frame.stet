@@ -1,8 +1,8 @@
 import browser
 import widgets/dialog
-import ../state/clock
+import ../rules/begun { Move }
 import ../state/editing
-import ../wording
+import ./question { Question }
 
 // The dialog round every form. A stray click outside doesn't throw away what she has typed.
 pub view Frame(
@@ -12,15 +12,18 @@ pub view Frame(
   on.remove,
   on.agree,
   remove_label: Str? = none,
+  asks_about: [Move] = [],
   children: view(),
 ) {
   <dialog.AlertDialog class="editor" role="dialog" aria-label={title} on.close={editing.close()}>
-    <form id="editor" on.submit={on.save()} on.input={editing.withdraw_question()}>
+    <form id="editor" on.submit={on.save()}>
       <h2>{title}</h2>
       children()
       <footer>
         if problem is some(message) { <p class="alert danger" role="alert">{message}</p> }
-        if not editing.question.is_empty() { <Question on.agree={on.agree()}/> }
+        if not asks_about.is_empty() {
+          <Question moves={asks_about} on.agree={if check_fields() { on.agree() }}/>
+        }
         if remove_label is some(label) {
           <button type="button" class="ghost danger" on.click={on.remove()}>{label}</button>
         }
@@ -29,18 +32,6 @@ pub view Frame(
       </footer>
     </form>
   </dialog.AlertDialog>
-}
-
-view Question(on.agree) {
-  steps = editing.question.size.with_noun("step that has", "steps that have")
-
-  <div class="alert warning question" role="alert">
-    <p>"This would move {steps} already begun."</p>
-    <ul>
-      for i, move in editing.question key i { <li>{wording.would_move(move, clock.today)}</li> }
-    </ul>
-    <button type="button" class="small" on.click={on.agree()}>"Move it anyway"</button>
-  </div>
 }
 
 // Has the browser check the fields and point out any mistake, as it does before Save.

@@ -17,6 +17,7 @@ import ../views/parts { Thumbnail }
 import ../wording
 import ./fields { MomentFields, When }
 import ./frame { Frame }
+import ./question { asking }
 
 // What the fields hold, which may not be a whole painting yet.
 data Entries {
@@ -57,6 +58,7 @@ pub view EditPainting(index: Size) {
   var order: List<Size> = List.filled_by(@painting.steps.size, position => position)
   var problem: Text? = none
   var pressed = Button.save
+  live asked = asking((@entries, @order))
 
   // The steps in her new order, with the starts that they have now.
   live were = @order.map(position => copy @painting.steps[position])
@@ -68,13 +70,6 @@ pub view EditPainting(index: Size) {
     studio.plan.hours,
   ) catch _ {
     @were
-  }
-
-  // The frame hears only of typing, and not of a new picture, a promise or a new order.
-  task withdraw_after_change {
-    restart on @entries, @order
-
-    editing.withdraw_question()
   }
 
   fn new_position(position: Size) -> Size {
@@ -98,8 +93,7 @@ pub view EditPainting(index: Size) {
     }
 
     @problem = none
-    moves = begun.moves(@were, changed.paintings[index].steps, clock.now)
-    if not editing.may_make(moves, has_agreed) { return }
+    if not @asked.allows(@were, changed.paintings[index].steps, has_agreed) { return }
 
     if button is :fit {
       news = wording.fit_made(@were, changed.paintings[index], clock.today)
@@ -121,6 +115,7 @@ pub view EditPainting(index: Size) {
   <Frame
     title={@painting.title}
     problem={@problem}
+    asks_about={@asked.moves}
     remove_label="Remove painting"
     on.save={send(:save)}
     on.agree={send(@pressed, has_agreed: true)}

@@ -1,5 +1,4 @@
 import unicode
-import ../rules/begun
 import ../rules/booking
 import ../rules/plan { StepRef }
 import ../rules/slots
@@ -12,11 +11,13 @@ import ../state/studio
 import ../wording
 import ./fields { MomentFields, When }
 import ./frame { Frame }
+import ./question { asking }
 
 pub view EditStep(ref: StepRef) {
   var step = studio.plan.step(ref)
   var starts = When.of(@step.start)
   var problem: Text? = none
+  live asked = asking((@step, @starts))
 
   fn save(has_agreed: Bool) {
     start = @starts.sent_slot()
@@ -27,12 +28,10 @@ pub view EditStep(ref: StepRef) {
     }
 
     @problem = none
-
-    // A start that she has entered herself doesn't count as a move.
-    var were = copy studio.plan.paintings[ref.painting].steps
-    if start != @step.start { were[ref.step] = changed.step(ref) }
-    moves = begun.moves(were, changed.paintings[ref.painting].steps, clock.now)
-    if not editing.may_make(moves, has_agreed) { return }
+    (were, steps) =
+      (studio.plan.paintings[ref.painting].steps, changed.paintings[ref.painting].steps)
+    entered: Size? = if start != @step.start { ref.step } else { none }
+    if not @asked.allows(were, steps, has_agreed, entered: entered) { return }
 
     editing.save(
       changed,
@@ -53,9 +52,10 @@ pub view EditStep(ref: StepRef) {
   <Frame
     title={wording.job(studio.plan, ref)}
     problem={@problem}
+    asks_about={@asked.moves}
     remove_label="Remove step"
     on.save={save(has_agreed: false)}
-    on.agree={if frame.check_fields() { save(has_agreed: true) }}
+    on.agree={save(has_agreed: true)}
     on.remove={remove()}
   >
     <StepFields step={edit @step}/>
