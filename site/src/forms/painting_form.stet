@@ -4,7 +4,7 @@ import ../rules/begun
 import ../rules/booking
 import ../rules/fitting
 import ../rules/paintings { Painting, Picture }
-import ../rules/plan { StepRef }
+import ../rules/plan { Plan, StepRef }
 import ../rules/push
 import ../rules/slots { Slot }
 import ../rules/steps { Step }
@@ -50,7 +50,30 @@ fn Entries.painting(self, steps: [Step]) -> Painting {
   }
 }
 
+// The buttons that send the form: Save, "Fit it in", and each step's Show.
 type Button = save | fit | show(StepRef)
+
+// The plan that this button would save. It fails if a step has no room.
+fn Button.changed_plan(self, index: Size, edited: Painting) -> Plan {
+  var changed = copy studio.plan
+  match self {
+    :save | :show(_) => changed.set_painting(index, edited)
+    :fit => booking.fit_in(edit changed, index, edited, clock.now)
+  }
+
+  changed
+}
+
+// Saves that plan, and tells or shows her what came of it.
+fn Button.finish(self, changed: Plan, index: Size, were: [Step]) {
+  painting = changed.paintings[index]
+  match self {
+    :save | :show(_) => editing.save(changed, "“{painting.title}” is up to date.")
+    :fit => editing.save_and_report(changed, wording.fit_made(were, painting, clock.today))
+  }
+
+  if self is :show(ref) { go_to.shown_step(changed, ref) }
+}
 
 pub view EditPainting(index: Size) {
   live painting = studio.plan.paintings[index]
@@ -76,34 +99,23 @@ pub view EditPainting(index: Size) {
     @order.find(position) else panic("the order has every step")
   }
 
-  fn send(button: Button, has_agreed: Bool = false) {
+  fn press(button: Button) {
     if not frame.check_fields() { return }
     @pressed = button
+    send(has_agreed: false)
+  }
+
+  fn send(has_agreed: Bool) {
     edited = @entries.painting(@painting.steps_in(@order))
-    var changed = copy studio.plan
-    {
-      if button is :fit {
-        booking.fit_in(edit changed, index, edited, clock.now)
-      } else {
-        changed.set_painting(index, edited)
-      }
-    } catch refusal {
-      @problem = wording.no_room(refusal, changed.hours)
+    changed = @pressed.changed_plan(index, edited) catch refusal {
+      @problem = wording.no_room(refusal, studio.plan.hours)
       return
     }
 
     @problem = none
-    if not @asked.allows(@were, changed.paintings[index].steps, has_agreed) { return }
-
-    if button is :fit {
-      news = wording.fit_made(@were, changed.paintings[index], clock.today)
-      editing.close()
-      studio.apply_and_report(changed, news)
-    } else {
-      editing.save(changed, "“{edited.title}” is up to date.")
+    if @asked.allows(@were, changed.paintings[index].steps, has_agreed) {
+      @pressed.finish(changed, index, @were)
     }
-
-    if button is :show(ref) { go_to.shown_step(changed, ref) }
   }
 
   fn remove() {
@@ -117,13 +129,13 @@ pub view EditPainting(index: Size) {
     problem={@problem}
     asks_about={@asked.moves}
     remove_label="Remove painting"
-    on.save={send(:save)}
-    on.agree={send(@pressed, has_agreed: true)}
+    on.save={press(:save)}
+    on.agree={send(has_agreed: true)}
     on.remove={remove()}
   >
     <PaintingFields entries={edit @entries}/>
     <Forecast index={index} steps={@painting.steps_in(@order)} entries={edit @entries}>
-      <button type="button" class="small fit" on.click={send(:fit)}>"Fit it in"</button>
+      <button type="button" class="small fit" on.click={press(:fit)}>"Fit it in"</button>
     </Forecast>
     if not @order.is_empty() {
       <fieldset>
@@ -139,7 +151,7 @@ pub view EditPainting(index: Size) {
         >
           view row(position) {
             ref = StepRef { painting: index, step: new_position(position) }
-            <StepRow step={@listed[ref.step]} on.show={send(:show(ref))}/>
+            <StepRow step={@listed[ref.step]} on.show={press(:show(ref))}/>
           }
         </Sortable>
       </fieldset>

@@ -30,3 +30,9 @@ pub fn save(changed: Plan, description: Str) {
   close()
   studio.apply(changed, description)
 }
+
+// The same, but she's told what came of it even if it changed nothing.
+pub fn save_and_report(changed: Plan, description: Str) {
+  close()
+  studio.apply_and_report(changed, description)
+}
