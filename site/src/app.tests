@@ -1,10 +1,25 @@
 import test_tabs { BrowserTab, css, open_tab, wait }
-import ./helpers { clock_at, open_with, strip_says }
+import ./helpers { clash_sentences, clock_at, dust_clash, open_with, saved_plan, strip_says }
 import ./rules/fixtures { at, holding_the_table, monday, plan_of, portrait }
 import ./rules/paintings { Painting }
+import ./rules/sample
 import ./rules/treatments { Treatment }
 
 with test_tabs
+
+test "README.md's example works on any day of the week, early or late"
+    with Clock = clock_at(monday + each(0..7), each(0m, 23h + 58m)) {
+  set_time_limit(120s)
+  day = Clock.now().ms() / 24h.ms()
+  tab = open_tab("/")
+  expect tab.is_visible("3 things to sort out") and clash_sentences(tab)[0] == dust_clash
+  tab.click("Do the sanding in the front room")
+  expect strip_says(tab) == "Sanding the portrait is now in the front room."
+  expect tab.is_visible("2 things to sort out")
+  tab.click("Undo")
+  expect tab.is_visible("3 things to sort out") and clash_sentences(tab)[0] == dust_clash
+  expect saved_plan(tab) == sample.studio(day)
+}
 
 test "the page fits a phone, and a step can be moved there by tapping" {
   tab = open_tab("/")
